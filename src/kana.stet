@@ -1,0 +1,90 @@
+// Evens out the ways to write one sound that Unicode's normalization leaves alone.
+// All text here is in the form NFKD, so ガ is two characters: カ and a voicing mark.
+
+const long_mark: Char = 'ー'
+const repeat_mark: Char = 'ヽ'
+
+pub fn is_voicing_mark(c: Char) -> Bool { c == '\u{3099}' or c == '\u{309a}' }
+
+pub spec fn voicing_marks(text: [Char]) -> [Char] { text.filter(c => c is '\u{3099}' | '\u{309a}') }
+
+// Whether a character only parts words or accents a Latin letter, which a slip may not show.
+fn is_filler(c: Char) -> Bool {
+  c is ' ' | '\t' | '\r' | '\n' | '・' | '.' | ',' | '、' | '。' | '/' | '\'' | '’'
+    or c is '\u{300}'..='\u{36f}' | '\u{200b}' | '\u{feff}'
+}
+
+fn katakana(c: Char) -> Char {
+  if c is not 'ぁ'..='ゖ' | 'ゝ' { return c }
+  Char.of(u32(Int(c) - Int('ぁ') + Int('ァ'))) else panic("each hiragana has a katakana")
+}
+
+// A slip has no small letters, no old ones, and only a hyphen for a long vowel.
+fn slip_letter(c: Char) -> Char {
+  match c {
+    'ァ' => 'ア'
+    'ィ' | 'ヰ' => 'イ'
+    'ゥ' => 'ウ'
+    'ェ' | 'ヱ' => 'エ'
+    'ォ' | 'ヲ' => 'オ'
+    'ヵ' => 'カ'
+    'ヶ' => 'ケ'
+    'ッ' => 'ツ'
+    'ャ' => 'ヤ'
+    'ュ' => 'ユ'
+    'ョ' => 'ヨ'
+    'ヮ' => 'ワ'
+    '-' | '\u{2010}'..='\u{2015}' | '−' | '─' | '~' | '〜' => long_mark
+    else => c.upper_ascii()
+  }
+}
+
+// Returns the text in large katakana and capitals, with nothing between its words.
+pub fn plain_letters(normalized: [Char]) -> List<Char> {
+  claim voicing_marks(result) == voicing_marks(normalized)
+
+  normalized.filter(c => not is_filler(c)).map(c => slip_letter(katakana(c)))
+}
+
+fn vowel_of(letter: Char) -> Char? {
+  match letter {
+    'ア' | 'カ' | 'サ' | 'タ' | 'ナ' | 'ハ' | 'マ' | 'ヤ' | 'ラ' | 'ワ' => 'ア'
+    'イ' | 'キ' | 'シ' | 'チ' | 'ニ' | 'ヒ' | 'ミ' | 'リ' => 'イ'
+    'ウ' | 'ク' | 'ス' | 'ツ' | 'ヌ' | 'フ' | 'ム' | 'ユ' | 'ル' => 'ウ'
+    'エ' | 'ケ' | 'セ' | 'テ' | 'ネ' | 'ヘ' | 'メ' | 'レ' => 'エ'
+    'オ' | 'コ' | 'ソ' | 'ト' | 'ノ' | 'ホ' | 'モ' | 'ヨ' | 'ロ' => 'オ'
+    else => none
+  }
+}
+
+// Returns how a letter is read after another, or none if it's silent, as in SMITH-JONES.
+fn sound_after(previous: Char?, letter: Char, is_voiced: Bool) -> Char? {
+  vowel = if previous is some(before) { vowel_of(before) } else { none }
+  match letter {
+    kana.long_mark => vowel
+    kana.repeat_mark => previous
+    'ウ' if vowel == 'オ' and not is_voiced => 'オ'  // ヴ is a consonant, and lengthens nothing.
+    'イ' if vowel == 'エ' => 'エ'
+    '(' | ')' => none
+    else => letter
+  }
+}
+
+// Spells each long vowel one way, so サトウ, サトー and サトオ all give サトオ. The vowel stays
+// long, because オノ and オオノ are different names.
+pub fn sounds(letters: [Char]) -> List<Char> {
+  claim voicing_marks(result) == voicing_marks(letters)
+
+  var spelled = List<Char>(), previous: Char? = none
+  for at, letter in letters {
+    is_voiced = letters.get(at + 1) is some(next) and is_voicing_mark(next)
+    if is_voicing_mark(letter) {
+      spelled.push(letter)
+    } else if sound_after(previous, letter, is_voiced) is some(sound) {
+      spelled.push(sound)
+      previous = sound
+    }
+  }
+
+  spelled
+}
