@@ -1,0 +1,69 @@
+// Finds a company's legal form in its name. A slip abbreviates it, with a bracket on each side
+// that faces the name: ｶ)ﾔﾏﾀﾞ, ﾔﾏﾀﾞ(ｶ or ﾔﾏﾀﾞ(ｶ)ﾄｳｷﾖｳ. A booking may spell it out, or have (株).
+import unicode
+import ./kana
+
+// Each column lists its choices with spaces between them.
+pub table Form  | abbreviations: Str | words: Str {
+  stock         | "カ 株"            | "カブシキガイシャ カブシキカイシャ 株式会社"
+  limited       | "ユ 有"            | "ユウゲンガイシャ ユウゲンカイシャ 有限会社"
+  llc           | "ド 同"            | "ゴウドウガイシャ ゴウドウカイシャ 合同会社"
+  partnership   | "メ 名"            | "ゴウメイガイシャ ゴウメイカイシャ 合名会社"
+  joint_capital | "シ 資"            | "ゴウシガイシャ ゴウシカイシャ 合資会社"
+  medical       | "イ 医"            | "イリョウホウジン イリョウホウジンシャダン イリョウホウジンザイダン 医療法人 医療法人社団 医療法人財団"
+  association   | "シャ 社"          | "シャダンホウジン イッパンシャダンホウジン コウエキシャダンホウジン 社団法人 一般社団法人 公益社団法人"
+  foundation    | "ザイ 財"          | "ザイダンホウジン イッパンザイダンホウジン コウエキザイダンホウジン 財団法人 一般財団法人 公益財団法人"
+  school        | "ガク 学"          | "ガッコウホウジン 学校法人"
+  welfare       | "フク 福"          | "シャカイフクシホウジン 社会福祉法人"
+  religious     | "シュウ 宗"        | "シュウキョウホウジン 宗教法人"
+  nonprofit     | "トクヒ"           | "トクテイヒエイリカツドウホウジン 特定非営利活動法人 NPOホウジン NPO法人"
+}
+
+type Place = start | end | anywhere
+type Spelling { form: Form, letters: List<Char>, place: Place }
+
+fn Spelling.new(form: Form, text: Str, place: Place) -> Spelling {
+  Spelling { form, letters: kana.plain_letters(unicode.nfd(text).char_list()), place }
+}
+
+fn list_spellings() -> List<Spelling> {
+  var all = List<Spelling>()
+  for form in Form.all {
+    for word in form.words.words() { all.push(Spelling(form, word, :anywhere)) }
+    for short in form.abbreviations.words() {
+      all.push(Spelling(form, "({short})", :anywhere))
+      all.push(Spelling(form, "{short})", :start))
+      all.push(Spelling(form, "({short}", :end))
+    }
+  }
+
+  all.sorted_by(spelling => -spelling.letters.size)
+}
+
+// The longest come first, since 一般社団法人 has 社団法人 inside it.
+const spellings: List<Spelling> = list_spellings()
+
+// Returns where this spelling starts in a name.
+fn Spelling.find_in(self, name: [Char]) -> Int? {
+  match @place {
+    :start => if name.starts_with(@letters) { return 0 }
+    :end => if name.ends_with(@letters) { return name.size - @letters.size }
+    :anywhere => for at in 0..name.size {
+      if name[at..].starts_with(@letters) { return at }
+    }
+  }
+
+  none
+}
+
+// Splits a name, in plain letters, into its legal form and the rest.
+pub fn split_form(name: [Char]) -> (Form?, List<Char>) {
+  claim if result.0 is none { result.1 == name }
+
+  for spelling in spellings {
+    at = spelling.find_in(name) else continue
+    return (spelling.form, name[..at] + name[at + spelling.letters.size..])
+  }
+
+  (none, name.list())
+}

@@ -1,0 +1,34 @@
+// A name as it's compared, whether it came from a slip or from a booking.
+import unicode
+import ./company
+import ./kana
+import ./python_text { PythonText }
+
+pub data Name { sounds: List<Char>, form: company.Form? }
+
+pub fn Name.from_normalized(text: [Char]) -> Name {
+  claim if result.form is none {
+    kana.voicing_marks(result.sounds) == kana.voicing_marks(text)
+  }
+
+  // The form goes first, or its letters could run into a long vowel with the name's.
+  (form, letters) = company.split_form(kana.plain_letters(text))
+  Name { sounds: kana.sounds(letters), form }
+}
+
+pub fn read_all(texts: [Text]) -> List<Name> {
+  claim result.size == texts.size
+
+  PythonText.normalize(texts).map(text => Name.from_normalized(text.char_list()))
+}
+
+// Whether this names nobody, as an empty cell or "???" does.
+pub fn Name.is_blank(self) -> Bool { not @sounds.any(c => unicode.is_letter(c)) }
+
+// Whether money from one name may go to a booking under the other. Readings often leave out a
+// company's form, so that's allowed, but two different forms are two different companies.
+pub fn Name.matches(self, other: Name) -> Bool {
+  @sounds == other.sounds
+    and not @is_blank()
+    and (@form is none or other.form is none or @form == other.form)
+}

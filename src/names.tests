@@ -1,0 +1,59 @@
+fn name(text: Str) -> Name { read_all([text])[0] }
+
+test "a company's form is found wherever it stands, and however it's written" {
+  written = each(
+    "ｶ)ﾔﾏﾀﾞｼﾖｳｼﾞ",
+    "ﾔﾏﾀﾞｼﾖｳｼﾞ(ｶ",
+    "ﾔﾏﾀﾞ(ｶ)ｼﾖｳｼﾞ",
+    "（カ）ヤマダショウジ",
+    "㈱やまだしょうじ",
+    "やまだしょうじ㍿",
+    "かぶしきがいしゃ　やまだしょうじ",
+    "ヤマダショージ カブシキカイシャ",
+  )
+  expect name(written) == Name { ..name("やまだしょうじ"), form: :stock }
+}
+
+test "each form's abbreviation agrees with its words" {
+  (slip, typed, form) = each(
+    ("ﾕ)ｻｸﾗ", "ゆうげんがいしゃ さくら", company.Form.limited),
+    ("ﾄﾞ)ｻｸﾗ", "さくら合同会社", company.Form.llc),
+    ("ﾒ)ｻｸﾗ", "ごうめいがいしゃ さくら", company.Form.partnership),
+    ("ｻｸﾗ(ｼ", "ごうしがいしゃ さくら", company.Form.joint_capital),
+    ("ｲ)ｻｸﾗ", "いりょうほうじんしゃだん さくら", company.Form.medical),
+    ("ｼﾔ)ｻｸﾗ", "いっぱんしゃだんほうじん さくら", company.Form.association),
+    ("ｻﾞｲ)ｻｸﾗ", "公益財団法人さくら", company.Form.foundation),
+    ("ｶﾞｸ)ｻｸﾗ", "がっこうほうじん さくら", company.Form.school),
+    ("ﾌｸ)ｻｸﾗ", "しゃかいふくしほうじん さくら", company.Form.welfare),
+    ("ｼﾕｳ)ｻｸﾗ", "しゅうきょうほうじん さくら", company.Form.religious),
+    ("ﾄｸﾋ)ｻｸﾗ", "ＮＰＯ法人さくら", company.Form.nonprofit),
+  )
+  expect name(each(slip, typed)) == Name { sounds: "サクラ".char_list(), form }
+}
+
+test "a form may be left out, but may not differ" {
+  expect name("ｶ)ｻｸﾗ").matches(name("さくら")) and name("ｻｸﾗ").matches(name("(有)さくら"))
+  expect not name("ｶ)ｻｸﾗ").matches(name("(有)さくら"))
+}
+
+test "a letter is only an abbreviation beside its bracket" {
+  expect name(each("ｶﾄｳ ﾕｶ", "ｲ", "ｻｸﾗ(ｶﾄｳ", "ﾀﾅｶ)ｻｸﾗ", "ｶﾞ)ｻｸﾗ")).form is none
+}
+
+test "a form doesn't lengthen the name's vowel" {
+  expect name("ﾔﾏﾈ(ｲ").matches(name("やまねいりょうほうじん"))
+}
+
+test "a company's own name keeps its voicing marks" {
+  expect not name("ｶ)ﾔﾏｻｷ").matches(name("かぶしきがいしゃやまざき"))
+}
+
+test "a blank name matches nothing, not even itself" {
+  blank = name(each("", "\u{3000}", "???", "-", "ｶ)", "1234"))
+  expect not blank.matches(blank)
+}
+
+test "any text can be read as a name" (text: Text) {
+  read = name(text)
+  expect read.matches(read) != read.is_blank()
+}
