@@ -1,0 +1,108 @@
+// Reads the two CSV files. One bad row refuses the whole file, since skipping it would lose money.
+import csv
+import time { Date }
+import ./names
+import ./records { Booking, Payment, Yen }
+
+// Rows are numbered as a spreadsheet shows them, so the header is row 1.
+pub data BadRow { row: Int, problem: Text }
+
+type Row { number: Int, cells: Map<Text, Text> }
+
+fn read_rows(text: Str, columns: [Str]) -> List<Row> {
+  var reader = csv.named_reader(text, ',')
+  for column in columns {
+    if not reader.names.any(name => name == column) {
+      fail BadRow { row: 1, problem: "there's no column named {column}" }
+    }
+  }
+
+  var rows = List<Row>()
+  while reader.next() {
+    // A spreadsheet saves a cleared row as nothing but commas.
+    if reader.row.all(cell => cell.is_blank()) { continue }
+    var cells = Map<Text, Text>()
+    for column in columns {
+      cells[column] = (reader.get(column) else panic("the header has this column")).trim()
+    }
+
+    rows.push(Row { number: reader.row_number, cells })
+  }
+
+  rows
+}
+
+fn Row.text(self, column: Str) -> Str { @cells.get(column) else panic("that column was read") }
+
+fn Row.refusal(self, problem: Str) -> BadRow { BadRow { row: @number, problem } }
+
+// Reads 30000 or 30,000.
+fn parse_yen(text: Str) -> Yen? {
+  digits = text.replace(",", "")
+  if text != digits and text != digits.with_commas() { return none }
+  Yen.of(try digits.parse_digits(10))
+}
+
+// Reads 2027-01-05, or 2027/1/5 as a Japanese spreadsheet writes it.
+fn parse_date(text: Str) -> Date? {
+  [year, month, day] = text.split('/').list() else return Date.parse(text)
+  Date.parse("{year}-{month.pad_start(2, '0')}-{day.pad_start(2, '0')}")
+}
+
+fn Row.date(self, column: Str) -> Date {
+  parse_date(@text(column))
+    else fail @refusal("{column} has to be a date, such as 2027-01-05 or 2027/1/5")
+}
+
+// Also adds the amount to the file's total. If that fits in an Int, so does every later sum.
+fn Row.yen(self, column: Str, edit total: Int) -> Yen {
+  amount = parse_yen(@text(column))
+    else fail @refusal("{column} has to be a whole number of yen above 0, such as 30000")
+  total = total.checked_add(amount) else fail @refusal("the amounts are too large to add up")
+  amount
+}
+
+pub fn read_payments(text: Str) -> List<Payment> {
+  rows = read_rows(text, ["date", "payer", "amount"])
+  payers = names.read_all(rows.map(row => copy row.text("payer")))
+  var payments = List<Payment>(), total = 0
+  for at, row in rows {
+    payments.push(Payment {
+      row: row.number,
+      date: row.date("date"),
+      payer: row.text("payer"),
+      name: payers[at],
+      amount: row.yen("amount", edit total),
+    })
+  }
+
+  payments
+}
+
+pub fn read_bookings(text: Str) -> List<Booking> {
+  rows = read_rows(text, ["id", "reading", "deposit", "booked_on", "due_on", "check_in"])
+  guests = names.read_all(rows.map(row => copy row.text("reading")))
+  var bookings = List<Booking>(), ids = Set<Text>(), total = 0
+  for at, row in rows {
+    booking = Booking {
+      id: row.text("id"),
+      reading: row.text("reading"),
+      name: guests[at],
+      deposit: row.yen("deposit", edit total),
+      booked_on: row.date("booked_on"),
+      due_on: row.date("due_on"),
+      check_in: row.date("check_in"),
+    }
+
+    if booking.id.is_empty() { fail row.refusal("id is empty") }
+    if ids.has(booking.id) { fail row.refusal("an earlier row has the same id") }
+    if not booking.is_open_on(booking.due_on) {
+      fail row.refusal("due_on has to be from booked_on to check_in")
+    }
+
+    ids.add(booking.id)
+    bookings.push(booking)
+  }
+
+  bookings
+}

@@ -1,0 +1,61 @@
+const booking_header = "id,reading,deposit,booked_on,due_on,check_in\n"
+
+test "columns are found by name, and others are ignored" {
+  payments = read_payments("\u{feff}amount,memo,payer,date\r\n\"30,000\",x, ﾔﾏﾀﾞ ,2027/1/5\r\n")
+  expect payments.map(each => "{each.row} {each.date} {each.payer} {each.amount}")
+    == ["2 2027-01-05 ﾔﾏﾀﾞ 30000"]
+  expect payments[0].name == names.read_all(["やまだ"])[0]
+}
+
+test "like rows are separate payments, and empty rows are only counted" {
+  payments = read_payments("date,payer,amount\n2027-01-05,ｱ,1\n\n,,\n2027-01-05,ｱ,1\n")
+  expect payments.map(payment => payment.row) == [2, 5]
+}
+
+test "a booking is read" {
+  [booking] = read_bookings("{booking_header}A1,やまだ,500,2027-01-02,2027/01/09,2027/2/1\n")
+    else panic("there's one row")
+  expect "{booking.id} {booking.reading} {booking.deposit}" == "A1 やまだ 500"
+  expect "{booking.booked_on} {booking.due_on} {booking.check_in}"
+    == "2027-01-02 2027-01-09 2027-02-01"
+}
+
+test "a bad amount is refused" {
+  amount = each("", "0", "-5", "+5", "1.5", "\"3,0000\"", "\",300\"", "1e3", "9223372036854775808")
+  expect read_payments("date,payer,amount\n2027-01-05,ｱ,{amount}\n") fails BadRow { row: 2, .. }
+}
+
+test "amounts that can't be added up are refused" {
+  expect read_payments(
+    "date,payer,amount\n2027-01-05,ｱ,9223372036854775807\n2027-01-05,ｱ,1\n"
+  ) fails BadRow { row: 3, problem: "the amounts are too large to add up" }
+}
+
+test "a bad date is refused" {
+  date = each("", "2027-02-29", "27/1/5", "1/5/2027", "2027/1", "2027//5", "2027/13/1")
+  expect read_payments("date,payer,amount\n{date},ｱ,1\n") fails BadRow { row: 2, .. }
+}
+
+test "a missing column is refused, even with no rows" {
+  expect read_payments("date,name,amount\n") fails BadRow {
+    row: 1,
+    problem: "there's no column named payer",
+  }
+
+  expect read_payments("") fails BadRow { row: 1, .. }
+}
+
+test "an amount with an unquoted comma isn't cut short" {
+  expect read_payments("date,payer,amount\n2027-01-05,ｱ,30,000\n") fails csv.ParseError { .. }
+}
+
+test "a booking needs an id of its own, and dates in order" {
+  first = "A1,あ,1,2027-01-02,2027-01-02,2027-01-02\n"
+  second = each(
+    first,
+    ",あ,1,2027-01-02,2027-01-02,2027-01-02\n",
+    "A2,あ,1,2027-01-02,2027-01-01,2027-01-09\n",
+    "A2,あ,1,2027-01-02,2027-01-10,2027-01-09\n",
+  )
+  expect read_bookings("{booking_header}{first}{second}") fails BadRow { row: 3, .. }
+}

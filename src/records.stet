@@ -1,0 +1,27 @@
+// Payments and bookings, and the rule for which may go together.
+import time { Date }
+import ./names { Name }
+
+pub type Yen = Int where it > 0
+
+// A bank's statement has no ids, so a payment is known by its row in the file.
+pub data Payment { row: Int, date: Date, payer: Text, name: Name, amount: Yen }
+
+pub data Booking {
+  id: Text,
+  reading: Text,
+  name: Name,
+  deposit: Yen,
+  booked_on: Date,
+  due_on: Date,
+  check_in: Date,
+}
+
+pub fn Booking.is_open_on(self, date: Date) -> Bool { @booked_on <= date <= @check_in }
+
+pub fn Payment.is_late_for(self, booking: Booking) -> Bool { @date > booking.due_on }
+
+// Whether the name and the date allow this payment to go to a booking, whatever the amounts are.
+pub fn Payment.fits(self, booking: Booking) -> Bool {
+  booking.is_open_on(@date) and @name.matches(booking.name)
+}
