@@ -1,0 +1,84 @@
+// Decides what becomes of some payments and bookings that belong together. Money is only ever
+// applied here, so these rules hold however the search grouped them.
+import ./records { Booking, Payment }
+
+// Why the search couldn't choose: it found equally good matches, or there were too many to try.
+pub type Doubt = tie | crowd
+
+pub table Verdict | applies_money: Bool {
+  settled         | true
+  short           | true
+  tied            | false
+  crowded         | false
+  overpaid        | false
+  unclear         | false  // The money may be for any of several bookings.
+  no_booking      | false
+  unpaid          | false
+}
+
+pub type Case {
+  pub readonly verdict: Verdict,
+  pub readonly payments: List<Payment>,
+  pub readonly bookings: List<Booking>,
+}
+  claim if @verdict is :settled {
+    @payments.sum(payment => payment.amount) == @bookings.sum(booking => booking.deposit)
+  }
+  claim if @verdict is :short {
+    @bookings.size == 1 and @payments.sum(payment => payment.amount) < @bookings[0].deposit
+  }
+  claim if @verdict is :settled | :short {
+    every payment in @payments {
+      every booking in @bookings { may_pay(payment, booking) }
+    }
+  }
+
+spec fn may_pay(payment: Payment, booking: Booking) -> Bool {
+  payment.name.sounds == booking.name.sounds
+    and not payment.name.sounds.is_empty()
+    and (payment.name.form is none
+      or booking.name.form is none
+      or payment.name.form == booking.name.form)
+    and payment.date >= booking.booked_on
+    and payment.date <= booking.check_in
+}
+
+fn all_fit(payments: [Payment], bookings: [Booking]) -> Bool {
+  payments.all(payment => bookings.all(booking => payment.fits(booking)))
+}
+
+fn judge(payments: [Payment], bookings: [Booking], doubt: Doubt?) -> Verdict {
+  if payments.is_empty() { return :unpaid }
+  if bookings.is_empty() { return :no_booking }
+  if doubt == :tie { return :tied }
+
+  received = payments.sum(payment => payment.amount)
+  due = bookings.sum(booking => booking.deposit)
+
+  // When one payment covers a whole crowd of rooms, or the reverse, no smaller match was missed.
+  is_only_match = received == due and (payments.size == 1 or bookings.size == 1)
+  if doubt == :crowd and not is_only_match { return :crowded }
+  if received > due { return :overpaid }
+  if not all_fit(payments, bookings) { return :unclear }
+  if received == due { return :settled }
+  if bookings.size == 1 { :short } else { :unclear }
+}
+
+pub fn Case.new(take payments: List<Payment>, take bookings: List<Booking>, doubt: Doubt?) -> Case {
+  claim result.payments == old payments and result.bookings == old bookings
+  claim if doubt == :tie { not result.verdict.applies_money }
+
+  verdict = judge(payments, bookings, doubt)
+  Case { verdict, payments, bookings }
+}
+
+pub fn Case.received(self) -> Int { @payments.sum(payment => payment.amount) }
+pub fn Case.due(self) -> Int { @bookings.sum(booking => booking.deposit) }
+
+pub fn Case.applied(self) -> Int {
+  if @verdict.applies_money { @received() } else { 0 }
+}
+
+pub fn Case.unmatched(self) -> Int {
+  if @verdict.applies_money { 0 } else { @received() }
+}

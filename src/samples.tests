@@ -1,0 +1,22 @@
+// Makes payments and bookings for tests. Days are those of January 2027.
+import time { Date }
+import ./names
+import ./records { Booking, Payment, Yen }
+
+pub fn january(day: Int) -> Date { Date.of(2027, 1, day) else panic("January has that day") }
+
+pub fn payment(row: Int, payer: Str, amount: Yen, day: Int = 10) -> Payment {
+  Payment { row, date: january(day), payer, name: names.read_all([payer])[0], amount }
+}
+
+pub fn booking(id: Str, reading: Str, deposit: Yen, booked: Int = 5, due: Int = 15) -> Booking {
+  Booking {
+    id,
+    reading,
+    name: names.read_all([reading])[0],
+    deposit,
+    booked_on: january(booked),
+    due_on: january(due),
+    check_in: january(25),
+  }
+}
