@@ -1,0 +1,100 @@
+import server/scenarios { CommandResult, run_command, start_command }
+
+const bookings = """
+  id,reading,deposit,booked_on,due_on,check_in
+  B2,さとう ゆうこ,20000,2027-01-04,2027-01-11,2027-02-06
+  B1,やまだ たろう,30000,2027-01-04,2027-01-11,2027-02-05
+  B3,おおの けん,20000,2027-01-04,2027-01-11,2027-02-07
+  B4,すずき あい,10000,2027-01-04,2027-01-11,2027-02-08
+  B5,スズキ アイ,10000,2027-01-04,2027-01-11,2027-02-09
+  B6,もり じゅん,8000,2027-01-04,2027-01-11,2027-02-09
+  B7,いとう まい,9000,2027-01-04,2027-01-11,2027-02-09
+  """
+
+const payments = """
+  date,payer,amount
+  2027-01-05,ﾀﾅｶ ﾘｴ,500
+  2027-01-05,ﾔﾏﾀﾞ ﾀﾛｳ,30000
+  2027-01-12,ｻﾄｳ ﾕｳｺ,20000
+  2027-01-06,ｵｵﾉ ｹﾝ,19560
+  2027-01-06,ｽｽﾞｷ ｱｲ,10000
+  2027-01-06,ﾓﾘ ｼﾞﾕﾝ,8100
+  """
+
+fn with_payments(contents: [u8], scene: fn()) {
+  scenarios.run(main, autostart: false, files: [("b", bookings.bytes), ("p", contents)], scene)
+}
+
+test "the report has each section, and totals that add up" with scenarios {
+  expected = """
+    == Settled ==
+    Paid in full: ¥30,000
+      booking B1     due  2027-01-11  ¥30,000  やまだ たろう
+      payment row 3  paid 2027-01-05  ¥30,000  ﾔﾏﾀﾞ ﾀﾛｳ
+    Paid in full: ¥20,000
+      booking B2     due  2027-01-11  ¥20,000  さとう ゆうこ
+      payment row 4  late 2027-01-12  ¥20,000  ｻﾄｳ ﾕｳｺ
+
+    == Shortfalls ==
+    Short by ¥440: ¥19,560 came for ¥20,000
+      booking B3     due  2027-01-11  ¥20,000  おおの けん
+      payment row 5  paid 2027-01-06  ¥19,560  ｵｵﾉ ｹﾝ
+
+    == For the front desk ==
+    Equally good matches: ¥10,000 came for ¥20,000
+      booking B4     due  2027-01-11  ¥10,000  すずき あい
+      booking B5     due  2027-01-11  ¥10,000  スズキ アイ
+      payment row 6  paid 2027-01-06  ¥10,000  ｽｽﾞｷ ｱｲ
+    Over by ¥100: ¥8,100 came for ¥8,000
+      booking B6     due  2027-01-11  ¥8,000  もり じゅん
+      payment row 7  paid 2027-01-06  ¥8,100  ﾓﾘ ｼﾞﾕﾝ
+    No booking found for ¥500
+      payment row 2  paid 2027-01-05  ¥500  ﾀﾅｶ ﾘｴ
+
+    == No payment found ==
+    Waiting for ¥9,000
+      booking B7  due  2027-01-11  ¥9,000  いとう まい
+
+    Received   ¥88,160
+    Applied    ¥69,560
+    Unmatched  ¥18,600
+
+    """
+  with_payments(payments, () => {
+    expect run_command("b p") == CommandResult { stdout: expected }
+  })
+}
+
+test "a bad row refuses the run, and is named" with scenarios {
+  with_payments("date,payer,amount\n2027-01-05,ﾓﾘ,8000\n2027-01-05,ﾓﾘ,-1\n", () => {
+    problem = "amount has to be a whole number of yen above 0, such as 30000"
+    expect run_command("b p")
+      == CommandResult { exit_code: 1, stderr: "match-deposits: p: row 3: {problem}\n" }
+    expect run_command("p b") == CommandResult {
+      exit_code: 1,
+      stderr: "match-deposits: p: row 1: there's no column named id\n",
+    }
+  })
+}
+
+test "a missing file or operand exits with 2" with scenarios {
+  with_payments(payments, () => {
+    expect run_command("b x")
+      == CommandResult { exit_code: 2, stderr: "match-deposits: \"x\": no such file or folder\n" }
+    expect run_command("b").exit_code == 2
+  })
+}
+
+test "a report that can't be written exits with 3" with scenarios {
+  with_payments(payments, () => {
+    process = start_command("b p")
+    process.close_output()
+    expect process.wait_for_exit(1m) == 3
+  })
+}
+
+test "a payer's name can't add a line to the report, or control the terminal" with scenarios {
+  with_payments("date,payer,amount\n2027-01-05,\"ｱ\n== Settled ==\u{1b}[2J\",1\n", () => {
+    expect run_command("b p").stdout.contains("ｱ\u{fffd}== Settled ==\u{fffd}[2J\n")
+  })
+}
