@@ -74,3 +74,70 @@ test "too little is a shortfall only if there's one booking that it could be for
 test "two blank names aren't the same name" {
   expect outcome([payment(1, "", 100)], [booking("A", "", 100)]) == "no_booking 1, unpaid A"
 }
+
+// The rows are numbered from 1.
+fn mori_payments(amounts: [Int]) -> List<Payment> {
+  List.filled_by(amounts.size, at => payment(at + 1, "ﾓﾘ", amounts[at]))
+}
+
+// The ids are A, B, C and so on.
+fn mori_bookings(deposits: [Int]) -> List<Booking> {
+  List.filled_by(deposits.size, at => booking("{Char(u8(65 + at))}", "もり", deposits[at]))
+}
+
+fn mori(amounts: [Int], deposits: [Int]) -> Text {
+  outcome(mori_payments(amounts), mori_bookings(deposits))
+}
+
+test "a deposit may be split, and a payment may cover several rooms" {
+  expect mori([100, 250], [350, 900]) == "settled 1 2 A, unpaid B"
+  expect mori([350], [100, 900, 250]) == "settled 1 A C, unpaid B"
+  expect mori([300, 300], [200, 200, 200, 900]) == "settled 1 2 A B C, unpaid D"
+  expect mori([100, 100], [350]) == "short 1 2 A"
+}
+
+test "fewer pieces make a better match, even a late one" {
+  expect mori([300], [100, 200, 300]) == "settled 1 C, unpaid A, unpaid B"
+  rooms = mori_bookings([100, 200]) + [booking("C", "もり", 300, due: 9)]
+  expect outcome(mori_payments([300]), rooms) == "settled 1 C, unpaid A, unpaid B"
+}
+
+test "equally good combinations are left to the staff" {
+  expect mori([200], [100, 100, 100]) == "tied 1 A B C"
+  expect mori([500], [100, 400, 200, 300]) == "tied 1 A B C D"
+  expect mori([100, 100, 100], [200]) == "tied 1 2 3 A"
+  expect mori([100, 100], [100, 200]) == "tied 1 2 A B"
+}
+
+test "a combination has one name, and each payment is within each booking's dates" {
+  room = mori_bookings([300])
+  expect outcome([payment(1, "ﾓﾘ", 100), payment(2, "ﾓﾘﾀ", 200)], room) == "no_booking 2, short 1 A"
+  expect outcome([payment(1, "ﾓﾘ", 100), payment(2, "ﾓﾘ", 200, day: 4)], room)
+    == "no_booking 2, short 1 A"
+
+  rooms = [booking("A", "もり", 150), booking("B", "もり", 150, booked: 11)]
+  expect outcome([payment(1, "ﾓﾘ", 100), payment(2, "ﾓﾘ", 200, day: 12)], rooms)
+    == "unclear 1 2 A B"
+}
+
+test "six pieces are picked out, and more only settle if they're all that's left" {
+  expect mori([31], [1, 2, 4, 8, 16, 99]) == "settled 1 A B C D E, unpaid F"
+  expect mori([63], [1, 2, 4, 8, 16, 32, 99]) == "unclear 1 A B C D E F G"
+  expect mori([63], [1, 2, 4, 8, 16, 32]) == "settled 1 A B C D E F"
+}
+
+fn verdicts(amounts: [Int], deposits: [Int]) -> List<cases.Verdict> {
+  reconcile(mori_payments(amounts), mori_bookings(deposits))
+    .filter(case => not case.payments.is_empty())
+    .map(case => case.verdict)
+}
+
+test "in a pool of over 24, only single matches are sought" {
+  expect verdicts([3], [1, 2] + List.filled(21, 50)) == [:settled]
+  expect verdicts([3], [1, 2] + List.filled(22, 50)) == [:crowded]
+  expect verdicts([2], [1, 2] + List.filled(22, 50)) == [:settled]
+}
+
+test "one payment settles a party of any size" {
+  expect verdicts([4000], List.filled(40, 100)) == [:settled]
+}

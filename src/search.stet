@@ -6,6 +6,13 @@
 import ./cases { Doubt }
 import ./records { Booking, Payment }
 
+// A match has at most this many payments and bookings together.
+const max_pieces = 6
+
+// Matches of over two pieces are only sought in a pool of at most this many. The work grows with
+// the sixth power of a pool's size, and so does the chance that amounts agree by accident.
+const max_pool = 24
+
 // Says which group each payment and each booking is in, as an index of `doubts`.
 pub data Grouping { doubts: List<Doubt?>, of_payments: List<Int>, of_bookings: List<Int> }
 
@@ -82,15 +89,34 @@ fn Contest.offer(edit self, entries: [Entry]) {
   for entry in entries { @wanted.increment(entry) }
 }
 
-fn Search.offer_pairs(self, pool: [Entry], standard: Standard, edit contest: Contest) {
-  split = pool.count(entry => @is_payment(entry))
-  for payment in pool[..split] {
-    for booking in pool[split..] {
-      if @signed_amount(payment) + @signed_amount(booking) == 0
-          and @links(payment, booking, standard) {
-        contest.offer([payment, booking])
-      }
+fn Search.all_linked(self, entries: [Entry], standard: Standard) -> Bool {
+  split = entries.count(entry => @is_payment(entry))
+  entries[..split].all(payment => entries[split..].all(each => @links(payment, each, standard)))
+}
+
+// Visits each way to add `count` entries of `rest` to `chosen` that brings the balance to 0.
+fn Search.each_balanced(
+  self,
+  edit chosen: List<Entry>,
+  balance: Int,
+  rest: [Entry],
+  count: Int,
+  visit: fn([Entry]),
+) {
+  for at, entry in rest {
+    next_balance = balance + @signed_amount(entry)
+
+    // The payments come first, so a balance that has been used up never rises again.
+    is_promising = if count == 1 { next_balance == 0 } else { next_balance > 0 }
+    if not is_promising { continue }
+    chosen.push(entry)
+    if count == 1 {
+      visit(chosen)
+    } else {
+      @each_balanced(edit chosen, next_balance, rest[at + 1..], count - 1, visit)
     }
+
+    _ = chosen.pop()
   }
 }
 
@@ -105,9 +131,15 @@ fn Search.cast_doubt(edit self, entries: [Entry], doubt: Doubt) {
   }
 }
 
-fn Search.play_round(edit self, pool: [Entry], standard: Standard) {
-  var contest = Contest {}
-  @offer_pairs(pool, standard, edit contest)
+fn Search.play_round(edit self, pool: [Entry], pieces: Int, standard: Standard) {
+  if pool.all(entry => @doubts[entry] is not none) { return }
+  if pieces > 2 and pool.size > max_pool { return @cast_doubt(pool, :crowd) }
+
+  var contest = Contest {}, chosen = List<Entry>()
+  @each_balanced(edit chosen, 0, pool, pieces, entries => {
+    if @all_linked(entries, standard) { contest.offer(entries) }
+  })
+
   for hopeful in contest.hopefuls {
     if hopeful.all(entry => contest.wanted.get(entry) == 1 and @doubts[entry] is none) {
       @close_group(hopeful, none)
@@ -120,17 +152,22 @@ fn Search.play_round(edit self, pool: [Entry], standard: Standard) {
 fn Search.group_namesakes(edit self, namesakes: [Entry]) {
   var open = namesakes.list()
 
-  // The name counts for more than the date.
+  // The name counts most, then how simply the amounts add up, and then the date. A round also
+  // finds the ties of the stricter rounds again, which changes nothing.
   for allows_missing_form in [false, true] {
-    for allows_late in [false, true] {
-      standard = Standard { allows_missing_form, allows_late }
-      for pool in @pools(open, standard) { @play_round(pool, standard) }
-      open.retain(entry => @groups[entry] is none)
+    for pieces in 2..=max_pieces {
+      for allows_late in [false, true] {
+        standard = Standard { allows_missing_form, allows_late }
+        for pool in @pools(open, standard) { @play_round(pool, pieces, standard) }
+        open.retain(entry => @groups[entry] is none)
+      }
     }
   }
 
   for pool in @pools(open, lowest_standard) {
-    @close_group(pool, pool.filter_map(entry => @doubts[entry]).first())
+    // A crowd is named first, since a match that only touches one is also marked as a tie.
+    doubts = pool.filter_map(entry => @doubts[entry])
+    @close_group(pool, if doubts.has(:crowd) { :crowd } else { doubts.first() })
   }
 }
 
