@@ -1,0 +1,159 @@
+// Compares the search with a slow model, which weighs every subset against every other.
+import random
+import ./ledger
+import ./samples
+
+table Guest | slip: Str | reading: Str | family: Int | form: Str {
+  person    | "ｻﾄｳ"     | "さとー"     | 1           | ""
+  stock     | "ｶ)ｻﾄｳ"   | "㈱さとう"   | 1           | "stock"
+  limited   | "ｻﾄｳ(ﾕ"   | "㈲サトオ"   | 1           | "limited"
+  voiced    | "ｻﾄﾞｳ"    | "さどう"     | 2           | ""
+}
+
+// Most rows are the same person's, so that they compete.
+type Who = usual | also_usual | other(Guest)
+type Step = Int where 0 <= it <= 2
+type Amount = Int where 1 <= it <= 6
+
+// For a payment, `first` and `second` give its day. For a booking, they give its first and due
+// days.
+type Line { is_payment: Bool, who: Who, amount: Amount, first: Step, second: Step }
+
+fn Line.guest(self) -> Guest {
+  if @who is :other(guest) { guest } else { :person }
+}
+
+fn Line.day(self) -> Int { [10, 12, 6, 10, 15, 20, 10, 25, 26][@first * 3 + @second] }
+fn Line.booked(self) -> Int { [5, 6, 10][@first] }
+fn Line.due(self) -> Int { [15, 10, 20][@second] }
+
+fn model_fits(paid: Line, room: Line) -> Bool {
+  forms = [paid.guest().form, room.guest().form]
+  paid.guest().family == room.guest().family
+    and (forms[0] == forms[1] or forms.any(form => form.is_empty()))
+    and room.booked() <= paid.day() <= 25
+}
+
+fn balance(lines: [Line], members: [Int]) -> Int {
+  members.sum(at => if lines[at].is_payment { lines[at].amount } else { -lines[at].amount })
+}
+
+fn pairs(lines: [Line], members: [Int]) -> List<(Line, Line)> {
+  var all = List<(Line, Line)>()
+  for a in members {
+    for b in members {
+      if lines[a].is_payment and not lines[b].is_payment { all.push((lines[a], lines[b])) }
+    }
+  }
+
+  all
+}
+
+// The lighter a match is, the better.
+type Match { members: List<Int>, weight: (Bool, Int, Bool) }
+
+fn all_matches(lines: [Line]) -> List<Match> {
+  var found = List<Match>()
+  for mask in 1..(1 << lines.size) {
+    members = List.filled_by(lines.size, at => at).filter(at => ((mask >> at) & 1) == 1)
+    if members.size > 6 or balance(lines, members) != 0 { continue }
+    links = pairs(lines, members)
+    if not links.all(((paid, room)) => model_fits(paid, room)) { continue }
+    lacks_form = links.any(((paid, room)) => paid.guest().form != room.guest().form)
+    is_late = links.any(((paid, room)) => paid.day() > room.due())
+    found.push(Match { members, weight: (lacks_form, members.size, is_late) })
+  }
+
+  found.sorted_by(each => each.weight)
+}
+
+fn Match.overlaps(self, other: Match) -> Bool { @members.any(at => other.members.has(at)) }
+
+fn Match.is_unrivaled(self, live: [Match]) -> Bool {
+  live.all(other => other == self or other.weight > @weight or not @overlaps(other))
+}
+
+fn leftover_verdict(lines: [Line], members: [Int], is_tied: Bool) -> Str {
+  rooms = members.count(at => not lines[at].is_payment)
+  fits = pairs(lines, members).all(((paid, room)) => model_fits(paid, room))
+  excess = balance(lines, members)
+  if rooms == 0 { return "no_booking" }
+  if rooms == members.size { return "unpaid" }
+  if is_tied { return "tied" }
+  if excess > 0 { return "overpaid" }
+  if fits and excess == 0 { return "settled" }
+  if fits and rooms == 1 { "short" } else { "unclear" }
+}
+
+fn model(lines: [Line]) -> List<Text> {
+  var live = all_matches(lines), left = List.filled_by(lines.size, at => at), outcome = List<Text>()
+  while live.find_where(each => each.is_unrivaled(live)) is some(best) {
+    winner = copy live[best]
+    outcome.push("settled {winner.members}")
+    live.retain(each => not each.overlaps(winner))
+    left.retain(at => not winner.members.has(at))
+  }
+
+  while left.pop() is some(first) {
+    var members: List<Int> = [first]
+    while left.find_where(at => members.any(each => {
+      pairs(lines, [at, each]).any(((paid, room)) => model_fits(paid, room))
+    })) is some(next) {
+      members.push(left.remove(next))
+    }
+
+    is_tied = live.any(each => members.has(each.members[0]))
+    outcome.push("{leftover_verdict(lines, members, is_tied)} {members.sorted()}")
+  }
+
+  outcome.sorted()
+}
+
+fn actual(lines: [Line], is_reversed: Bool) -> List<Text> {
+  var payments = List<Payment>(), bookings = List<Booking>()
+  for at, line in lines {
+    guest = line.guest()
+    if line.is_payment {
+      payments.push(samples.payment(at, guest.slip, line.amount, line.day()))
+    } else {
+      bookings.push(samples.booking("{at}", guest.reading, line.amount, line.booked(), line.due()))
+    }
+  }
+
+  if is_reversed {
+    payments.reverse()
+    bookings.reverse()
+  }
+
+  ledger.reconcile(payments, bookings)
+    .map(case => {
+      rooms = case.bookings.map(booking => booking.id.to_int() else panic("ids are numbers here"))
+      "{case.verdict.name} {(case.payments.map(payment => payment.row) + rooms).sorted()}"
+    })
+    .sorted()
+}
+
+fn expect_agreement(lines: [Line]) {
+  expected = model(lines)
+  expect actual(lines, is_reversed: false) == expected
+  expect actual(lines, is_reversed: true) == expected
+}
+
+type Lines = List<Line> where it.size <= 9
+
+test "the cases are the model's, in either order of the rows" (lines: Lines) {
+  expect_agreement(lines)
+}
+
+test "they're the model's when many rows compete" {
+  var rng = random.new(1)
+  for _ in 0..1500 {
+    expect_agreement(List.filled_by(4 + rng.below(6), _ => Line {
+      is_payment: rng.below(2) == 0,
+      who: if rng.below(3) > 0 { :usual } else { :other(Guest.all[rng.below(4)]) },
+      amount: 1 + rng.below(6),
+      first: rng.below(3),
+      second: rng.below(3),
+    }))
+  }
+}
