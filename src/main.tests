@@ -98,3 +98,24 @@ test "a payer's name can't add a line to the report, or control the terminal" wi
     expect run_command("b p").stdout.contains("ｱ\u{fffd}== Settled ==\u{fffd}[2J\n")
   })
 }
+
+test "a payment with no booking is shown with its first three leads" with scenarios {
+  with_payments("date,payer,amount\n2027-01-05,ｵｵﾉ ｹﾞﾝ,10000\n2027-01-05,ｽｽﾞｷ,20000\n", () => {
+    expected = """
+      == For the front desk ==
+      No booking found for ¥10,000
+        payment row 2  paid 2027-01-05  ¥10,000  ｵｵﾉ ｹﾞﾝ
+        check B3  ¥20,000  おおの けん (differs in voicing marks, so may be someone else)
+        check B4  ¥10,000  すずき あい (same amount, but another name)
+        check B5  ¥10,000  スズキ アイ (same amount, but another name)
+      No booking found for ¥20,000
+        payment row 3  paid 2027-01-05  ¥20,000  ｽｽﾞｷ
+        check B4  ¥10,000  すずき あい (one name is part of the other)
+        check B5  ¥10,000  スズキ アイ (one name is part of the other)
+        check B2  ¥20,000  さとう ゆうこ (same amount, but another name)
+        and 1 more
+
+      """
+    expect run_command("b p").stdout.starts_with(expected)
+  })
+}

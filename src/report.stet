@@ -1,6 +1,11 @@
 // Writes the cases out for the inn's staff.
 import unicode
 import ./cases { Case, Verdict }
+import ./leads
+import ./records { Payment }
+
+// Many bookings have the same deposit, so a payment can have hundreds of leads.
+const max_leads_shown = 3
 
 table Section | title: Str {
   settled     | "Settled"
@@ -55,6 +60,18 @@ fn describe(case: Case) -> Text {
   "{headline(case)}\n{indented(unicode.format_table(rows, [:left, :left, :right]))}"
 }
 
+fn describe_leads(payment: Payment, all: [Case]) -> Text {
+  found = leads.find(payment, all)
+  rows: List<List<Text>> = found.first_items(max_leads_shown).map(lead => {
+    booking = lead.booking
+    ["check {booking.id}", yen(booking.deposit), "{booking.reading} ({lead.clue.description})"]
+  })
+
+  var text = unicode.format_table(rows, [:left, :right])
+  if found.size > rows.size { text.add("and {found.size - rows.size} more\n") }
+  indented(text)
+}
+
 fn totals(all: [Case]) -> Text {
   rows: List<List<Text>> = [
     ["Received", yen(all.sum(case => case.received()))],
@@ -79,7 +96,11 @@ pub fn write(all: [Case]) -> Text {
     listed = all.filter(case => section_of(case.verdict) == section).sorted_by(position)
     if listed.is_empty() { continue }
     text.add("== {section.title} ==\n")
-    for case in listed { text.add(describe(case)) }
+    for case in listed {
+      text.add(describe(case))
+      if case.verdict is :no_booking { text.add(describe_leads(case.payments[0], all)) }
+    }
+
     text.add("\n")
   }
 

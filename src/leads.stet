@@ -1,0 +1,69 @@
+// Suggests bookings for a payment that matched none. A lead is advice, and never moves money.
+import ./cases { Case }
+import ./kana
+import ./records { Booking, Payment }
+
+// The strongest come first.
+pub table Clue  | description: Str {
+  outside_dates | "same name, but paid before the booking or after check-in"
+  paid_already  | "same name, but already paid in full"
+  other_form    | "same name, but another kind of company"
+  voicing       | "differs in voicing marks, so may be someone else"
+  part_of_name  | "one name is part of the other"
+  amount_only   | "same amount, but another name"
+}
+
+pub data Lead { clue: Clue, booking: read Booking }
+
+// One or two letters are part of too many names to mean anything.
+const min_shared_letters = 3
+
+fn unvoiced(sounds: [Char]) -> List<Char> { sounds.filter(c => not kana.is_voicing_mark(c)) }
+
+// A bank cuts a long name short, and a guest may add a booking's number or give only a surname.
+fn is_part(part: [Char], whole: [Char]) -> Bool {
+  for at in 0..=whole.size - part.size {
+    if whole[at..].starts_with(part) { return unvoiced(part).size >= min_shared_letters }
+  }
+
+  false
+}
+
+fn clue(payment: Payment, booking: Booking, case: Case) -> Clue? {
+  is_settled = case.verdict is :settled
+  if not booking.is_open_on(payment.date) {
+    return if not is_settled and payment.name.matches(booking.name) { :outside_dates } else { none }
+  }
+
+  if payment.name.matches(booking.name) { return :paid_already }
+  if is_settled { return none }
+
+  payer = payment.name.sounds
+  guest = booking.name.sounds
+  if not payment.name.is_blank() {
+    if payer == guest { return :other_form }
+    if unvoiced(payer) == unvoiced(guest) { return :voicing }
+    if is_part(payer, guest) or is_part(guest, payer) { return :part_of_name }
+  }
+
+  // A case that's short has just one booking, and any other that's unsettled has applied nothing.
+  if payment.amount == booking.deposit - case.applied() { :amount_only } else { none }
+}
+
+// Returns the likeliest first. Among like clues, that's the name that starts most like the
+// payer's, since a relative often pays.
+pub fn find(payment: Payment, all: [Case]) -> List<Lead> {
+  var leads = List<Lead>()
+  for case in all {
+    for booking in case.bookings {
+      if clue(payment, booking, case) is some(found) { leads.push(Lead { clue: found, booking }) }
+    }
+  }
+
+  leads.sort_by(lead => {
+    shared = payment.name.sounds.common_prefix(lead.booking.name.sounds)
+    (Int(lead.clue), -shared.size, lead.booking.due_on)
+  })
+
+  leads
+}

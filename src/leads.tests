@@ -1,0 +1,49 @@
+import ./ledger
+import ./samples { booking, payment }
+
+// Returns the leads of the last payment.
+fn leads_of(payments: [Payment], bookings: [Booking]) -> Text {
+  find(payments[payments.size - 1], ledger.reconcile(payments, bookings))
+    .map(lead => "{lead.booking.id} {lead.clue.name}")
+    .join(", ")
+}
+
+test "each kind of near miss is a lead" {
+  (payer, day, expected) = each(
+    ("ｶ)ﾔﾏｻﾞｷ ｱｲ", 4, "A outside_dates"),
+    ("ｶ)ﾔﾏｻﾞｷ ｱｲ", 26, "A outside_dates"),
+    ("ﾕ)ﾔﾏｻﾞｷ ｱｲ", 10, "A other_form"),
+    ("ﾔﾏｻｷ ｱｲ", 10, "A voicing"),
+    ("ﾔﾏｻﾞ", 10, "A part_of_name"),
+    ("1234 ﾔﾏｻﾞｷ ｱｲ", 10, "A part_of_name"),
+    ("ｻﾞｷ", 10, ""),
+    ("ﾔﾏｻｷ ｱｲ", 26, ""),
+  )
+  expect leads_of([payment(1, payer, 70, day)], [booking("A", "㈱やまざき あい", 100)]) == expected
+}
+
+test "a settled booking is a lead only for its own guest" {
+  paid = payment(1, "ﾓﾘ", 100)
+  room = [booking("A", "もり", 100)]
+  expect leads_of([paid, payment(2, "ﾓﾘ", 100, day: 20)], room) == "A paid_already"
+  expect leads_of([paid, payment(2, "ﾊﾗ", 100)], room) == ""
+}
+
+test "the rest of a shortfall is a lead" {
+  expect leads_of([payment(1, "ﾓﾘ", 70), payment(2, "ﾊﾗ", 30)], [booking("A", "もり", 100)])
+    == "A amount_only"
+}
+
+test "a blank name is like no other" {
+  expect leads_of([payment(1, "", 70)], [booking("A", "", 100), booking("B", "", 70)])
+    == "B amount_only"
+}
+
+test "a like name comes first, and then a relative" {
+  rooms = [
+    booking("A", "もり", 100),
+    booking("B", "はらだ けん", 100),
+    booking("C", "はらた あい", 9),
+  ]
+  expect leads_of([payment(1, "ﾊﾗﾀﾞ ｱｲ", 100)], rooms) == "C voicing, B amount_only, A amount_only"
+}
