@@ -2,10 +2,23 @@
 import csv
 import time { Date }
 import ./names
+import ./python_text { PythonText }
 import ./records { Booking, Payment, Yen }
 
 // Rows are numbered as a spreadsheet shows them, so the header is row 1.
 pub data BadRow { row: Int, problem: Text }
+
+// A few names in Shift_JIS, such as ﾐｷ ﾏｲ, are also valid UTF-8 for other alphabets. Pairs of
+// bytes that start below 0xc4 are likelier to be UTF-8, as in José.
+fn looks_like_narrow_kana(bytes: [u8]) -> Bool {
+  bytes.all(byte => byte < 0x80 or 0xa1 <= byte <= 0xdf) and bytes.any(byte => byte >= 0xc4)
+}
+
+// Japanese banks and spreadsheets mostly write Shift_JIS, and other programs write UTF-8.
+pub fn decode(bytes: [u8]) -> Text? {
+  if not looks_like_narrow_kana(bytes) and bytes.utf8() is some(text) { return text }
+  PythonText.decode_shift_jis(bytes)
+}
 
 type Row { number: Int, cells: Map<Text, Text> }
 

@@ -18,7 +18,8 @@ Options is cli.Cli { bookings as "BOOKINGS", payments as "PAYMENTS" }
 type Failure = bad_input(Text) | read_failed(Text) | write_failed(Text)
 
 fn load<T: Owned>(file: cli.File, parse: fn(Str) -> T fails input.BadRow | csv.ParseError) -> T {
-  text = io.read_text(file.path()) catch e { fail Failure.read_failed("{e}") }
+  bytes = io.read(file.path()) catch e { fail Failure.read_failed("{e}") }
+  text = input.decode(bytes) else fail Failure.bad_input("{file}: it isn't UTF-8 or Shift_JIS")
   parse(text) catch e {
     fail match e {
       input.BadRow(bad) => Failure.bad_input("{file}: row {bad.row}: {bad.problem}")

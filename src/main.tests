@@ -119,3 +119,17 @@ test "a payment with no booking is shown with its first three leads" with scenar
     expect run_command("b p").stdout.starts_with(expected)
   })
 }
+
+test "a bank's file in Shift_JIS settles a booking in UTF-8" with scenarios {
+  mori_jun: List<u8> = [0xd3, 0xd8, 0x20, 0xbc, 0xde, 0xd5, 0xdd]
+  with_payments(concat(["date,payer,amount\r\n2027/1/5,", mori_jun, ",8000\r\n"]), () => {
+    expect run_command("b p").stdout.starts_with("== Settled ==\nPaid in full: ¥8,000\n")
+  })
+}
+
+test "a file in neither encoding is refused" with scenarios {
+  with_payments([0x82], () => {
+    expect run_command("b p")
+      == CommandResult { exit_code: 1, stderr: "match-deposits: p: it isn't UTF-8 or Shift_JIS\n" }
+  })
+}

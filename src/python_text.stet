@@ -5,4 +5,7 @@ pub port PythonText {
   // ordinary ones, and makes each voicing mark a character of its own, after its letter.
   normalize(texts: [Text]) readonly -> List<Text>
     guarded claim result.size == texts.size
+
+  // Decodes Windows' kind of Shift_JIS, or returns none if the bytes aren't that.
+  decode_shift_jis(bytes: [u8]) readonly -> Text?
 }
