@@ -66,7 +66,15 @@ fn judge(payments: [Payment], bookings: [Booking], doubt: Doubt?) -> Verdict {
 
 pub fn Case.new(take payments: List<Payment>, take bookings: List<Booking>, doubt: Doubt?) -> Case {
   claim result.payments == old payments and result.bookings == old bookings
-  claim if doubt == :tie { not result.verdict.applies_money }
+  claim if doubt == :tie { result.verdict is not :settled | :short }
+
+  // A guest who paid the right amount isn't turned away without a reason.
+  claim if doubt is none
+      and result.payments.size > 0
+      and all_fit(result.payments, result.bookings) {
+    (result.verdict is :settled)
+      == (result.payments.sum(each => each.amount) == result.bookings.sum(each => each.deposit))
+  }
 
   verdict = judge(payments, bookings, doubt)
   Case { verdict, payments, bookings }
@@ -76,9 +84,16 @@ pub fn Case.received(self) -> Int { @payments.sum(payment => payment.amount) }
 pub fn Case.due(self) -> Int { @bookings.sum(booking => booking.deposit) }
 
 pub fn Case.applied(self) -> Int {
+  claim result == if @verdict is :settled | :short { @received() } else { 0 }
+
+  // No booking takes more of a guest's money than it asked for.
+  claim result <= @bookings.sum(booking => booking.deposit)
+
   if @verdict.applies_money { @received() } else { 0 }
 }
 
 pub fn Case.unmatched(self) -> Int {
+  claim @applied() + result == @payments.sum(payment => payment.amount)
+
   if @verdict.applies_money { 0 } else { @received() }
 }

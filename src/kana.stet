@@ -43,7 +43,14 @@ fn slip_letter(c: Char) -> Char {
 pub fn plain_letters(normalized: [Char]) -> List<Char> {
   claim voicing_marks(result) == voicing_marks(normalized)
 
-  normalized.filter(c => not is_filler(c)).map(c => slip_letter(katakana(c)))
+  var letters = List<Char>()
+  for at, c in normalized {
+    invariant voicing_marks(letters) == voicing_marks(normalized[..at])
+
+    if not is_filler(c) { letters.push(slip_letter(katakana(c))) }
+  }
+
+  letters
 }
 
 fn vowel_of(letter: Char) -> Char? {
@@ -77,6 +84,9 @@ pub fn sounds(letters: [Char]) -> List<Char> {
 
   var spelled = List<Char>(), previous: Char? = none
   for at, letter in letters {
+    invariant voicing_marks(spelled) == voicing_marks(letters[..at])
+    invariant if previous is some(before) { not is_voicing_mark(before) }
+
     is_voiced = letters.get(at + 1) is some(next) and is_voicing_mark(next)
     if is_voicing_mark(letter) {
       spelled.push(letter)

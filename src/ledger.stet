@@ -5,7 +5,7 @@ import ./search
 
 type Folder { payments: List<Payment> = [], bookings: List<Booking> = [] }
 
-pub fn reconcile(payments: [Payment], bookings: [Booking]) -> List<Case> {
+fn make_cases(payments: [Payment], bookings: [Booking], grouping: search.Grouping) -> List<Case> {
   claim result.sum(case => case.payments.sum(payment => payment.amount))
     == payments.sum(payment => payment.amount)
   claim every payment: Payment {
@@ -18,15 +18,30 @@ pub fn reconcile(payments: [Payment], bookings: [Booking]) -> List<Case> {
       == bookings.count(each => each == booking)
   }
 
-  grouping = search.group(payments, bookings)
   var folders = List.filled(grouping.doubts.size, Folder {})
   for at, payment in payments { folders[grouping.of_payments[at]].payments.push(payment) }
   for at, booking in bookings { folders[grouping.of_bookings[at]].bookings.push(booking) }
 
   var all = List<Case>()
   for at, folder in folders {
+    invariant all.sum(case => case.payments.sum(payment => payment.amount))
+      == folders[..at].sum(done => done.payments.sum(payment => payment.amount))
+    invariant every payment: Payment {
+      all.sum(case => case.payments.count(each => each == payment))
+        == folders[..at].sum(done => done.payments.count(each => each == payment))
+    }
+
+    invariant every booking: Booking {
+      all.sum(case => case.bookings.count(each => each == booking))
+        == folders[..at].sum(done => done.bookings.count(each => each == booking))
+    }
+
     all.push(Case(folder.payments, folder.bookings, grouping.doubts[at]))
   }
 
   all
+}
+
+pub fn reconcile(payments: [Payment], bookings: [Booking]) -> List<Case> {
+  make_cases(payments, bookings, search.group(payments, bookings))
 }
