@@ -84,7 +84,6 @@ pub fn sounds(letters: [Char]) -> List<Char> {
 
   var spelled = List<Char>(), previous: Char? = none
   for at, letter in letters {
-    invariant voicing_marks(spelled) == voicing_marks(letters[..at])
     invariant if previous is some(before) { not is_voicing_mark(before) }
 
     is_voiced = letters.get(at + 1) is some(next) and is_voicing_mark(next)

@@ -19,8 +19,20 @@ fn make_cases(payments: [Payment], bookings: [Booking], grouping: search.Groupin
   }
 
   var folders = List.filled(grouping.doubts.size, Folder {})
-  for at, payment in payments { folders[grouping.of_payments[at]].payments.push(payment) }
-  for at, booking in bookings { folders[grouping.of_bookings[at]].bookings.push(booking) }
+  for at, payment in payments {
+    invariant every folder in folders { folder.bookings.is_empty() }
+
+    folders[grouping.of_payments[at]].payments.push(payment)
+  }
+
+  for at, next in bookings {
+    invariant every booking: Booking {
+      folders.sum(folder => folder.bookings.count(each => each == booking))
+        == bookings[..at].count(each => each == booking)
+    }
+
+    folders[grouping.of_bookings[at]].bookings.push(next)
+  }
 
   var all = List<Case>()
   for at, folder in folders {
