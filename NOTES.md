@@ -19,3 +19,20 @@ SPEC.md is a brief, so these were decided without the owner.
 4. Voicing marks are never discarded: Yamasaki doesn't pay for Yamazaki.
 5. When two matches are equally good, the staff choose, and the order of the rows never does.
 6. No payment goes to a booking that wasn't made yet, or whose guest had already arrived.
+
+## Other rules
+- A payment is never divided between cases. It's applied whole, or is unmatched whole.
+- One bad row refuses the run. So does an amount of 0, a repeated booking id, or a `due_on` that isn't
+  from `booked_on` to `check_in`. Rows with only empty cells are skipped.
+- Two payment rows that are alike are two payments. Rows are numbered as in a spreadsheet.
+- Spaces, most punctuation, and the case and accents of Latin letters don't count in a name.
+- ヰ, ヱ and ヲ count as イ, エ and オ, and ゝ as the letter that it repeats. ヅ isn't ズ, nor ヂ ジ.
+- A name with no letters matches nothing. A reading in kanji is accepted, but no slip will match it.
+- A name that the bank cut short, or that has a number or a branch added, is only suggested.
+- In a match, every payment has to fit every booking's name and dates.
+- If over 24 payments and bookings under one name still could go together after the single matches,
+  no combinations are tried, and the front desk gets them. They do settle if they're one payment for
+  all of the bookings, or the reverse.
+- A case for the front desk includes every open booking and payment that its own could go with.
+- A payment with no booking shows at most three bookings to check, and counts the rest.
+- In each section, the soonest check-in comes first, and payments with no booking come last.
