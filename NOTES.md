@@ -25,6 +25,8 @@ SPEC.md is a brief, so these were decided without the owner.
 - One bad row refuses the run. So does an amount of 0, a repeated booking id, or a `due_on` that isn't
   from `booked_on` to `check_in`. Rows with only empty cells are skipped.
 - Two payment rows that are alike are two payments. Rows are numbered as in a spreadsheet.
+- A file whose bytes could be either UTF-8 or half-width katakana in Shift_JIS is read as katakana,
+  unless UTF-8 gives a Latin word with an accent, such as Yūko.
 - Spaces, most punctuation, and the case and accents of Latin letters don't count in a name.
 - ヰ, ヱ and ヲ count as イ, エ and オ, and ゝ as the letter that it repeats. ヅ isn't ズ, nor ヂ ジ.
 - A name with no letters matches nothing. A reading in kanji is accepted, but no slip will match it.

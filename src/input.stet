@@ -8,10 +8,22 @@ import ./records { Booking, Payment, Yen }
 // Rows are numbered as a spreadsheet shows them, so the header is row 1.
 pub data BadRow { row: Int, problem: Text }
 
-// A few names in Shift_JIS, such as ﾐｷ ﾏｲ, are also valid UTF-8 for other alphabets. Pairs of
-// bytes that start below 0xc4 are likelier to be UTF-8, as in José.
+// Whether the UTF-8 of an accented letter stands beside a plain letter, as in José or Yūko.
+fn has_accented_word(bytes: [u8]) -> Bool {
+  for at, byte in bytes {
+    if byte is not 0xc3..=0xc7 { continue }
+    if bytes.get(at - 1) is some(before) and before.is_letter() { return true }
+    if bytes.get(at + 2) is some(after) and after.is_letter() { return true }
+  }
+
+  false
+}
+
+// A few names in Shift_JIS, such as ﾐｷ ﾏｲ and ﾃｲ, are also valid UTF-8 for other letters.
 fn looks_like_narrow_kana(bytes: [u8]) -> Bool {
-  bytes.all(byte => byte < 0x80 or 0xa1 <= byte <= 0xdf) and bytes.any(byte => byte >= 0xc4)
+  not bytes.is_ascii()
+    and bytes.all(byte => byte < 0x80 or 0xa1 <= byte <= 0xdf)
+    and not has_accented_word(bytes)
 }
 
 // Japanese banks and spreadsheets mostly write Shift_JIS, and other programs write UTF-8.
