@@ -33,9 +33,28 @@ pub type Case {
     }
   }
 
+  // What the staff are told of the other cases is true too.
+  claim (@verdict is :unpaid) == @payments.is_empty()
+  claim if not @payments.is_empty() { (@verdict is :no_booking) == @bookings.is_empty() }
+  claim if @verdict is :overpaid {
+    @payments.sum(payment => payment.amount) > @bookings.sum(booking => booking.deposit)
+  }
+
+// A tie takes no money. A crowd only does if it's paid exactly, and has just one payment or just
+// one booking, so that no other match could be hiding in it.
+pub spec fn Case.heeds(self, doubt: Doubt?) -> Bool {
+  match doubt {
+    none => @verdict is not :tied | :crowded
+    some(:tie) => @verdict is not :settled | :short
+    some(:crowd) => @verdict is not :settled | :short
+      or (@verdict is :settled and (@payments.size == 1 or @bookings.size == 1))
+  }
+}
+
 spec fn may_pay(payment: Payment, booking: Booking) -> Bool {
   payment.name.sounds == booking.name.sounds
     and not payment.name.sounds.is_empty()
+    and not payment.name.is_blank()
     and (payment.name.form is none
       or booking.name.form is none
       or payment.name.form == booking.name.form)
@@ -44,6 +63,10 @@ spec fn may_pay(payment: Payment, booking: Booking) -> Bool {
 }
 
 fn all_fit(payments: [Payment], bookings: [Booking]) -> Bool {
+  claim result == every payment in payments {
+    every booking in bookings { may_pay(payment, booking) }
+  }
+
   payments.all(payment => bookings.all(booking => payment.fits(booking)))
 }
 
@@ -66,7 +89,7 @@ fn judge(payments: [Payment], bookings: [Booking], doubt: Doubt?) -> Verdict {
 
 pub fn Case.new(take payments: List<Payment>, take bookings: List<Booking>, doubt: Doubt?) -> Case {
   claim result.payments == old payments and result.bookings == old bookings
-  claim if doubt == :tie { result.verdict is not :settled | :short }
+  claim result.heeds(doubt)
 
   // A guest who paid the right amount isn't turned away without a reason.
   claim if doubt is none
@@ -74,6 +97,15 @@ pub fn Case.new(take payments: List<Payment>, take bookings: List<Booking>, doub
       and all_fit(result.payments, result.bookings) {
     (result.verdict is :settled)
       == (result.payments.sum(each => each.amount) == result.bookings.sum(each => each.deposit))
+  }
+
+  // Nor is one who paid too little for their only booking.
+  claim if doubt is none
+      and result.payments.size > 0
+      and result.bookings.size == 1
+      and all_fit(result.payments, result.bookings) {
+    (result.verdict is :short)
+      == (result.payments.sum(each => each.amount) < result.bookings[0].deposit)
   }
 
   verdict = judge(payments, bookings, doubt)
@@ -84,7 +116,7 @@ pub fn Case.received(self) -> Int { @payments.sum(payment => payment.amount) }
 pub fn Case.due(self) -> Int { @bookings.sum(booking => booking.deposit) }
 
 pub fn Case.applied(self) -> Int {
-  claim result == if @verdict is :settled | :short { @received() } else { 0 }
+  claim result == if @verdict is :settled | :short { @payments.sum(each => each.amount) } else { 0 }
 
   // No booking takes more of a guest's money than it asked for.
   claim result <= @bookings.sum(booking => booking.deposit)

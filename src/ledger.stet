@@ -1,9 +1,13 @@
 // Puts every payment and every booking into one case, whatever the search proposes.
-import ./cases { Case }
+import ./cases { Case, Doubt }
 import ./records { Booking, Payment }
 import ./search
 
 type Folder { payments: List<Payment> = [], bookings: List<Booking> = [] }
+
+spec fn heeds(all: [Case], doubts: [Doubt?]) -> Bool {
+  all.size == doubts.size and every at, case in all { case.heeds(doubts[at]) }
+}
 
 fn make_cases(payments: [Payment], bookings: [Booking], grouping: search.Grouping) -> List<Case> {
   claim result.sum(case => case.payments.sum(payment => payment.amount))
@@ -17,6 +21,8 @@ fn make_cases(payments: [Payment], bookings: [Booking], grouping: search.Groupin
     result.sum(case => case.bookings.count(each => each == booking))
       == bookings.count(each => each == booking)
   }
+
+  claim heeds(result, grouping.doubts)
 
   var folders = List.filled(grouping.doubts.size, Folder {})
   for at, payment in payments {
@@ -48,6 +54,8 @@ fn make_cases(payments: [Payment], bookings: [Booking], grouping: search.Groupin
         == folders[..at].sum(done => done.bookings.count(each => each == booking))
     }
 
+    invariant heeds(all, grouping.doubts[..at])
+
     all.push(Case(folder.payments, folder.bookings, grouping.doubts[at]))
   }
 
@@ -55,5 +63,21 @@ fn make_cases(payments: [Payment], bookings: [Booking], grouping: search.Groupin
 }
 
 pub fn reconcile(payments: [Payment], bookings: [Booking]) -> List<Case> {
+  // No yen, payment or booking is lost, repeated or made up.
+  claim result.sum(case => case.payments.sum(payment => payment.amount))
+    == payments.sum(payment => payment.amount)
+  claim every payment: Payment {
+    result.sum(case => case.payments.count(each => each == payment))
+      == payments.count(each => each == payment)
+  }
+
+  claim every booking: Booking {
+    result.sum(case => case.bookings.count(each => each == booking))
+      == bookings.count(each => each == booking)
+  }
+
+  // The search's doubts are heeded.
+  claim heeds(result, search.group(payments, bookings).doubts)
+
   make_cases(payments, bookings, search.group(payments, bookings))
 }
