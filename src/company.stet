@@ -43,8 +43,14 @@ fn list_spellings() -> List<Spelling> {
 // The longest come first, since 一般社団法人 has 社団法人 inside it.
 const spellings: List<Spelling> = list_spellings()
 
+spec fn Spelling.stands_at(self, name: [Char], at: Int) -> Bool {
+  0 <= at <= name.size - @letters.size and name[at..at + @letters.size] == @letters
+}
+
 // Returns where this spelling starts in a name.
 fn Spelling.find_in(self, name: [Char]) -> Int? {
+  claim if result is some(at) { @stands_at(name, at) }
+
   match @place {
     :start => if name.starts_with(@letters) { return 0 }
     :end => if name.ends_with(@letters) { return name.size - @letters.size }
@@ -56,9 +62,21 @@ fn Spelling.find_in(self, name: [Char]) -> Int? {
   none
 }
 
+// Whether `rest` is a name with one spelling of this form cut out, and nothing else changed.
+pub spec fn is_cut_from(rest: [Char], name: [Char], form: Form) -> Bool {
+  any spelling in spellings {
+    any at in 0..=name.size {
+      spelling.form == form
+        and spelling.stands_at(name, at)
+        and rest == name[..at] + name[at + spelling.letters.size..]
+    }
+  }
+}
+
 // Splits a name, in plain letters, into its legal form and the rest.
 pub fn split_form(name: [Char]) -> (Form?, List<Char>) {
   claim if result.0 is none { result.1 == name }
+  claim if result.0 is some(form) { is_cut_from(result.1, name, form) }
 
   for spelling in spellings {
     at = spelling.find_in(name) else continue

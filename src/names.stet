@@ -11,6 +11,14 @@ pub fn Name.from_normalized(text: [Char]) -> Name {
     kana.voicing_marks(result.sounds) == kana.voicing_marks(text)
   }
 
+  // A company loses only the marks of its form, such as the one in カブシキガイシャ.
+  claim if result.form is some(form) {
+    any own_name: [Char] {
+      company.is_cut_from(own_name, kana.plain_letters(text), form)
+        and kana.voicing_marks(result.sounds) == kana.voicing_marks(own_name)
+    }
+  }
+
   // The form goes first, or its letters could run into a long vowel with the name's.
   (form, letters) = company.split_form(kana.plain_letters(text))
   Name { sounds: kana.sounds(letters), form }
@@ -18,6 +26,9 @@ pub fn Name.from_normalized(text: [Char]) -> Name {
 
 pub fn read_all(texts: [Text]) -> List<Name> {
   claim result.size == texts.size
+  claim any PythonText.normalize(sent) returned normalized {
+    sent == texts and result == normalized.map(text => Name.from_normalized(text.char_list()))
+  }
 
   PythonText.normalize(texts).map(text => Name.from_normalized(text.char_list()))
 }

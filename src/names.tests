@@ -46,6 +46,41 @@ test "a form doesn't lengthen the name's vowel" {
 
 test "a company's own name keeps its voicing marks" {
   expect not name("ｶ)ﾔﾏｻｷ").matches(name("かぶしきがいしゃやまざき"))
+  expect not name("ｶ)ﾊﾟﾝﾔ").matches(name(each("㈱はんや", "㈱ばんや", "はんや")))
+}
+
+// Every way to write a company's name, given its own name in two parts.
+fn with_form(form: company.Form, head: Str, tail: Str) -> List<Text> {
+  var written = List<Text>()
+  for word in form.words.words() {
+    written.append(["{word}{head}{tail}", "{head} {word} {tail}", "{head}{tail}{word}"])
+  }
+
+  for short in form.abbreviations.words() {
+    written.append(["{short}){head}{tail}", "{head}({short}){tail}", "{head}{tail}({short}"])
+  }
+
+  written
+}
+
+test "cutting out any spelling of any form leaves each mark on its letter" {
+  form = each(company.Form.all)
+  (head, tail) = each(("ﾊﾟﾝﾀﾞ", "ｶﾞｽﾎﾟ"), ("ばんぷ", "ぴざ"), ("ハンタ", "カスホ"))
+  expected = Name { ..name("{head}{tail}"), form }
+  for read in read_all(with_form(form, head, tail)) { expect read == expected }
+}
+
+// The 27 names of three letters that differ only in their voicing, always in the same order.
+fn voicings(letters: [Str], form: Str) -> List<Name> {
+  read_all(List.filled_by(27, n => "{form}{letters[n / 9]}{letters[n / 3 % 3]}{letters[n % 3]}"))
+}
+
+test "names match only if the same letters have the same marks" {
+  slips = voicings(["ﾊ", "ﾊﾞ", "ﾊﾟ"], each("", "ｶ)"))
+  readings = voicings(["は", "ば", "ぱ"], each("", "㈱", "かぶしきがいしゃ"))
+  for slip_at, slip in slips {
+    for reading_at, reading in readings { expect slip.matches(reading) == (slip_at == reading_at) }
+  }
 }
 
 test "a blank name matches nothing, not even itself" {
