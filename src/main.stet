@@ -29,6 +29,15 @@ fn load<T: Owned>(file: cli.File, parse: fn(Str) -> T fails input.BadRow | csv.P
 }
 
 fn run(options: Options) {
+  // What's printed is the report on all that was read, and nothing else.
+  claim if succeeds {
+    any input.read_bookings(_) returned all_bookings {
+      any input.read_payments(_) returned all_payments {
+        io.printed() == report.write(ledger.reconcile(all_payments, all_bookings)).bytes
+      }
+    }
+  }
+
   bookings = load(options.bookings, text => input.read_bookings(text))
   payments = load(options.payments, text => input.read_payments(text))
   io.write_stdout(report.write(ledger.reconcile(payments, bookings))) catch e {

@@ -2,7 +2,7 @@
 import unicode
 import ./cases { Case, Verdict }
 import ./leads
-import ./records { Payment }
+import ./records { Booking, Payment }
 
 // Many bookings have the same deposit, so a payment can have hundreds of leads.
 const max_leads_shown = 3
@@ -19,6 +19,21 @@ table section_of(verdict: Verdict) -> Section {
   :short   => :shortfalls
   :tied or :crowded or :overpaid or :unclear or :no_booking => :front_desk
   :unpaid  => :unpaid
+}
+
+// The title that the staff have to find a case under.
+spec fn title_for(case: Case) -> Str {
+  if case.verdict is :settled { return "Settled" }
+  if case.verdict is :short { return "Shortfalls" }
+  if case.payments.is_empty() { "No payment found" } else { "For the front desk" }
+}
+
+pub proof fn each_case_has_one_section(case: Case) {
+  claim Section.all.count(section => section.title == title_for(case)) == 1
+}
+
+spec fn shows_yen(text: Str, amount: Int) -> Bool {
+  text.bytes == "¥".bytes + decimal_with_commas(amount)
 }
 
 fn yen(amount: Int) -> Text { "¥{amount.with_commas()}" }
@@ -40,24 +55,39 @@ fn headline(case: Case) -> Text {
 
 fn indented(text: Str) -> Text { text.lines().map(line => "  {line}\n").join("") }
 
-fn describe(case: Case) -> Text {
-  var rows = List<List<Text>>()
-  for booking in case.bookings {
-    rows.push([
-      "booking {booking.id}",
-      "due  {booking.due_on}",
-      yen(booking.deposit),
-      booking.reading,
-    ])
+fn rows_of(case: Case) -> List<List<Text>> {
+  // Each booking and each payment has one row, which names it and gives its amount.
+  claim result.size == case.bookings.size + case.payments.size
+  claim every at, booking in case.bookings {
+    result[at] is [label, _, amount, _]
+      and label == "booking {booking.id}"
+      and shows_yen(amount, booking.deposit)
   }
 
-  for payment in case.payments {
-    is_late = case.verdict.applies_money and case.bookings.any(each => payment.is_late_for(each))
-    when = "{if is_late { "late" } else { "paid" }} {payment.date}"
-    rows.push(["payment row {payment.row}", when, yen(payment.amount), payment.payer])
+  claim every at, payment in case.payments {
+    result[case.bookings.size + at] is [label, _, amount, _]
+      and label == "payment row {payment.row}"
+      and shows_yen(amount, payment.amount)
   }
 
-  "{headline(case)}\n{indented(unicode.format_table(rows, [:left, :left, :right]))}"
+  case.bookings.map(booking => booking_row(booking))
+    + case.payments.map(payment => payment_row(payment, case))
+}
+
+fn booking_row(booking: Booking) -> List<Text> {
+  ["booking {booking.id}", "due  {booking.due_on}", yen(booking.deposit), booking.reading]
+}
+
+fn payment_row(payment: Payment, case: Case) -> List<Text> {
+  is_late = case.verdict.applies_money and case.bookings.any(each => payment.is_late_for(each))
+  when = "{if is_late { "late" } else { "paid" }} {payment.date}"
+  ["payment row {payment.row}", when, yen(payment.amount), payment.payer]
+}
+
+fn describe(case: Case, all: [Case]) -> Text {
+  rows = indented(unicode.format_table(rows_of(case), [:left, :left, :right]))
+  advice = if case.verdict is :no_booking { describe_leads(case.payments[0], all) } else { "" }
+  "{headline(case)}\n{rows}{advice}"
 }
 
 fn describe_leads(payment: Payment, all: [Case]) -> Text {
@@ -72,14 +102,32 @@ fn describe_leads(payment: Payment, all: [Case]) -> Text {
   indented(text)
 }
 
-fn totals(all: [Case]) -> Text {
-  rows: List<List<Text>> = [
+spec fn money_under(titles: [Str], all: [Case]) -> Int {
+  all.sum(case => if titles.has(title_for(case)) {
+    case.payments.sum(each => each.amount)
+  } else {
+    0
+  })
+}
+
+spec fn shows_total(row: [Text], label: Str, amount: Int) -> Bool {
+  row.size == 2 and row[0] == label and shows_yen(row[1], amount)
+}
+
+fn total_rows(all: [Case]) -> List<List<Text>> {
+  claim result.size == 3
+  claim shows_total(result[0], "Received", all.sum(case => case.payments.sum(each => each.amount)))
+  claim shows_total(result[1], "Applied", money_under(["Settled", "Shortfalls"], all))
+  claim shows_total(result[2], "Unmatched", money_under(["For the front desk"], all))
+
+  [
     ["Received", yen(all.sum(case => case.received()))],
     ["Applied", yen(all.sum(case => case.applied()))],
     ["Unmatched", yen(all.sum(case => case.unmatched()))],
   ]
-  unicode.format_table(rows, [:left, :right])
 }
+
+fn totals(all: [Case]) -> Text { unicode.format_table(total_rows(all), [:left, :right]) }
 
 // The guests who arrive soonest come first, and payments with no booking come last.
 fn position(case: Case) -> (Bool, Int, Text) {
@@ -90,19 +138,42 @@ fn position(case: Case) -> (Bool, Int, Text) {
   (true, case.payments[0].row, "")
 }
 
-pub fn write(all: [Case]) -> Text {
-  var text = ""
-  for section in Section.all {
-    listed = all.filter(case => section_of(case.verdict) == section).sorted_by(position)
-    if listed.is_empty() { continue }
-    text.add("== {section.title} ==\n")
-    for case in listed {
-      text.add(describe(case))
-      if case.verdict is :no_booking { text.add(describe_leads(case.payments[0], all)) }
-    }
+fn listed_in(section: Section, all: [Case]) -> List<Case> {
+  claim is_permutation(result, all.filter(case => title_for(case) == section.title))
 
-    text.add("\n")
+  // No guest is taken to have paid while any of their deposit is missing.
+  claim if section.title == "Settled" {
+    every case in result {
+      case.payments.sum(each => each.amount) == case.bookings.sum(each => each.deposit)
+    }
   }
 
+  all.filter(case => section_of(case.verdict) == section).sorted_by(position)
+}
+
+fn describe_section(section: Section, all: [Case]) -> Text {
+  claim if listed_in(section, all).is_empty() {
+    result == ""
+  } else {
+    result.bytes
+      == "== {section.title} ==\n".bytes
+        + listed_in(section, all).flat_map(case => describe(case, all).bytes)
+        + "\n".bytes
+  }
+
+  listed = listed_in(section, all)
+  if listed.is_empty() { return "" }
+
+  var text = "== {section.title} ==\n"
+  for case in listed { text.add(describe(case, all)) }
+  text + "\n"
+}
+
+pub fn write(all: [Case]) -> Text {
+  claim result.bytes
+    == Section.all.flat_map(section => describe_section(section, all).bytes) + totals(all).bytes
+
+  var text = ""
+  for section in Section.all { text.add(describe_section(section, all)) }
   text + totals(all)
 }

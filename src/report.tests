@@ -1,0 +1,131 @@
+import ./ledger
+import ./samples { booking, payment }
+
+test "money that may be for either of two bookings goes to the front desk" {
+  rooms = [booking("A", "もり", 1000), booking("B", "もり", 5000)]
+  expect write(ledger.reconcile([payment(2, "ﾓﾘ", 900, day: 20)], rooms)) == """
+    == For the front desk ==
+    Can't tell which booking is paid: ¥900 came for ¥6,000
+      booking A      due  2027-01-15  ¥1,000  もり
+      booking B      due  2027-01-15  ¥5,000  もり
+      payment row 2  paid 2027-01-20    ¥900  ﾓﾘ
+
+    Received   ¥900
+    Applied      ¥0
+    Unmatched  ¥900
+
+    """
+}
+
+test "a crowd goes to the front desk whole" {
+  rooms = List.filled_by(24, at => booking("{at}", "もり", 100))
+  lines = write(ledger.reconcile([payment(2, "ﾓﾘ", 300)], rooms)).lines().map(line => copy line)
+  expect lines[..2]
+    == ["== For the front desk ==", "Too many combinations to try: ¥300 came for ¥2,400"]
+  expect lines[2..26].all(line => line.starts_with("  booking "))
+  expect lines[26..] == [
+    "  payment row 2  paid 2027-01-10  ¥300  ﾓﾘ",
+    "",
+    "Received   ¥300",
+    "Applied      ¥0",
+    "Unmatched  ¥300",
+  ]
+}
+
+test "a payment is marked late from the day after any of its bookings was due" {
+  (day, mark) = each((12, "paid"), (13, "late"))
+  rooms = [booking("A", "もり", 100), booking("B", "もり", 200, due: 12)]
+  report = write(ledger.reconcile([payment(2, "ﾓﾘ", 300, day)], rooms))
+  expect report.contains("payment row 2  {mark} 2027-01-{day}")
+}
+
+fn arriving(id: Str, reading: Str, day: Int) -> Booking {
+  Booking { ..booking(id, reading, 100), check_in: samples.january(day) }
+}
+
+test "the soonest check-in comes first, and payments with no booking come last" {
+  rooms = [arriving("A", "はら", 22), arriving("B", "もり", 28), arriving("C", "もり", 21)]
+  paid = [payment(3, "ｵﾉ", 1), payment(2, "ｱﾍﾞ", 2), payment(4, "ﾊﾗ", 500), payment(5, "ﾓﾘ", 100)]
+  named = write(ledger.reconcile(paid, rooms))
+    .lines()
+    .filter(line => line.starts_with("  "))
+    .map(line => copy line.trim().cut_text("  ").0)
+  expect named.join(", ")
+    == "booking B, booking C, payment row 5, booking A, payment row 4, "
+      + "payment row 2, payment row 3"
+}
+
+// A row of the printed report, with the title and the headline that it stands under.
+type Printed { title: Text, headline: Text, label: Text, amount: Int }
+
+fn amount_in(line: Str) -> Int {
+  figure = line.words().first_where(word => word.starts_with("¥")) else panic("it has an amount")
+  figure.trim_prefix("¥").replace(",", "").to_int() else panic("an amount is a number")
+}
+
+fn read_back(report: Str) -> List<Printed> {
+  var rows = List<Printed>(), title = "", headline = ""
+  for line in report.lines() {
+    if line.starts_with("  booking ") or line.starts_with("  payment ") {
+      rows.push(Printed {
+        title,
+        headline,
+        label: line.trim().cut_text("  ").0,
+        amount: amount_in(line),
+      })
+    } else if line.starts_with("==") {
+      title = line.trim_chars(ascii_set("= "))
+    } else if not line.starts_with(" ") {
+      headline = line
+    }
+  }
+
+  rows
+}
+
+table title_above(headline_start: Str) -> Str {
+  "Paid"    => "Settled"
+  "Short"   => "Shortfalls"
+  "Waiting" => "No payment found"
+  else      => "For the front desk"
+}
+
+fn sum_of(rows: [Printed], kind: Str, titles: [Str]) -> Int {
+  rows.filter(row => row.label.starts_with(kind) and titles.has(row.title)).sum(row => row.amount)
+}
+
+type Guest = Int where 0 <= it <= 2
+type Thousands = Int where 1 <= it <= 4
+type Rows = List<(Guest, Thousands)> where it.size <= 8
+
+test "the printed report has each row once, and its totals are its rows'" (
+  paid: Rows,
+  booked: Rows,
+  has_crowd: Bool,
+) {
+  var payments = List<Payment>(), bookings = List<Booking>()
+  for at, (guest, amount) in paid {
+    payments.push(payment(at, ["ﾓﾘ", "ﾊﾗ", "ﾊﾞﾗ"][guest], 1000 * amount))
+  }
+
+  for at, (guest, amount) in booked {
+    bookings.push(booking("{at}", ["もり", "はら", "ぱら"][guest], 1000 * amount))
+  }
+
+  if has_crowd {
+    bookings.append(List.filled_by(24, at => booking("C{at}", "もり", 700)))
+  }
+
+  report = write(ledger.reconcile(payments, bookings))
+  rows = read_back(report)
+  given: List<(Text, Int)> = payments.map(each => ("payment row {each.row}", Int(each.amount)))
+    + bookings.map(each => ("booking {each.id}", Int(each.deposit)))
+  expect rows.map(row => (row.label, row.amount)).sorted() == given.sorted()
+  expect rows.all(row => row.title == title_above(row.headline.cut(' ').0))
+  expect sum_of(rows, "payment", ["Settled"]) == sum_of(rows, "booking", ["Settled"])
+  expect report.lines().last_items(3).map(line => amount_in(line)) == [
+    payments.sum(each => each.amount),
+    sum_of(rows, "payment", ["Settled", "Shortfalls"]),
+    sum_of(rows, "payment", ["For the front desk"]),
+  ]
+}
