@@ -138,6 +138,12 @@ test "in a pool of over 24, only single matches are sought" {
   expect verdicts([2], [1, 2] + List.filled(22, 50)) == [:settled]
 }
 
+test "a contested payment or booking is left to the staff, however many want it" {
+  rivals = each(23, 24, 25, 150)
+  expect verdicts([10_000], List.filled(rivals, 10_000)) == [:tied]
+  expect verdicts(List.filled(rivals, 10_000), [10_000]) == [:tied]
+}
+
 test "one payment settles a party of any size" {
   expect verdicts([4000], List.filled(40, 100)) == [:settled]
 }

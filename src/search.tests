@@ -52,19 +52,29 @@ fn pairs(lines: [Line], members: [Int]) -> List<(Line, Line)> {
 // The lighter a match is, the better.
 type Match { members: List<Int>, weight: (Bool, Int, Bool) }
 
-fn all_matches(lines: [Line]) -> List<Match> {
-  var found = List<Match>()
-  for mask in 1..(1 << lines.size) {
-    members = List.filled_by(lines.size, at => at).filter(at => ((mask >> at) & 1) == 1)
-    if members.size > 6 or balance(lines, members) != 0 { continue }
-    links = pairs(lines, members)
-    if not links.all(((paid, room)) => model_fits(paid, room)) { continue }
-    lacks_form = links.any(((paid, room)) => paid.guest().form != room.guest().form)
-    is_late = links.any(((paid, room)) => paid.day() > room.due())
-    found.push(Match { members, weight: (lacks_form, members.size, is_late) })
+fn weigh(lines: [Line], members: [Int]) -> Match? {
+  if members.size > 6 or balance(lines, members) != 0 { return none }
+  links = pairs(lines, members)
+  if not links.all(((paid, room)) => model_fits(paid, room)) { return none }
+  lacks_form = links.any(((paid, room)) => paid.guest().form != room.guest().form)
+  is_late = links.any(((paid, room)) => paid.day() > room.due())
+  Match { members, weight: (lacks_form, members.size, is_late) }
+}
+
+// In a crowd, only single matches are sought.
+fn all_matches(lines: [Line], is_crowd: Bool) -> List<Match> {
+  var subsets = List<List<Int>>()
+  if is_crowd {
+    for second in 0..lines.size {
+      for first in 0..second { subsets.push([first, second]) }
+    }
+  } else {
+    for mask in 1..(1 << lines.size) {
+      subsets.push(List.filled_by(lines.size, at => at).filter(at => ((mask >> at) & 1) == 1))
+    }
   }
 
-  found.sorted_by(each => each.weight)
+  subsets.filter_map(members => weigh(lines, members)).sorted_by(each => each.weight)
 }
 
 fn Match.overlaps(self, other: Match) -> Bool { @members.any(at => other.members.has(at)) }
@@ -73,20 +83,23 @@ fn Match.is_unrivaled(self, live: [Match]) -> Bool {
   live.all(other => other == self or other.weight > @weight or not @overlaps(other))
 }
 
-fn leftover_verdict(lines: [Line], members: [Int], is_tied: Bool) -> Str {
+fn leftover_verdict(lines: [Line], members: [Int], is_tied: Bool, is_untried: Bool) -> Str {
   rooms = members.count(at => not lines[at].is_payment)
   fits = pairs(lines, members).all(((paid, room)) => model_fits(paid, room))
   excess = balance(lines, members)
   if rooms == 0 { return "no_booking" }
   if rooms == members.size { return "unpaid" }
+  if is_untried { return "crowded" }
   if is_tied { return "tied" }
   if excess > 0 { return "overpaid" }
   if fits and excess == 0 { return "settled" }
   if fits and rooms == 1 { "short" } else { "unclear" }
 }
 
-fn model(lines: [Line]) -> List<Text> {
-  var live = all_matches(lines), left = List.filled_by(lines.size, at => at), outcome = List<Text>()
+fn model(lines: [Line], is_crowd: Bool) -> List<Text> {
+  var live = all_matches(lines, is_crowd)
+  var left = List.filled_by(lines.size, at => at)
+  var outcome = List<Text>()
   while live.find_where(each => each.is_unrivaled(live)) is some(best) {
     winner = copy live[best]
     outcome.push("settled {winner.members}")
@@ -103,7 +116,10 @@ fn model(lines: [Line]) -> List<Text> {
     }
 
     is_tied = live.any(each => members.has(each.members[0]))
-    outcome.push("{leftover_verdict(lines, members, is_tied)} {members.sorted()}")
+
+    // A crowd in which every row is already in a tie has nothing left to try.
+    is_untried = is_crowd and members.any(at => not live.any(each => each.members.has(at)))
+    outcome.push("{leftover_verdict(lines, members, is_tied, is_untried)} {members.sorted()}")
   }
 
   outcome.sorted()
@@ -133,8 +149,8 @@ fn actual(lines: [Line], is_reversed: Bool) -> List<Text> {
     .sorted()
 }
 
-fn expect_agreement(lines: [Line]) {
-  expected = model(lines)
+fn expect_agreement(lines: [Line], is_crowd: Bool = false) {
+  expected = model(lines, is_crowd)
   expect actual(lines, is_reversed: false) == expected
   expect actual(lines, is_reversed: true) == expected
 }
@@ -145,15 +161,59 @@ test "the cases are the model's, in either order of the rows" (lines: Lines) {
   expect_agreement(lines)
 }
 
+fn random_line(edit rng: random.Rng) -> Line {
+  Line {
+    is_payment: rng.below(2) == 0,
+    who: if rng.below(3) > 0 { :usual } else { :other(Guest.all[rng.below(4)]) },
+    amount: 1 + rng.below(6),
+    first: rng.below(3),
+    second: rng.below(3),
+  }
+}
+
 test "they're the model's when many rows compete" {
   var rng = random.new(1)
   for _ in 0..1500 {
-    expect_agreement(List.filled_by(4 + rng.below(6), _ => Line {
-      is_payment: rng.below(2) == 0,
-      who: if rng.below(3) > 0 { :usual } else { :other(Guest.all[rng.below(4)]) },
-      amount: 1 + rng.below(6),
-      first: rng.below(3),
-      second: rng.below(3),
-    }))
+    expect_agreement(List.filled_by(4 + rng.below(6), _ => random_line(edit rng)))
+  }
+}
+
+test "they're the model's among more than 24 namesakes" {
+  var rng = random.new(2)
+  for _ in 0..150 {
+    var lines = List.filled_by(rng.below(16), _ => Line { ..random_line(edit rng), who: :usual })
+
+    // These fit every row that anything fits, and none of them can win, so the pool stays large.
+    is_payment = rng.below(2) == 0
+    like = Line {
+      is_payment,
+      who: :usual,
+      amount: 6,
+      first: 0,
+      second: if is_payment { 0 } else { 2 },
+    }
+
+    lines.grow_by(25 + rng.below(8), like)
+    rng.shuffle(edit lines)
+    expect_agreement(lines, is_crowd: true)
+  }
+}
+
+// This needs no model, so its pools can be of any size, and mix names and forms.
+test "of two like rows, one is never settled without the other" {
+  var rng = random.new(3)
+  for _ in 0..150 {
+    var lines = List.filled_by(10 + rng.below(50), _ => random_line(edit rng))
+    original = rng.below(lines.size)
+    lines.push(lines[original])
+    outcome = actual(lines, is_reversed: false)
+    expect actual(lines, is_reversed: true) == outcome
+    for case in outcome {
+      (verdict, listed) = case.cut(' ')
+      members = (listed else "").trim_chars(ascii_set("[]")).split_text(", ")
+      if verdict == "settled" or verdict == "short" {
+        expect members.has("{original}") == members.has("{lines.size - 1}")
+      }
+    }
   }
 }
