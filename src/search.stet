@@ -3,6 +3,8 @@
 // It looks for matches whose amounts are equal, in rounds, from the best kind to the worst.
 // A match is made only if no other that's as good or better wants any part of it. What's left
 // is grouped with whatever it could still belong to.
+part proofs/search
+
 import ./cases { Doubt }
 import ./records { Booking, Payment }
 
@@ -31,6 +33,7 @@ type Search {
   doubts: List<Doubt?>,  // By entry. One that's in doubt stays open, but is never matched.
   group_doubts: List<Doubt?> = [],
 }
+  claim @groups.size == @payments.size + @bookings.size and @doubts.size == @groups.size
 
 fn Search.is_payment(self, entry: Entry) -> Bool { entry < @payments.size }
 
@@ -51,12 +54,57 @@ fn Search.links(self, payment_entry: Entry, booking_entry: Entry, standard: Stan
 
 // Splits entries into pools, so that no link joins two pools. Each has its payments first.
 fn Search.pools(self, entries: [Entry], standard: Standard) -> List<List<Entry>> {
+  claim every pool in result {
+    pool.is_sorted() and @rules(standard).is_closed(pool, entries)
+  }
+
+  claim every pool in result {
+    every entry in pool { entries.has(entry) }
+  }
+
+  claim every entry in entries {
+    any pool in result { pool.has(entry) }
+  }
+
   var payments = entries.filter(entry => @is_payment(entry))
   var bookings = entries.filter(entry => not @is_payment(entry))
   var pools = List<List<Entry>>()
   while payments.pop() is some(first) {
+    invariant every entry in payments { entries.has(entry) and @is_payment(entry) }
+    invariant every entry in bookings { entries.has(entry) and not @is_payment(entry) }
+    invariant every done in pools {
+      done.is_sorted() and @rules(standard).is_closed(done, entries)
+    }
+
+    invariant every done in pools {
+      every entry in done { entries.has(entry) }
+    }
+
+    invariant every entry in entries {
+      payments.has(entry) or bookings.has(entry) or any done in pools { done.has(entry) }
+    }
+
+    invariant @rules(standard).is_closed(payments + bookings, entries)
+
     var pool: List<Entry> = [first], next = 0
     while pool.get(next) is some(entry) {
+      invariant every each in payments { entries.has(each) and @is_payment(each) }
+      invariant every each in bookings { entries.has(each) and not @is_payment(each) }
+      invariant 0 <= next <= pool.size
+      invariant every each in pool { entries.has(each) }
+      invariant every each in entries {
+        pool.has(each)
+          or payments.has(each)
+          or bookings.has(each)
+          or any done in pools { done.has(each) }
+      }
+
+      invariant @rules(standard).is_closed(pool + payments + bookings, entries)
+      invariant every seen in pool[..next] {
+        (every booking in bookings { not @rules(standard).joins(seen, booking) })
+          and (every payment in payments { not @rules(standard).joins(payment, seen) })
+      }
+
       if @is_payment(entry) {
         move_where(edit bookings, edit pool, booking => @links(entry, booking, standard))
       } else {
@@ -74,6 +122,9 @@ fn Search.pools(self, entries: [Entry], standard: Standard) -> List<List<Entry>>
 }
 
 fn move_where(edit source: List<Entry>, edit target: List<Entry>, is_moved: fn(Entry) -> Bool) {
+  claim source == (old source).filter(entry => not is_moved(entry))
+  claim target == old target + (old source).filter(is_moved)
+
   source.retain(entry => {
     moves = is_moved(entry)
     if moves { target.push(entry) }
@@ -82,38 +133,94 @@ fn move_where(edit source: List<Entry>, edit target: List<Entry>, is_moved: fn(E
 }
 
 // The matches of one round. Ties can be very many, so it keeps only the ones that might win.
-type Contest { wanted: Map<Entry, Int> = Map(), hopefuls: List<List<Entry>> = [] }
+type Contest {
+  wanted: Map<Entry, Int> = Map(),
+  hopefuls: List<List<Entry>> = [],
+  offered: ProofOnly<List<List<Entry>>> = proof_only([]),
+}
+  claim every entry: Entry {
+    (@wanted.get(entry) else 0) >= min(2, @offered.count(offer => offer.has(entry)))
+  }
+  claim every entry, _ in @wanted {
+    any offer in @offered { offer.has(entry) }
+  }
+  claim every hopeful in @hopefuls { @offered.has(hopeful) }
 
 fn Contest.offer(edit self, entries: [Entry]) {
+  claim @offered == old @offered + [entries]
+
   if not entries.any(entry => @wanted.has(entry)) { @hopefuls.push(entries.list()) }
-  for entry in entries { @wanted.increment(entry) }
+  for at, entry in entries {
+    invariant every each: Entry {
+      (@wanted.get(each) else 0)
+        >= min(2, @offered.count(offer => offer.has(each)) + entries[..at].count_of(each))
+    }
+
+    invariant every each, _ in @wanted { (old @wanted).has(each) or entries.has(each) }
+
+    @wanted.increment(entry)
+  }
+
+  @offered = proof_only(@offered + [entries])
 }
 
 fn Search.all_linked(self, entries: [Entry], standard: Standard) -> Bool {
+  claim if is_ascending(entries) and @rules(standard).all_join(entries) { result }
+
   split = entries.count(entry => @is_payment(entry))
   entries[..split].all(payment => entries[split..].all(each => @links(payment, each, standard)))
 }
 
-// Visits each way to add `count` entries of `rest` to `chosen` that brings the balance to 0.
-fn Search.each_balanced(
+// Offers each match that's made by adding `count` entries of `rest` to `chosen`.
+fn Search.offer_matches(
   self,
   edit chosen: List<Entry>,
   balance: Int,
   rest: [Entry],
   count: Int,
-  visit: fn([Entry]),
+  standard: Standard,
+  edit contest: Contest,
 ) {
+  claim chosen == old chosen
+  claim every offer in contest.offered {
+    (old contest).offered.has(offer)
+      or every each in offer { (old chosen).has(each) or rest.has(each) }
+  }
+
+  claim every offer in (old contest).offered { contest.offered.has(offer) }
+  claim every added: [Entry] {
+    if added.size == count and @rules(standard).completes(old chosen, balance, added, rest) {
+      contest.offered.has(old chosen + added)
+    }
+  }
+
   for at, entry in rest {
+    invariant chosen == old chosen
+    invariant every offer in contest.offered {
+      (old contest).offered.has(offer)
+        or every each in offer { (old chosen).has(each) or rest.has(each) }
+    }
+
+    invariant every offer in (old contest).offered { contest.offered.has(offer) }
+    invariant every added: [Entry] {
+      if added.size == count
+          and @rules(standard).completes(old chosen, balance, added, rest)
+          and rest[..at].has(added[0]) {
+        contest.offered.has(old chosen + added)
+      }
+    }
+
     next_balance = balance + @signed_amount(entry)
+    proof first_step(@rules(standard), chosen, balance, rest, at)
 
     // The payments come first, so a balance that has been used up never rises again.
     is_promising = if count == 1 { next_balance == 0 } else { next_balance > 0 }
     if not is_promising { continue }
     chosen.push(entry)
     if count == 1 {
-      visit(chosen)
+      if @all_linked(chosen, standard) { contest.offer(chosen) }
     } else {
-      @each_balanced(edit chosen, next_balance, rest[at + 1..], count - 1, visit)
+      @offer_matches(edit chosen, next_balance, rest[at + 1..], count - 1, standard, edit contest)
     }
 
     _ = chosen.pop()
@@ -121,32 +228,91 @@ fn Search.each_balanced(
 }
 
 fn Search.close_group(edit self, entries: [Entry], doubt: Doubt?) {
+  claim identical(self, Search { ..old self, groups: @groups, group_doubts: @group_doubts })
+  claim @group_doubts == old @group_doubts + [doubt]
+  claim @groups.size == old @groups.size
+  claim every entry, group in @groups {
+    group == if entries.has(entry) { some(old @group_doubts.size) } else { (old @groups)[entry] }
+  }
+
   for entry in entries { @groups[entry] = @group_doubts.size }
   @group_doubts.push(doubt)
 }
 
 fn Search.cast_doubt(edit self, entries: [Entry], doubt: Doubt) {
+  claim identical(self, Search { ..old self, doubts: @doubts })
+  claim @doubts.size == old @doubts.size
+  claim every entry, now in @doubts {
+    if entries.has(entry) and @is_open(entry) {
+      now is not none
+    } else {
+      now == (old @doubts)[entry]
+    }
+  }
+
+  claim every entry, was in old @doubts {
+    if was is not none { @doubts[entry] == was }
+  }
+
   for entry in entries {
     if @groups[entry] is none and @doubts[entry] is none { @doubts[entry] = doubt }
   }
 }
 
-fn Search.play_round(edit self, pool: [Entry], pieces: Int, standard: Standard) {
-  if pool.all(entry => @doubts[entry] is not none) { return }
-  if pieces > 2 and pool.size > max_pool { return @cast_doubt(pool, :crowd) }
+fn Search.award(edit self, contest: Contest, pool: [Entry]) {
+  proved require every offer in contest.offered {
+    every entry in offer { pool.has(entry) }
+  }
 
-  var contest = Contest {}, chosen = List<Entry>()
-  @each_balanced(edit chosen, 0, pool, pieces, entries => {
-    if @all_linked(entries, standard) { contest.offer(entries) }
-  })
+  claim @follows(old self, pool)
+  claim every entry: Entry {
+    if contest.blocks(entry) and (old self).is_open(entry) { @is_held(entry) }
+  }
 
   for hopeful in contest.hopefuls {
+    invariant @follows(old self, pool) and @doubts == old @doubts
+    invariant every entry: Entry {
+      if contest.blocks(entry) and (old self).is_open(entry) { @is_open(entry) }
+    }
+
     if hopeful.all(entry => contest.wanted.get(entry) == 1 and @doubts[entry] is none) {
       @close_group(hopeful, none)
     }
   }
 
+  prove every entry in contest.wanted.keys() { pool.has(entry) }
   @cast_doubt(contest.wanted.keys(), :tie)
+}
+
+fn Search.play_pool(edit self, pool: [Entry], pieces: Int, standard: Standard) {
+  claim @follows(old self, pool)
+  claim @holds_ties(old self, pool, pieces, standard)
+
+  if pool.all(entry => @doubts[entry] is not none) { return }
+  if pieces > 2 and pool.size > max_pool { return @cast_doubt(pool, :crowd) }
+
+  var contest = Contest {}, chosen = List<Entry>()
+  @offer_matches(edit chosen, 0, pool, pieces, standard, edit contest)
+  proof ties_are_blocked(@rules(standard), contest, pool, pieces)
+  @award(contest, pool)
+}
+
+fn Search.play_round(edit self, open: [Entry], pieces: Int, standard: Standard) {
+  claim @follows(old self, open)
+  claim @holds_ties(old self, open, pieces, standard)
+
+  pools = @pools(open, standard)
+  for at, pool in pools {
+    invariant @follows(old self, open)
+    invariant every entry in open {
+      if (old self).rules(standard).is_tied(entry, open, pieces) and (old self).is_open(entry) {
+        @is_held(entry) or (@is_open(entry) and every done in pools[..at] { not done.has(entry) })
+      }
+    }
+
+    proof tie_is_in_one_pool((old self).rules(standard), pool, open, pieces)
+    @play_pool(pool, pieces, standard)
+  }
 }
 
 fn Search.group_namesakes(edit self, namesakes: [Entry]) {
@@ -157,8 +323,7 @@ fn Search.group_namesakes(edit self, namesakes: [Entry]) {
   for allows_missing_form in [false, true] {
     for pieces in 2..=max_pieces {
       for allows_late in [false, true] {
-        standard = Standard { allows_missing_form, allows_late }
-        for pool in @pools(open, standard) { @play_round(pool, pieces, standard) }
+        @play_round(open, pieces, Standard { allows_missing_form, allows_late })
         open.retain(entry => @groups[entry] is none)
       }
     }
