@@ -1,7 +1,9 @@
 // Puts every payment and every booking into one case, whatever the search proposes.
+part proofs/ledger
+
 import ./cases { Case, Doubt }
 import ./records { Booking, Payment }
-import ./search
+import ./search { pays_exactly }
 
 type Folder { payments: List<Payment> = [], bookings: List<Booking> = [] }
 
@@ -23,10 +25,15 @@ fn make_cases(payments: [Payment], bookings: [Booking], grouping: search.Groupin
   }
 
   claim heeds(result, grouping.doubts)
+  claim every at, payment in payments { result[grouping.of_payments[at]].payments.has(payment) }
+  claim every at, booking in bookings { result[grouping.of_bookings[at]].bookings.has(booking) }
 
   var folders = List.filled(grouping.doubts.size, Folder {})
   for at, payment in payments {
     invariant every folder in folders { folder.bookings.is_empty() }
+    invariant every done in 0..at {
+      folders[grouping.of_payments[done]].payments.has(payments[done])
+    }
 
     folders[grouping.of_payments[at]].payments.push(payment)
   }
@@ -35,6 +42,14 @@ fn make_cases(payments: [Payment], bookings: [Booking], grouping: search.Groupin
     invariant every booking: Booking {
       folders.sum(folder => folder.bookings.count(each => each == booking))
         == bookings[..at].count(each => each == booking)
+    }
+
+    invariant every done, payment in payments {
+      folders[grouping.of_payments[done]].payments.has(payment)
+    }
+
+    invariant every done in 0..at {
+      folders[grouping.of_bookings[done]].bookings.has(bookings[done])
     }
 
     folders[grouping.of_bookings[at]].bookings.push(next)
@@ -55,11 +70,20 @@ fn make_cases(payments: [Payment], bookings: [Booking], grouping: search.Groupin
     }
 
     invariant heeds(all, grouping.doubts[..at])
+    invariant every done, case in all {
+      case.payments == folders[done].payments and case.bookings == folders[done].bookings
+    }
 
     all.push(Case(folder.payments, folder.bookings, grouping.doubts[at]))
   }
 
   all
+}
+
+spec fn is_undecided(case: Case, payments: [Payment], bookings: [Booking]) -> Bool {
+  case.verdict is not :settled | :short
+    and (every payment in payments { case.payments.has(payment) })
+    and (every booking in bookings { case.bookings.has(booking) })
 }
 
 pub fn reconcile(payments: [Payment], bookings: [Booking]) -> List<Case> {
@@ -79,5 +103,26 @@ pub fn reconcile(payments: [Payment], bookings: [Booking]) -> List<Case> {
   // The search's doubts are heeded.
   claim heeds(result, search.group(payments, bookings).doubts)
 
-  make_cases(payments, bookings, search.group(payments, bookings))
+  // However many namesakes there are, a payment that's right for two bookings settles neither.
+  claim every payment in payments, one in bookings, other in bookings {
+    if one != other and pays_exactly(payment, one) and pays_exactly(payment, other) {
+      any case in result { is_undecided(case, [payment], [one, other]) }
+    }
+  }
+
+  // Nor is one of two payments chosen for a booking that both are right for.
+  claim every booking in bookings, one in payments, other in payments {
+    if one != other and pays_exactly(one, booking) and pays_exactly(other, booking) {
+      any case in result { is_undecided(case, [one, other], [booking]) }
+    }
+  }
+
+  all = make_cases(payments, bookings, search.group(payments, bookings))
+  prove every case in all {
+    if case.heeds(:crowd) { leaves_rivals(case) }
+  } by {
+    crowd_leaves_rivals(case)
+  }
+
+  all
 }

@@ -24,6 +24,7 @@ type Entry = Int
 // What a round accepts, beyond what any match needs.
 type Standard { allows_missing_form: Bool, allows_late: Bool }
 
+const highest_standard = Standard { allows_missing_form: false, allows_late: false }
 const lowest_standard = Standard { allows_missing_form: true, allows_late: true }
 
 type Search {
@@ -315,32 +316,132 @@ fn Search.play_round(edit self, open: [Entry], pieces: Int, standard: Standard) 
   }
 }
 
-fn Search.group_namesakes(edit self, namesakes: [Entry]) {
-  var open = namesakes.list()
+type Round { pieces: Int, standard: Standard }
 
-  // The name counts most, then how simply the amounts add up, and then the date. A round also
-  // finds the ties of the stricter rounds again, which changes nothing.
+// The name counts most, then how simply the amounts add up, and then the date. A round also
+// finds the ties of the stricter rounds again, which changes nothing.
+fn list_rounds() -> List<Round> {
+  var all = List<Round>()
   for allows_missing_form in [false, true] {
     for pieces in 2..=max_pieces {
       for allows_late in [false, true] {
-        @play_round(open, pieces, Standard { allows_missing_form, allows_late })
-        open.retain(entry => @groups[entry] is none)
+        all.push(Round { pieces, standard: Standard { allows_missing_form, allows_late } })
       }
     }
   }
 
-  for pool in @pools(open, lowest_standard) {
+  all
+}
+
+const rounds: List<Round> = list_rounds()
+const starts_with_the_best: Bool = rounds.first() == Round { pieces: 2, standard: highest_standard }
+
+fn Search.close_leftovers(edit self, open: [Entry]) {
+  claim @leaves_others(old self, open)
+  claim every entry in open {
+    if (old self).is_held(entry) { @ends_in_doubt(entry) }
+  }
+
+  claim @doubts == old @doubts
+  claim if (old self).keeps_links(open) { @keeps_links(open) }
+
+  pools = @pools(open, lowest_standard)
+  for at, pool in pools {
+    invariant @leaves_others(old self, open) and @doubts == old @doubts
+    invariant if (old self).keeps_links(open) { @keeps_links(open) }
+    invariant every done in pools[..at] {
+      every entry in done {
+        if (old self).is_held(entry) { @ends_in_doubt(entry) }
+      }
+    }
+
     // A crowd is named first, since a match that only touches one is also marked as a tie.
     doubts = pool.filter_map(entry => @doubts[entry])
+    prove every entry in pool {
+      if (old self).is_held(entry) { not doubts.is_empty() }
+    }
+
     @close_group(pool, if doubts.has(:crowd) { :crowd } else { doubts.first() })
   }
 }
 
-pub fn group(payments: [Payment], bookings: [Booking]) -> Grouping {
+fn Search.group_namesakes(edit self, namesakes: [Entry]) {
+  proved require every entry in namesakes { @is_fresh(entry) }
+  claim @leaves_others(old self, namesakes)
+
+  // No later round takes what an earlier one put in doubt, and its group is marked for the staff.
+  claim every entry in namesakes {
+    if @doubts[entry] is not none { @ends_in_doubt(entry) }
+  }
+
+  claim @leaves_best_ties((old self).rules(highest_standard), namesakes)
+
+  var open = namesakes.list()
+  prove starts_with_the_best
+  for at, round in rounds {
+    invariant @follows(old self, namesakes)
+    invariant every entry in open { namesakes.has(entry) and @is_open(entry) }
+    invariant every entry in namesakes {
+      if @is_open(entry) { open.has(entry) }
+    }
+
+    invariant if at == 0 {
+      open == namesakes and identical(self, old self)
+    } else {
+      @holds_ties(old self, namesakes, 2, highest_standard)
+    }
+
+    @play_round(open, round.pieces, round.standard)
+    open.retain(entry => @groups[entry] is none)
+  }
+
+  @close_leftovers(open)
+}
+
+fn sort_by_name(payments: [Payment], bookings: [Booking]) -> Map<List<Char>, List<Entry>> {
+  claim is_index(result, payments, bookings, payments.size + bookings.size)
+
   var by_name = Map<List<Char>, List<Entry>>()
-  for at, payment in payments { by_name.get_or_insert(payment.name.sounds, []).push(at) }
+  for at, payment in payments {
+    invariant is_index(by_name, payments, bookings, at)
+
+    by_name.get_or_insert(payment.name.sounds, []).push(at)
+  }
+
   for at, booking in bookings {
+    invariant is_index(by_name, payments, bookings, payments.size + at)
+
     by_name.get_or_insert(booking.name.sounds, []).push(payments.size + at)
+  }
+
+  by_name
+}
+
+// Whether this is the best kind of match: the whole deposit, on time, under the very same name.
+pub spec fn pays_exactly(payment: Payment, booking: Booking) -> Bool {
+  payment.amount == booking.deposit and highest_standard.accepts(payment, booking)
+}
+
+pub spec fn is_contested(
+  payment: Int,
+  booking: Int,
+  payments: [Payment],
+  bookings: [Booking],
+) -> Bool {
+  0 <= payment < payments.size
+    and 0 <= booking < bookings.size
+    and pays_exactly(payments[payment], bookings[booking])
+    and ((any at, other in bookings { at != booking and pays_exactly(payments[payment], other) })
+      or (any at, other in payments { at != payment and pays_exactly(other, bookings[booking]) }))
+}
+
+pub fn group(payments: [Payment], bookings: [Booking]) -> Grouping {
+  // If either side of an exact match has another, both are in one group, which is in doubt.
+  claim every payment in 0..payments.size, booking in 0..bookings.size {
+    if is_contested(payment, booking, payments, bookings) {
+      result.of_payments[payment] == result.of_bookings[booking]
+        and result.doubts.get(result.of_payments[payment]) is some(some(_))
+    }
   }
 
   count = payments.size + bookings.size
@@ -351,7 +452,28 @@ pub fn group(payments: [Payment], bookings: [Booking]) -> Grouping {
     doubts: List.filled(count, none),
   }
 
-  for _, namesakes in by_name { search.group_namesakes(namesakes) }
+  by_name = sort_by_name(payments, bookings)
+  spec best = search.rules(highest_standard)
+  for _, namesakes in by_name {
+    invariant identical(search.rules(highest_standard), best)
+    invariant every sounds, entries in by_name {
+      if _rest.has(sounds) {
+        every entry in entries { search.is_fresh(entry) }
+      } else {
+        search.leaves_best_ties(best, entries)
+      }
+    }
+
+    search.group_namesakes(namesakes)
+  }
+
+  proof exact_rivals_are_tied(best, by_name)
+  prove every payment in 0..payments.size, booking in 0..bookings.size {
+    if is_contested(payment, booking, payments, bookings) {
+      search.ends_in_doubt(payment)
+        and search.groups[payment] == search.groups[payments.size + booking]
+    }
+  }
 
   groups = search.groups.map(group => group else panic("the last pools hold every open entry"))
   Grouping {

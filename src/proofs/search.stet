@@ -114,18 +114,74 @@ spec fn Search.holds_ties(
   }
 }
 
-// A round changes only its own entries, and never one that's in doubt.
-spec fn Search.follows(self, before: Search, entries: [Entry]) -> Bool {
+spec fn Search.is_fresh(self, entry: Entry) -> Bool { @is_open(entry) and not @is_held(entry) }
+
+spec fn Search.ends_in_doubt(self, entry: Entry) -> Bool {
+  @groups.get(entry) is some(some(group)) and @group_doubts.get(group) is some(some(_))
+}
+
+spec fn Search.keeps_links(self, entries: [Entry]) -> Bool {
+  every payment in entries, booking in entries {
+    if @rules(lowest_standard).joins(payment, booking) {
+      @groups.get(payment) == @groups.get(booking)
+    }
+  }
+}
+
+// Whether a payment and a booking that are tied in the first round end in one group, in doubt.
+spec fn Search.leaves_best_ties(self, best: Rules, entries: [Entry]) -> Bool {
+  every payment in entries, booking in entries {
+    if best.is_tied_pair(payment, booking, entries) {
+      @ends_in_doubt(payment) and @groups.get(payment) == @groups.get(booking)
+    }
+  }
+}
+
+spec fn Rules.is_tied_pair(self, payment: Entry, booking: Entry, entries: [Entry]) -> Bool {
+  @joins(payment, booking) and @is_tied(payment, entries, 2) and @is_tied(booking, entries, 2)
+}
+
+spec fn Search.leaves_others(self, before: Search, entries: [Entry]) -> Bool {
   identical(@payments, before.payments)
     and identical(@bookings, before.bookings)
     and @groups.size == before.groups.size == before.doubts.size == @doubts.size
     and before.group_doubts.is_prefix_of(@group_doubts)
     and every entry in 0..@groups.size {
-      if before.doubts[entry] is not none or not entries.has(entry) {
-        @groups[entry] == before.groups[entry] and @doubts[entry] == before.doubts[entry]
-      } else {
-        @groups[entry] is none or @doubts[entry] is none
-      }
+      entries.has(entry)
+        or (@groups[entry] == before.groups[entry] and @doubts[entry] == before.doubts[entry])
+    }
+}
+
+// A round changes only its own entries, and never closes one that's in doubt.
+spec fn Search.follows(self, before: Search, entries: [Entry]) -> Bool {
+  @leaves_others(before, entries) and every entry in 0..@groups.size {
+    if before.doubts[entry] is not none {
+      @groups[entry] == before.groups[entry] and @doubts[entry] == before.doubts[entry]
+    } else {
+      @groups[entry] is none or @doubts[entry] is none
+    }
+  }
+}
+
+spec fn sounds_of(entry: Entry, payments: [Payment], bookings: [Booking]) -> [Char] {
+  if payments.get(entry) is some(payment) { return payment.name.sounds }
+  if bookings.get(entry - payments.size) is some(booking) { booking.name.sounds } else { [] }
+}
+
+// Whether the first `count` entries are listed in order, each under its own name.
+spec fn is_index(
+  by_name: Map<List<Char>, List<Entry>>,
+  payments: [Payment],
+  bookings: [Booking],
+  count: Int,
+) -> Bool {
+  (every sounds, entries in by_name {
+    entries.is_sorted() and every entry in entries {
+      0 <= entry < count and sounds_of(entry, payments, bookings) == sounds
+    }
+  })
+    and every entry in 0..count {
+      by_name.get(sounds_of(entry, payments, bookings)) is some(entries) and entries.has(entry)
     }
 }
 
@@ -240,5 +296,71 @@ proof fn tie_is_in_one_pool(rules: Rules, pool: [Entry], open: [Entry], pieces: 
     }
   } by {
     match_is_in_one_pool(rules, one, pool, open)
+  }
+}
+
+spec fn is_listed_match(
+  rules: Rules,
+  by_name: Map<List<Char>, List<Entry>>,
+  payment: Int,
+  booking: Int,
+) -> Bool {
+  by_name.get(sounds_of(payment, rules.payments, rules.bookings)) is some(entries)
+    and rules.is_match([payment, rules.payments.size + booking], entries, 2)
+}
+
+proof fn exact_pair(
+  rules: Rules,
+  by_name: Map<List<Char>, List<Entry>>,
+  payment: Int,
+  booking: Int,
+) {
+  require rules.standard == highest_standard
+  require is_index(
+    by_name,
+    rules.payments,
+    rules.bookings,
+    rules.payments.size + rules.bookings.size,
+  )
+  require 0 <= payment < rules.payments.size, 0 <= booking < rules.bookings.size
+  require pays_exactly(rules.payments[payment], rules.bookings[booking])
+  claim is_listed_match(rules, by_name, payment, booking)
+
+  prove sounds_of(payment, rules.payments, rules.bookings)
+    == sounds_of(rules.payments.size + booking, rules.payments, rules.bookings)
+}
+
+proof fn exact_rivals_are_tied(rules: Rules, by_name: Map<List<Char>, List<Entry>>) {
+  require rules.standard == highest_standard
+  require is_index(
+    by_name,
+    rules.payments,
+    rules.bookings,
+    rules.payments.size + rules.bookings.size,
+  )
+  claim every payment in 0..rules.payments.size, booking in 0..rules.bookings.size {
+    if is_contested(payment, booking, rules.payments, rules.bookings) {
+      by_name.get(rules.payments[payment].name.sounds) is some(entries)
+        and entries.has(payment)
+        and entries.has(rules.payments.size + booking)
+        and rules.is_tied_pair(payment, rules.payments.size + booking, entries)
+    }
+  } by {
+    exact_pair(rules, by_name, payment, booking)
+    prove every at, other in rules.bookings {
+      if pays_exactly(rules.payments[payment], other) {
+        is_listed_match(rules, by_name, payment, at)
+      }
+    } by {
+      exact_pair(rules, by_name, payment, at)
+    }
+
+    prove every at, other in rules.payments {
+      if pays_exactly(other, rules.bookings[booking]) {
+        is_listed_match(rules, by_name, at, booking)
+      }
+    } by {
+      exact_pair(rules, by_name, at, booking)
+    }
   }
 }
