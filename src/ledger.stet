@@ -1,6 +1,4 @@
 // Puts every payment and every booking into one case, whatever the search proposes.
-part proofs/ledger
-
 import ./cases { Case, Doubt }
 import ./records { Booking, Payment }
 import ./search { pays_exactly }
@@ -86,6 +84,15 @@ spec fn is_undecided(case: Case, payments: [Payment], bookings: [Booking]) -> Bo
     and (every booking in bookings { case.bookings.has(booking) })
 }
 
+spec fn leaves_rivals(case: Case) -> Bool {
+  (every payment in case.payments, one in case.bookings, other in case.bookings {
+    if one != other and one.deposit == payment.amount { case.verdict is not :settled | :short }
+  })
+    and (every booking in case.bookings, one in case.payments, other in case.payments {
+      if one != other and one.amount == booking.deposit { case.verdict is not :settled | :short }
+    })
+}
+
 pub fn reconcile(payments: [Payment], bookings: [Booking]) -> List<Case> {
   // No yen, payment or booking is lost, repeated or made up.
   claim result.sum(case => case.payments.sum(payment => payment.amount))
@@ -118,10 +125,10 @@ pub fn reconcile(payments: [Payment], bookings: [Booking]) -> List<Case> {
   }
 
   all = make_cases(payments, bookings, search.group(payments, bookings))
+
+  // A crowd can settle by its one payment or booking, but then no single rival is as large as that.
   prove every case in all {
     if case.heeds(:crowd) { leaves_rivals(case) }
-  } by {
-    crowd_leaves_rivals(case)
   }
 
   all

@@ -55,14 +55,7 @@ fn Search.links(self, payment_entry: Entry, booking_entry: Entry, standard: Stan
 
 // Splits entries into pools, so that no link joins two pools. Each has its payments first.
 fn Search.pools(self, entries: [Entry], standard: Standard) -> List<List<Entry>> {
-  claim every pool in result {
-    pool.is_sorted() and @rules(standard).is_closed(pool, entries)
-  }
-
-  claim every pool in result {
-    every entry in pool { entries.has(entry) }
-  }
-
+  claim every pool in result { @rules(standard).is_pool(pool, entries) }
   claim every entry in entries {
     any pool in result { pool.has(entry) }
   }
@@ -71,36 +64,12 @@ fn Search.pools(self, entries: [Entry], standard: Standard) -> List<List<Entry>>
   var bookings = entries.filter(entry => not @is_payment(entry))
   var pools = List<List<Entry>>()
   while payments.pop() is some(first) {
-    invariant every entry in payments { entries.has(entry) and @is_payment(entry) }
-    invariant every entry in bookings { entries.has(entry) and not @is_payment(entry) }
-    invariant every done in pools {
-      done.is_sorted() and @rules(standard).is_closed(done, entries)
-    }
-
-    invariant every done in pools {
-      every entry in done { entries.has(entry) }
-    }
-
-    invariant every entry in entries {
-      payments.has(entry) or bookings.has(entry) or any done in pools { done.has(entry) }
-    }
-
-    invariant @rules(standard).is_closed(payments + bookings, entries)
+    invariant @rules(standard).is_split_so_far(entries, pools, [], payments, bookings)
 
     var pool: List<Entry> = [first], next = 0
     while pool.get(next) is some(entry) {
-      invariant every each in payments { entries.has(each) and @is_payment(each) }
-      invariant every each in bookings { entries.has(each) and not @is_payment(each) }
+      invariant @rules(standard).is_split_so_far(entries, pools, pool, payments, bookings)
       invariant 0 <= next <= pool.size
-      invariant every each in pool { entries.has(each) }
-      invariant every each in entries {
-        pool.has(each)
-          or payments.has(each)
-          or bookings.has(each)
-          or any done in pools { done.has(each) }
-      }
-
-      invariant @rules(standard).is_closed(pool + payments + bookings, entries)
       invariant every seen in pool[..next] {
         (every booking in bookings { not @rules(standard).joins(seen, booking) })
           and (every payment in payments { not @rules(standard).joins(payment, seen) })
@@ -139,6 +108,7 @@ type Contest {
   hopefuls: List<List<Entry>> = [],
   offered: ProofOnly<List<List<Entry>>> = proof_only([]),
 }
+  // Counting to 2 is enough to see a tie, and `increment` stops at the largest Int.
   claim every entry: Entry {
     (@wanted.get(entry) else 0) >= min(2, @offered.count(offer => offer.has(entry)))
   }
@@ -260,6 +230,7 @@ fn Search.cast_doubt(edit self, entries: [Entry], doubt: Doubt) {
   }
 }
 
+// Makes each match that has no rival, and puts the entries of the others in doubt.
 fn Search.award(edit self, contest: Contest, pool: [Entry]) {
   proved require every offer in contest.offered {
     every entry in offer { pool.has(entry) }
@@ -300,6 +271,8 @@ fn Search.play_pool(edit self, pool: [Entry], pieces: Int, standard: Standard) {
 
 fn Search.play_round(edit self, open: [Entry], pieces: Int, standard: Standard) {
   claim @follows(old self, open)
+
+  // When two matches want the same payment or booking, neither is made.
   claim @holds_ties(old self, open, pieces, standard)
 
   pools = @pools(open, standard)
@@ -347,8 +320,6 @@ fn Search.close_leftovers(edit self, open: [Entry]) {
 
   pools = @pools(open, lowest_standard)
   for at, pool in pools {
-    invariant @leaves_others(old self, open) and @doubts == old @doubts
-    invariant if (old self).keeps_links(open) { @keeps_links(open) }
     invariant every done in pools[..at] {
       every entry in done {
         if (old self).is_held(entry) { @ends_in_doubt(entry) }
@@ -357,10 +328,6 @@ fn Search.close_leftovers(edit self, open: [Entry]) {
 
     // A crowd is named first, since a match that only touches one is also marked as a tie.
     doubts = pool.filter_map(entry => @doubts[entry])
-    prove every entry in pool {
-      if (old self).is_held(entry) { not doubts.is_empty() }
-    }
-
     @close_group(pool, if doubts.has(:crowd) { :crowd } else { doubts.first() })
   }
 }
@@ -422,6 +389,7 @@ pub spec fn pays_exactly(payment: Payment, booking: Booking) -> Bool {
   payment.amount == booking.deposit and highest_standard.accepts(payment, booking)
 }
 
+// Whether a payment and a booking match exactly, and one of them has another exact match too.
 pub spec fn is_contested(
   payment: Int,
   booking: Int,

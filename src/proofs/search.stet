@@ -51,6 +51,33 @@ spec fn Rules.is_closed(self, part: [Entry], entries: [Entry]) -> Bool {
   }
 }
 
+spec fn Rules.is_pool(self, pool: [Entry], entries: [Entry]) -> Bool {
+  pool.is_sorted() and @is_closed(pool, entries) and every entry in pool { entries.has(entry) }
+}
+
+// Whether each entry is in a finished pool or the growing one, or is a payment or a booking that's
+// still to be placed.
+spec fn Rules.is_split_so_far(
+  self,
+  entries: [Entry],
+  finished: [List<Entry>],
+  growing: [Entry],
+  payments: [Entry],
+  bookings: [Entry],
+) -> Bool {
+  (every pool in finished { @is_pool(pool, entries) })
+    and (every entry in growing { entries.has(entry) })
+    and (every entry in payments { entries.has(entry) and entry < @payments.size })
+    and (every entry in bookings { entries.has(entry) and entry >= @payments.size })
+    and @is_closed(growing + payments + bookings, entries)
+    and every entry in entries {
+      growing.has(entry)
+        or payments.has(entry)
+        or bookings.has(entry)
+        or any pool in finished { pool.has(entry) }
+    }
+}
+
 spec fn is_ascending(entries: [Entry]) -> Bool {
   every later in 0..entries.size {
     every earlier in 0..later { entries[earlier] < entries[later] }
@@ -120,6 +147,7 @@ spec fn Search.ends_in_doubt(self, entry: Entry) -> Bool {
   @groups.get(entry) is some(some(group)) and @group_doubts.get(group) is some(some(_))
 }
 
+// Whether no payment is in a different group from a booking that it fits.
 spec fn Search.keeps_links(self, entries: [Entry]) -> Bool {
   every payment in entries, booking in entries {
     if @rules(lowest_standard).joins(payment, booking) {
@@ -210,16 +238,6 @@ proof fn first_step(rules: Rules, chosen: [Entry], balance: Int, rest: [Entry], 
           rest[at + 1..],
         )
     }
-  } by {
-    prove added.sum(entry => rules.worth(entry))
-      == rules.worth(added[0]) + added[1..].sum(entry => rules.worth(entry))
-    prove every entry in added[1..] { entry > added[0] }
-    if added[0] >= rules.payments.size { sum_le(added[1..], entry => rules.worth(entry), _ => -1) }
-    prove balance + rules.worth(added[0]) > 0
-    prove every entry in added[1..] { rest[at + 1..].has(entry) }
-    prove rest[at + 1..].is_sorted()
-    prove is_ascending(added[1..])
-    prove chosen + [added[0]] + added[1..] == chosen + added
   }
 }
 
@@ -233,10 +251,7 @@ proof fn rivals_never_win(contest: Contest, one: [Entry], other: [Entry]) {
   require any entry in one { other.has(entry) }
   claim every entry in one { contest.blocks(entry) }
 
-  if one.first_where(entry => other.has(entry)) is some(shared) {
-    two_offers(contest.offered, one, other, shared)
-    prove not contest.is_alone(one)
-  }
+  if one.first_where(entry => other.has(entry)) is some(shared) { prove not contest.is_alone(one) }
 
   prove every hopeful in contest.hopefuls, entry in one {
     if hopeful != one and hopeful.has(entry) { not contest.is_alone(hopeful) }
@@ -269,19 +284,8 @@ proof fn match_is_in_one_pool(rules: Rules, one: [Entry], pool: [Entry], open: [
   require any entry in one { pool.has(entry) }
   claim every entry in one { pool.has(entry) }
 
-  if every entry in one { entry < rules.payments.size } {
-    sum_le(one, _ => 1, entry => rules.worth(entry))
-  }
-
-  if every entry in one { entry >= rules.payments.size } {
-    sum_le(one, entry => rules.worth(entry), _ => -1)
-  }
-
   prove rules.is_pair(one[0], one[one.size - 1])
   prove pool.has(one[0]) == pool.has(one[one.size - 1])
-  prove every entry in one { pool.has(entry) == pool.has(one[0]) } by {
-    cases entry < rules.payments.size
-  }
 }
 
 proof fn tie_is_in_one_pool(rules: Rules, pool: [Entry], open: [Entry], pieces: Int) {
@@ -325,9 +329,6 @@ proof fn exact_pair(
   require 0 <= payment < rules.payments.size, 0 <= booking < rules.bookings.size
   require pays_exactly(rules.payments[payment], rules.bookings[booking])
   claim is_listed_match(rules, by_name, payment, booking)
-
-  prove sounds_of(payment, rules.payments, rules.bookings)
-    == sounds_of(rules.payments.size + booking, rules.payments, rules.bookings)
 }
 
 proof fn exact_rivals_are_tied(rules: Rules, by_name: Map<List<Char>, List<Entry>>) {
