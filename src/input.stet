@@ -87,11 +87,27 @@ fn Row.yen(self, column: Str, edit total: Int) -> Yen {
   amount
 }
 
+spec fn is_read_from(payment: Payment, row: Row) -> Bool {
+  payment.row == row.number and parse_yen(row.text("amount")) == payment.amount
+}
+
 pub fn read_payments(text: Str) -> List<Payment> {
+  // Each row gives one payment of its own amount, even if another row is just like it.
+  claim if succeeds {
+    any read_rows(source, _) returned found {
+      source == text
+        and result.size == found.size
+        and every at, payment in result { is_read_from(payment, found[at]) }
+    }
+  }
+
   rows = read_rows(text, ["date", "payer", "amount"])
   payers = names.read_all(rows.map(row => copy row.text("payer")))
   var payments = List<Payment>(), total = 0
   for at, row in rows {
+    invariant payments.size == at
+      and every done, payment in payments { is_read_from(payment, rows[done]) }
+
     payments.push(Payment {
       row: row.number,
       date: row.date("date"),
@@ -105,10 +121,21 @@ pub fn read_payments(text: Str) -> List<Payment> {
 }
 
 pub fn read_bookings(text: Str) -> List<Booking> {
+  claim if succeeds {
+    any read_rows(source, _) returned found {
+      source == text
+        and result.size == found.size
+        and every at, booking in result { booking.id == found[at].text("id") }
+    }
+  }
+
   rows = read_rows(text, ["id", "reading", "deposit", "booked_on", "due_on", "check_in"])
   guests = names.read_all(rows.map(row => copy row.text("reading")))
   var bookings = List<Booking>(), ids = Set<Text>(), total = 0
   for at, row in rows {
+    invariant bookings.size == at
+      and every done, earlier in bookings { earlier.id == rows[done].text("id") }
+
     booking = Booking {
       id: row.text("id"),
       reading: row.text("reading"),

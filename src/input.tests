@@ -1,3 +1,5 @@
+import ./samples
+
 const booking_header = "id,reading,deposit,booked_on,due_on,check_in\n"
 
 test "columns are found by name, and others are ignored" {
@@ -76,4 +78,48 @@ test "Shift_JIS that happens to be valid UTF-8 is still read as katakana" {
 test "an accented name isn't read as katakana, though its bytes could be" {
   text = each("Yūko", "Ryū", "Ūno", "émile", "Tomáš Müller")
   expect decode(text.bytes) == text
+}
+
+type Choice = Int where 0 <= it <= 2
+type Entered { name: Choice, amount: Amount, day: Day, follows_empty_row: Bool }
+type Amount = Int where 1 <= it <= 1_000_000_000
+type Day = Int where 1 <= it <= 28
+
+const typed_names: List<Text> = ["ｶ)ﾊﾟﾝﾔ", "はんや", "ﾊﾞﾝ,\"ﾔ\"\nｱｲ"]
+
+fn quoted(cell: Str) -> Text { "\"{cell.replace("\"", "\"\"")}\"" }
+
+test "each row keeps its own number, name, amount and dates" (entered: List<Entered>) {
+  var payment_file = "amount,payer,date\n", booking_file = copy booking_header
+  var payments = List<Payment>(), bookings = List<Booking>(), row = 1
+  for each in entered {
+    if each.follows_empty_row {
+      payment_file.add(",,\n")
+      booking_file.add("\r\n")
+      row += 1
+    }
+
+    row += 1
+    typed = typed_names[each.name]
+    day = each.day
+    payment_file.add("{quoted(each.amount.with_commas())},{quoted(typed)},2027/1/{day}\n")
+    payments.push(samples.payment(row, typed, each.amount, day))
+    booking_file.add("{row},{quoted(typed)},{each.amount},2027/1/{day},2027/1/29,2027/1/30\n")
+    bookings.push(Booking {
+      ..samples.booking("{row}", typed, each.amount, booked: day, due: 29),
+      check_in: samples.january(30),
+    })
+  }
+
+  expect read_payments(payment_file) == payments
+  expect read_bookings(booking_file) == bookings
+}
+
+test "a row with any cell filled in is refused, and never skipped" {
+  row = each("2027-01-05,,", ",ﾓﾘ,", ",,100")
+  expect read_payments("date,payer,amount\n{row}\n") fails BadRow { row: 2, .. }
+}
+
+test "a payment with no name is kept" {
+  expect read_payments("date,payer,amount\n2027-01-05,,100\n").map(each => each.amount) == [100]
 }

@@ -77,6 +77,17 @@ test "a bad row refuses the run, and is named" with scenarios {
   })
 }
 
+test "a file that was cut off is refused, and no report is printed" with scenarios {
+  (last_row, problem) = each(
+    ("2027-01-05,ﾓﾘ", "a row has a different number of cells than the header"),
+    ("2027-01-05,ﾓﾘ,\"8,0", "a quote isn't closed"),
+  )
+  with_payments("date,payer,amount\n2027-01-05,ﾓﾘ,8000\n{last_row}", () => {
+    expect run_command("b p")
+      == CommandResult { exit_code: 1, stderr: "match-deposits: p: {problem}, on line 3\n" }
+  })
+}
+
 test "a missing file or operand exits with 2" with scenarios {
   with_payments(payments, () => {
     expect run_command("b x")
