@@ -47,3 +47,8 @@ test "a like name comes first, and then a relative" {
   ]
   expect leads_of([payment(1, "ﾊﾗﾀﾞ ｱｲ", 100)], rooms) == "C voicing, B amount_only, A amount_only"
 }
+
+test "of two like leads, the one that's due sooner comes first" {
+  rooms = [booking("A", "もり", 100, due: 20), booking("B", "はら", 100, due: 12)]
+  expect leads_of([payment(1, "ｵﾉ", 100)], rooms) == "B amount_only, A amount_only"
+}

@@ -40,6 +40,26 @@ test "a letter is only an abbreviation beside its bracket" {
   expect name(each("ｶﾄｳ ﾕｶ", "ｲ", "ｻｸﾗ(ｶﾄｳ", "ﾀﾅｶ)ｻｸﾗ", "ｶﾞ)ｻｸﾗ")).form is none
 }
 
+test "an abbreviation with other voicing marks isn't that form" {
+  short = each("ｶﾞ", "ﾄ", "ｼﾞ", "ｼﾞﾔ", "ｻｲ", "ｶｸ", "ｶﾞｸﾞ", "ﾌﾞｸ", "ﾌﾟｸ", "ｼﾞﾕｳ", "ﾄｸﾋﾞ", "ﾄｸﾋﾟ")
+  expect name(each("{short})ｻｸﾗ", "ｻｸﾗ({short}", "ｻ({short})ｸﾗ")).form is none
+}
+
+test "the word for a company may be read かいしゃ or がいしゃ" {
+  (slip, kind) = each(
+    ("ｶ", "かぶしき"),
+    ("ﾕ", "ゆうげん"),
+    ("ﾄﾞ", "ごうどう"),
+    ("ﾒ", "ごうめい"),
+    ("ｼ", "ごうし"),
+  )
+  expect name("{kind}{each("かいしゃ", "がいしゃ")} さくら") == name("{slip})ｻｸﾗ")
+}
+
+test "a name in Latin letters matches its slip" {
+  expect name("YUKO SMITH").matches(name("Yūko Smith"))
+}
+
 test "a form doesn't lengthen the name's vowel" {
   expect name("ﾔﾏﾈ(ｲ").matches(name("やまねいりょうほうじん"))
 }

@@ -83,6 +83,13 @@ fn read_back(report: Str) -> List<Printed> {
   rows
 }
 
+test "a case is printed in full, however large it is" {
+  rooms = List.filled_by(150, at => booking("{at}", "もり", 100))
+  rows = read_back(write(ledger.reconcile([payment(2, "ﾓﾘ", 15_000)], rooms)))
+  expect rows.map(row => row.label) == rooms.map(room => "booking {room.id}") + ["payment row 2"]
+  expect rows.all(row => row.title == "Settled")
+}
+
 table title_above(headline_start: Str) -> Str {
   "Paid"    => "Settled"
   "Short"   => "Shortfalls"
