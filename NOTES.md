@@ -10,6 +10,9 @@ SPEC.md is a brief, so these were decided without the owner.
   room too, so the front desk gets it and none of it is applied.
 - **Two like payments for two like bookings under one name?** They're left to the staff, as a tie.
   One guest may have paid twice, and the other not at all.
+- **May two companies share a booking whose reading has no company form?** They do today: ¥100 from
+  ｶ)ﾓﾘ and ¥200 from ﾕ)ﾓﾘ settle a ¥300 booking for もり, since each fits it. So does one payment from
+  ﾓﾘ for the bookings of ㈱もり and ㈲もり. The owner may want these at the front desk.
 - **Is a bank's fee forgiven?** No. A deposit that's ¥440 short is a shortfall.
 
 ## Rules that must always hold
@@ -36,5 +39,6 @@ SPEC.md is a brief, so these were decided without the owner.
   no combinations are tried, and the front desk gets them. They do settle if they're one payment for
   all of the bookings, or the reverse.
 - A case for the front desk includes every open booking and payment that its own could go with.
-- A payment with no booking shows at most three bookings to check, and counts the rest.
+- A payment with no booking shows at most three bookings to check, and counts the rest. The
+  likeliest come first, and then those that are due soonest.
 - In each section, the soonest check-in comes first, and payments with no booking come last.

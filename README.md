@@ -46,20 +46,52 @@ can't be read, and 3 if the report couldn't be written.
   fits is a shortfall. Anything else goes to the front desk, and its money counts as unmatched.
 
 ## What's proved
+Each proof covers the runs that finish without a panic.
+
+**Money and bookings**
+- Once a file is split into rows, each row gives one payment or booking, or the run is refused.
 - Every payment and every booking is in exactly one case, and each case's yen are either applied or
   unmatched.
 - A settled case's payments equal its deposits, a shortfall's are less, and no other case applies money.
 - Money is applied only where every payer's name, once evened out, is every booking's, and the dates
   allow it. So an amount alone settles nothing.
-- Evening out scripts, small letters and long vowels never drops, adds or changes a voicing mark.
-- A case that the search calls a tie applies no money.
+- A case that's in no doubt, and whose names and dates fit, is settled if its sums are equal. With one
+  booking and too little money, it's a shortfall. That the search forms the right cases is only tested.
+
+**Voicing marks**
+- After Python's normalizing, a name keeps all of its voicing marks, in order. A company's name loses
+  only one listed spelling of its form, such as カブシキガイシャ, and the marks in that. That each mark
+  stays on its own letter is only tested.
+
+**Ties**
+- If a payment is exactly right for two bookings (the whole deposit, on time, under the same name and
+  company form), all three are in one case that applies no money. The same goes for two payments and
+  one booking. This holds however many namesakes there are, and in any order of the rows.
+- The search goes in rounds, one for each kind of match. Within a round, two matches that want the same
+  payment or booking are both put in doubt, and nothing that's in doubt is matched. For ties between
+  combinations, late payments or names that lack a form, putting the rounds together is only tested.
+- A case that the search calls a tie applies no money. One with too many combinations applies money
+  only if it's paid exactly, and has just one payment or just one booking.
+
+**The report**
+- After a successful run, what was printed is the report on all that was read.
+- Each case is in it once. Only settled cases are under "Settled", and only shortfalls under
+  "Shortfalls". Any other that has a payment is under "For the front desk".
+- A case has one row for each of its bookings and payments, with its id or row number and its amount.
+- Received is the sum of all the payments, Applied of those under "Settled" and "Shortfalls", and
+  Unmatched of those under "For the front desk".
+- These proofs stop at the cells of the rows and totals. Laying those out as text is only tested.
 
 ## What's only tested
-- That the search finds the best matches and all the ties, in any order of the rows. It's compared
-  with a slow model that tries every subset.
-- Python's normalizing and decoding, which spellings count as one name, that a voicing mark stays with
-  its letter, and cutting a company's form from its name.
-- Reading the files, the suggestions to check, and printing the report. A year of 20,000 guests is run
-  through the built program, and takes about three seconds.
+- That the search finds the best matches and the other ties, in either order of the rows. Up to nine
+  rows are compared with a slow model that tries every subset, and crowds of over 24 with one that
+  tries every pair. Among up to 60 rows, one of two like rows is never settled without the other.
+- Python's normalizing and decoding, telling the two encodings apart, which spellings count as one name
+  or as a company's form, and which names are blank.
+- Splitting a file into rows, and reading their names, dates and amounts.
+- The report's headlines, dates, order and layout, and the suggestions to check. Generated reports are
+  read back and added up. A year of 20,000 guests is run through the built program, and takes a few
+  seconds.
 
-That Python returns one name for each that it was given is checked on every call.
+That Python returns one name for each that it was given, and that the search leaves no row without a
+case, are checked on every run.
