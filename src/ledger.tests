@@ -147,3 +147,10 @@ test "a contested payment or booking is left to the staff, however many want it"
 test "one payment settles a party of any size" {
   expect verdicts([4000], List.filled(40, 100)) == [:settled]
 }
+
+test "Abe Itsuko doesn't pay for Abe Etsuko" {
+  rooms = [booking("A", each("あべ えつこ", "あべえつこ"), 100)]
+  expect outcome([payment(1, "ｱﾍﾞ ｲﾂｺ", 100)], rooms) == "no_booking 1, unpaid A"
+  expect outcome([payment(1, "ｱﾍﾞ ｲﾂｺ", 100), payment(2, "ｱﾍﾞ ｴﾂｺ", 100)], rooms)
+    == "no_booking 1, settled 2 A"
+}
