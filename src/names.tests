@@ -103,6 +103,29 @@ test "names match only if the same letters have the same marks" {
   }
 }
 
+// The 36 words that start with any two of these.
+fn vowel_words() -> List<Text> {
+  letters = ["ア", "イ", "ウ", "エ", "オ", "ケ"]
+  List.filled_by(36, n => "{letters[n / 6]}{letters[n % 6]}コ")
+}
+
+test "given names that differ by themselves still differ after any surname" {
+  surname = each("ハラ", "モリ", "マツ", "アベ", "ヤマモト", "サトウ", "ケン")
+  words = vowel_words()
+  alone = read_all(words)
+  gap = each(" ", "\u{3000}", "・", ".", "(カ)")
+  parted = read_all(words.map(word => "{surname}{gap}{word}"))
+
+  // It's enough that one of the two names shows where the given name starts.
+  others = if each(true, false) { parted } else { read_all(words.map(word => "{surname}{word}")) }
+  for one, given in alone {
+    for other, other_given in alone {
+      expect parted[one].matches(others[other]) == given.matches(other_given)
+      expect others[other].matches(parted[one]) == given.matches(other_given)
+    }
+  }
+}
+
 test "a blank name matches nothing, not even itself" {
   blank = name(each("", "\u{3000}", "???", "-", "ｶ)", "1234"))
   expect not blank.matches(blank)
