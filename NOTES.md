@@ -30,7 +30,8 @@ SPEC.md is a brief, so these were decided without the owner.
 - Two payment rows that are alike are two payments. Rows are numbered as in a spreadsheet.
 - A file whose bytes could be either UTF-8 or half-width katakana in Shift_JIS is read as katakana,
   unless UTF-8 gives a Latin word with an accent, such as Yūko.
-- Spaces, most punctuation, and the case and accents of Latin letters don't count in a name.
+- Most punctuation, and the case and accents of Latin letters, don't count in a name. Nor do spaces,
+  except that a vowel which starts a word lengthens nothing: ｱﾍﾞ ｲﾂｺ isn't あべ えつこ, or あべえつこ.
 - ヰ, ヱ and ヲ count as イ, エ and オ, and ゝ as the letter that it repeats. ヅ isn't ズ, nor ヂ ジ.
 - A name with no letters matches nothing. A reading in kanji is accepted, but no slip will match it.
 - A name that the bank cut short, or that has a number or a branch added, is only suggested.

@@ -53,6 +53,11 @@ pub spec fn Case.heeds(self, doubt: Doubt?) -> Bool {
 
 spec fn may_pay(payment: Payment, booking: Booking) -> Bool {
   payment.name.sounds == booking.name.sounds
+    and payment.name.spelling.size == booking.name.spelling.size
+    and (every at, letter in payment.name.spelling {
+      other = booking.name.spelling[at]
+      letter.written == other.written or (letter.is_long and other.is_long)
+    })
     and not payment.name.sounds.is_empty()
     and not payment.name.is_blank()
     and (payment.name.form is none

@@ -20,7 +20,7 @@ pub table Form  | abbreviations: Str | words: Str {
 }
 
 type Place = start | end | anywhere
-type Spelling { form: Form, letters: List<Char>, place: Place }
+type Spelling { form: Form, letters: List<Char>, place: Place } where not letters.has(' ')
 
 fn Spelling.new(form: Form, text: Str, place: Place) -> Spelling {
   Spelling { form, letters: kana.plain_letters(unicode.nfd(text).char_list()), place }
@@ -43,32 +43,48 @@ fn list_spellings() -> List<Spelling> {
 // The longest come first, since 一般社団法人 has 社団法人 inside it.
 const spellings: List<Spelling> = list_spellings()
 
-spec fn Spelling.stands_at(self, name: [Char], at: Int) -> Bool {
-  0 <= at <= name.size - @letters.size and name[at..at + @letters.size] == @letters
+spec fn Spelling.stands_at(self, name: [Char], start: Int, end: Int) -> Bool {
+  0 <= start <= end <= name.size and name[start..end].filter(c => c != ' ') == @letters
 }
 
-// Returns where this spelling starts in a name.
-fn Spelling.find_in(self, name: [Char]) -> Int? {
-  claim if result is some(at) { @stands_at(name, at) }
+// Returns where this spelling ends, if it starts here. A name may have spaces inside it.
+fn Spelling.end_from(self, name: [Char], start: Size) -> Int? {
+  require start <= name.size
+  claim if result is some(end) { @stands_at(name, start, end) }
 
-  match @place {
-    :start => if name.starts_with(@letters) { return 0 }
-    :end => if name.ends_with(@letters) { return name.size - @letters.size }
-    :anywhere => for at in 0..name.size {
-      if name[at..].starts_with(@letters) { return at }
-    }
+  var end: Int = start
+  for done, letter in @letters {
+    invariant start <= end <= name.size
+      and name[start..end].filter(c => c != ' ') == @letters[..done]
+
+    if done > 0 and name.get(end) == ' ' { end += 1 }
+    if name.get(end) != letter { return none }
+    end += 1
+  }
+
+  end
+}
+
+// Returns where this spelling starts and ends in a name.
+fn Spelling.find_in(self, name: [Char]) -> (Int, Int)? {
+  claim if result is some((start, end)) { @stands_at(name, start, end) }
+
+  for start in 0..name.size {
+    if start > 0 and @place is :start { break }
+    end = @end_from(name, start) else continue
+    if @place is not :end or end == name.size { return (start, end) }
   }
 
   none
 }
 
-// Whether `rest` is a name with one spelling of this form cut out, and nothing else changed.
+// Whether `rest` is a name with a space for one spelling of this form, and nothing else changed.
 pub spec fn is_cut_from(rest: [Char], name: [Char], form: Form) -> Bool {
   any spelling in spellings {
-    any at in 0..=name.size {
+    any start in 0..=name.size, end in 0..=name.size {
       spelling.form == form
-        and spelling.stands_at(name, at)
-        and rest == name[..at] + name[at + spelling.letters.size..]
+        and spelling.stands_at(name, start, end)
+        and rest == name[..start] + [' '] + name[end..]
     }
   }
 }
@@ -79,8 +95,8 @@ pub fn split_form(name: [Char]) -> (Form?, List<Char>) {
   claim if result.0 is some(form) { is_cut_from(result.1, name, form) }
 
   for spelling in spellings {
-    at = spelling.find_in(name) else continue
-    return (spelling.form, name[..at] + name[at + spelling.letters.size..])
+    (start, end) = spelling.find_in(name) else continue
+    return (spelling.form, name[..start] + [' '] + name[end..])
   }
 
   (none, name.list())

@@ -8,10 +8,13 @@ pub fn is_voicing_mark(c: Char) -> Bool { c == '\u{3099}' or c == '\u{309a}' }
 
 pub spec fn voicing_marks(text: [Char]) -> [Char] { text.filter(c => c is '\u{3099}' | '\u{309a}') }
 
-// Whether a character only parts words or accents a Latin letter, which a slip may not show.
+fn parts_words(c: Char) -> Bool {
+  c is ' ' | '\t' | '\r' | '\n' | '・' | '.' | ',' | '、' | '。' | '/'
+}
+
+// Whether a character is invisible, or only accents a Latin name, which a slip may not show.
 fn is_filler(c: Char) -> Bool {
-  c is ' ' | '\t' | '\r' | '\n' | '・' | '.' | ',' | '、' | '。' | '/' | '\'' | '’'
-    or c is '\u{300}'..='\u{36f}' | '\u{200b}' | '\u{feff}'
+  c is '\'' | '’' | '\u{300}'..='\u{36f}' | '\u{200b}' | '\u{feff}'
 }
 
 fn katakana(c: Char) -> Char {
@@ -39,15 +42,22 @@ fn slip_letter(c: Char) -> Char {
   }
 }
 
-// Returns the text in large katakana and capitals, with nothing between its words.
+// Returns the text in large katakana and capitals, with one space between its words.
 pub fn plain_letters(normalized: [Char]) -> List<Char> {
   claim voicing_marks(result) == voicing_marks(normalized)
 
-  var letters = List<Char>()
+  var letters = List<Char>(), starts_word = false
   for at, c in normalized {
     invariant voicing_marks(letters) == voicing_marks(normalized[..at])
 
-    if not is_filler(c) { letters.push(slip_letter(katakana(c))) }
+    if parts_words(c) {
+      starts_word = not letters.is_empty()
+    } else if not is_filler(c) {
+      // Normalizing puts a space before a voicing mark that was typed by itself.
+      if starts_word and not is_voicing_mark(c) { letters.push(' ') }
+      letters.push(slip_letter(katakana(c)))
+      starts_word = false
+    }
   }
 
   letters
@@ -64,6 +74,12 @@ fn vowel_of(letter: Char) -> Char? {
   }
 }
 
+fn is_gap(letter: Char) -> Bool { letter is ' ' | '(' | ')' }
+
+fn is_voiced_at(letters: [Char], at: Size) -> Bool {
+  letters.get(at + 1) is some(next) and is_voicing_mark(next)
+}
+
 // Returns how a letter is read after another, or none if it's silent, as in SMITH-JONES.
 fn sound_after(previous: Char?, letter: Char, is_voiced: Bool) -> Char? {
   vowel = if previous is some(before) { vowel_of(before) } else { none }
@@ -72,13 +88,14 @@ fn sound_after(previous: Char?, letter: Char, is_voiced: Bool) -> Char? {
     kana.repeat_mark => previous
     'ウ' if vowel == 'オ' and not is_voiced => 'オ'  // ヴ is a consonant, and lengthens nothing.
     'イ' if vowel == 'エ' => 'エ'
-    '(' | ')' => none
-    else => letter
+    else => if is_gap(letter) { none } else { letter }
   }
 }
 
 // Spells each long vowel one way, so サトウ, サトー and サトオ all give サトオ. The vowel stays
-// long, because オノ and オオノ are different names.
+// long, because オノ and オオノ are different names. This runs across words, as a reading may have
+// no spaces, so アベ イツコ and アベ エツコ give the same sounds, and it takes `spelling` to tell
+// them apart.
 pub fn sounds(letters: [Char]) -> List<Char> {
   claim voicing_marks(result) == voicing_marks(letters)
 
@@ -86,14 +103,43 @@ pub fn sounds(letters: [Char]) -> List<Char> {
   for at, letter in letters {
     invariant if previous is some(before) { not is_voicing_mark(before) }
 
-    is_voiced = letters.get(at + 1) is some(next) and is_voicing_mark(next)
     if is_voicing_mark(letter) {
       spelled.push(letter)
-    } else if sound_after(previous, letter, is_voiced) is some(sound) {
+    } else if sound_after(previous, letter, is_voiced_at(letters, at)) is some(sound) {
       spelled.push(sound)
       previous = sound
     }
   }
 
   spelled
+}
+
+// A letter is long if it only lengthens the vowel before it, in its own word.
+pub data Letter { written: Char, is_long: Bool }
+
+// Returns how each of the `sounds` is written.
+pub fn spelling(letters: [Char]) -> List<Letter> {
+  var spelled = List<Letter>(), previous: Char? = none, starts_word = true
+  for at, letter in letters {
+    if is_voicing_mark(letter) {
+      spelled.push(Letter { written: letter, is_long: false })
+    } else if sound_after(previous, letter, is_voiced_at(letters, at)) is some(sound) {
+      written = if letter == long_mark or letter == repeat_mark { sound } else { letter }
+      is_long = not starts_word and previous is some(before) and vowel_of(before) == sound
+      spelled.push(Letter { written, is_long })
+      previous = written
+      starts_word = false
+    } else if is_gap(letter) {
+      starts_word = true
+    }
+  }
+
+  spelled
+}
+
+// Whether two spellings differ only in how they write long vowels.
+pub fn are_alike(one: [Letter], other: [Letter]) -> Bool {
+  one.size == other.size and every at, letter in one {
+    letter.written == other[at].written or (letter.is_long and other[at].is_long)
+  }
 }

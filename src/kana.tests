@@ -4,6 +4,10 @@ fn heard(text: Str) -> List<Char> {
   sounds(plain_letters(PythonText.normalize([text])[0].char_list()))
 }
 
+fn spelled(text: Str) -> List<Letter> {
+  spelling(plain_letters(PythonText.normalize([text])[0].char_list()))
+}
+
 test "the two scripts and the two widths sound alike" {
   slip = "ｱｲｳｴｵｶｷｸｹｺｻｼｽｾｿﾀﾁﾂﾃﾄﾅﾆﾇﾈﾉﾊﾋﾌﾍﾎﾏﾐﾑﾒﾓﾔﾕﾖﾗﾘﾙﾚﾛﾜﾝ"
   hiragana =
@@ -35,8 +39,12 @@ test "other ways to write a name sound like its slip" {
     ("ﾔﾏﾀﾞ", "やまた゛"),
     ("ｼﾞﾖﾝ.ｽﾐｽ", "ジョン・スミス"),
     ("JOSE SMITH JONES", "Ｊosé Smith-Jones"),
+    ("ﾉｳﾞｱ", "のう゛ぁ"),
+    ("ｻﾄｳ ｳﾀ", "さとーうた"),
+    ("ｶ ｹｲｴｲ", "かけーえー"),
   )
   expect heard(slip) == heard(typed)
+  expect are_alike(spelled(slip), spelled(typed))
 }
 
 test "different names stay different" {

@@ -9,6 +9,7 @@ pub table Clue  | description: Str {
   paid_already  | "same name, but already paid in full"
   other_form    | "same name, but another kind of company"
   voicing       | "differs in voicing marks, so may be someone else"
+  vowel         | "differs in a vowel, so may be someone else"
   part_of_name  | "one name is part of the other"
   amount_only   | "same amount, but another name"
 }
@@ -41,7 +42,11 @@ fn clue(payment: Payment, booking: Booking, case: Case) -> Clue? {
   payer = payment.name.sounds
   guest = booking.name.sounds
   if not payment.name.is_blank() {
-    if payer == guest { return :other_form }
+    if payer == guest {
+      is_spelled_alike = kana.are_alike(payment.name.spelling, booking.name.spelling)
+      return if is_spelled_alike { :other_form } else { :vowel }
+    }
+
     if unvoiced(payer) == unvoiced(guest) { return :voicing }
     if is_part(payer, guest) or is_part(guest, payer) { return :part_of_name }
   }

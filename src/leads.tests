@@ -22,6 +22,10 @@ test "each kind of near miss is a lead" {
   expect leads_of([payment(1, payer, 70, day)], [booking("A", "㈱やまざき あい", 100)]) == expected
 }
 
+test "a given name that starts with another vowel is a lead" {
+  expect leads_of([payment(1, "ｱﾍﾞ ｲﾂｺ", 70)], [booking("A", "あべ えつこ", 100)]) == "A vowel"
+}
+
 test "a settled booking is a lead only for its own guest" {
   paid = payment(1, "ﾓﾘ", 100)
   room = [booking("A", "もり", 100)]

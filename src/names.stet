@@ -4,7 +4,7 @@ import ./company
 import ./kana
 import ./python_text { PythonText }
 
-pub data Name { sounds: List<Char>, form: company.Form? }
+pub data Name { sounds: List<Char>, spelling: List<kana.Letter>, form: company.Form? }
 
 pub fn Name.from_normalized(text: [Char]) -> Name {
   claim if result.form is none {
@@ -21,7 +21,7 @@ pub fn Name.from_normalized(text: [Char]) -> Name {
 
   // The form goes first, or its letters could run into a long vowel with the name's.
   (form, letters) = company.split_form(kana.plain_letters(text))
-  Name { sounds: kana.sounds(letters), form }
+  Name { sounds: kana.sounds(letters), spelling: kana.spelling(letters), form }
 }
 
 pub fn read_all(texts: [Text]) -> List<Name> {
@@ -40,6 +40,7 @@ pub fn Name.is_blank(self) -> Bool { not @sounds.any(c => unicode.is_letter(c)) 
 // company's form, so that's allowed, but two different forms are two different companies.
 pub fn Name.matches(self, other: Name) -> Bool {
   @sounds == other.sounds
+    and kana.are_alike(@spelling, other.spelling)
     and not @is_blank()
     and (@form is none or other.form is none or @form == other.form)
 }

@@ -10,8 +10,14 @@ test "a company's form is found wherever it stands, and however it's written" {
     "やまだしょうじ㍿",
     "かぶしきがいしゃ　やまだしょうじ",
     "ヤマダショージ カブシキカイシャ",
+    " ( ｶ ) ﾔﾏﾀﾞ ｼﾖｳｼﾞ",
+    "ｶ ) ﾔﾏﾀﾞ ｼﾖｳｼﾞ",
+    "ﾔﾏﾀﾞ ｼﾖｳｼﾞ ( ｶ .",
+    "かふ゛しき・がいしゃ やまだしょうじ",
   )
-  expect name(written) == Name { ..name("やまだしょうじ"), form: :stock }
+  expect name(written).form == :stock
+  expect name(written).sounds == name("やまだしょうじ").sounds
+  expect name(written).matches(name("やまだしょうじ"))
 }
 
 test "each form's abbreviation agrees with its words" {
@@ -28,7 +34,7 @@ test "each form's abbreviation agrees with its words" {
     ("ｼﾕｳ)ｻｸﾗ", "しゅうきょうほうじん さくら", company.Form.religious),
     ("ﾄｸﾋ)ｻｸﾗ", "ＮＰＯ法人さくら", company.Form.nonprofit),
   )
-  expect name(each(slip, typed)) == Name { sounds: "サクラ".char_list(), form }
+  expect name(each(slip, typed)) == Name { ..name("サクラ"), sounds: "サクラ".char_list(), form }
 }
 
 test "a form may be left out, but may not differ" {
