@@ -154,3 +154,11 @@ test "Abe Itsuko doesn't pay for Abe Etsuko" {
   expect outcome([payment(1, "ｱﾍﾞ ｲﾂｺ", 100), payment(2, "ｱﾍﾞ ｴﾂｺ", 100)], rooms)
     == "no_booking 1, settled 2 A"
 }
+
+test "two companies don't share a deposit, or a payment, through a name with no form" {
+  paid = [payment(1, "ｶ)ﾓﾘ", 100), payment(2, "ﾕ)ﾓﾘ", 200)]
+  expect reconcile(paid, mori_bookings([each(300, 400)])).sum(case => case.applied()) == 0
+
+  rooms = [booking("A", "㈱もり", 100), booking("B", "㈲もり", 200)]
+  expect reconcile(mori_payments([300]), rooms).sum(case => case.applied()) == 0
+}
