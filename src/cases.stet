@@ -33,6 +33,9 @@ pub type Case {
     }
   }
 
+  // Two companies never share a case's money, even through a name that has no form.
+  claim if @verdict is :settled | :short { is_one_company(@payments, @bookings) }
+
   // What the staff are told of the other cases is true too.
   claim (@verdict is :unpaid) == @payments.is_empty()
   claim if not @payments.is_empty() { (@verdict is :no_booking) == @bookings.is_empty() }
@@ -65,6 +68,13 @@ spec fn may_pay(payment: Payment, booking: Booking) -> Bool {
       or payment.name.form == booking.name.form)
     and payment.date >= booking.booked_on
     and payment.date <= booking.check_in
+}
+
+spec fn is_one_company(payments: [Payment], bookings: [Booking]) -> Bool {
+  names = payments.map(payment => payment.name) + bookings.map(booking => booking.name)
+  every one in names, other in names {
+    one.form is none or other.form is none or one.form == other.form
+  }
 }
 
 fn all_fit(payments: [Payment], bookings: [Booking]) -> Bool {
