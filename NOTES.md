@@ -10,9 +10,6 @@ SPEC.md is a brief, so these were decided without the owner.
   room too, so the front desk gets it and none of it is applied.
 - **Two like payments for two like bookings under one name?** They're left to the staff, as a tie.
   One guest may have paid twice, and the other not at all.
-- **May two companies share a booking whose reading has no company form?** They do today: ¥100 from
-  ｶ)ﾓﾘ and ¥200 from ﾕ)ﾓﾘ settle a ¥300 booking for もり, since each fits it. So does one payment from
-  ﾓﾘ for the bookings of ㈱もり and ㈲もり. The owner may want these at the front desk.
 - **Is a bank's fee forgiven?** No. A deposit that's ¥440 short is a shortfall.
 
 ## Rules that must always hold
@@ -35,7 +32,8 @@ SPEC.md is a brief, so these were decided without the owner.
 - ヰ, ヱ and ヲ count as イ, エ and オ, and ゝ as the letter that it repeats. ヅ isn't ズ, nor ヂ ジ.
 - A name with no letters matches nothing. A reading in kanji is accepted, but no slip will match it.
 - A name that the bank cut short, or that has a number or a branch added, is only suggested.
-- In a match, every payment has to fit every booking's name and dates.
+- In a match, every payment has to fit every booking's name and dates, and there's at most one
+  company form among them all. So ｶ)ﾓﾘ and ﾕ)ﾓﾘ can't pay for one booking of もり together.
 - If over 24 payments and bookings under one name still could go together after the single matches,
   no combinations are tried, and the front desk gets them. They do settle if they're one payment for
   all of the bookings, or the reverse.

@@ -1,5 +1,6 @@
 // Decides what becomes of some payments and bookings that belong together. Money is only ever
 // applied here, so these rules hold however the search grouped them.
+import ./names
 import ./records { Booking, Payment }
 
 // Why the search couldn't choose: it found equally good matches, or there were too many to try.
@@ -12,6 +13,7 @@ pub table Verdict | applies_money: Bool {
   crowded         | false
   overpaid        | false
   unclear         | false  // The money may be for any of several bookings.
+  two_companies   | false  // A name with no form could be either's.
   no_booking      | false
   unpaid          | false
 }
@@ -39,6 +41,7 @@ pub type Case {
   // What the staff are told of the other cases is true too.
   claim (@verdict is :unpaid) == @payments.is_empty()
   claim if not @payments.is_empty() { (@verdict is :no_booking) == @bookings.is_empty() }
+  claim if @verdict is :two_companies { not is_one_company(@payments, @bookings) }
   claim if @verdict is :overpaid {
     @payments.sum(payment => payment.amount) > @bookings.sum(booking => booking.deposit)
   }
@@ -71,10 +74,8 @@ spec fn may_pay(payment: Payment, booking: Booking) -> Bool {
 }
 
 spec fn is_one_company(payments: [Payment], bookings: [Booking]) -> Bool {
-  names = payments.map(payment => payment.name) + bookings.map(booking => booking.name)
-  every one in names, other in names {
-    one.form is none or other.form is none or one.form == other.form
-  }
+  forms = payments.map(payment => payment.name.form) + bookings.map(booking => booking.name.form)
+  every one in forms, other in forms { one is none or other is none or one == other }
 }
 
 fn all_fit(payments: [Payment], bookings: [Booking]) -> Bool {
@@ -83,6 +84,12 @@ fn all_fit(payments: [Payment], bookings: [Booking]) -> Bool {
   }
 
   payments.all(payment => bookings.all(booking => payment.fits(booking)))
+}
+
+fn has_two_companies(payments: [Payment], bookings: [Booking]) -> Bool {
+  claim result != is_one_company(payments, bookings)
+
+  names.forms_differ(payments.map(each => each.name.form) + bookings.map(each => each.name.form))
 }
 
 fn judge(payments: [Payment], bookings: [Booking], doubt: Doubt?) -> Verdict {
@@ -98,6 +105,7 @@ fn judge(payments: [Payment], bookings: [Booking], doubt: Doubt?) -> Verdict {
   if doubt == :crowd and not is_only_match { return :crowded }
   if received > due { return :overpaid }
   if not all_fit(payments, bookings) { return :unclear }
+  if has_two_companies(payments, bookings) { return :two_companies }
   if received == due { return :settled }
   if bookings.size == 1 { :short } else { :unclear }
 }
@@ -109,7 +117,8 @@ pub fn Case.new(take payments: List<Payment>, take bookings: List<Booking>, doub
   // A guest who paid the right amount isn't turned away without a reason.
   claim if doubt is none
       and result.payments.size > 0
-      and all_fit(result.payments, result.bookings) {
+      and all_fit(result.payments, result.bookings)
+      and is_one_company(result.payments, result.bookings) {
     (result.verdict is :settled)
       == (result.payments.sum(each => each.amount) == result.bookings.sum(each => each.deposit))
   }
@@ -118,7 +127,8 @@ pub fn Case.new(take payments: List<Payment>, take bookings: List<Booking>, doub
   claim if doubt is none
       and result.payments.size > 0
       and result.bookings.size == 1
-      and all_fit(result.payments, result.bookings) {
+      and all_fit(result.payments, result.bookings)
+      and is_one_company(result.payments, result.bookings) {
     (result.verdict is :short)
       == (result.payments.sum(each => each.amount) < result.bookings[0].deposit)
   }

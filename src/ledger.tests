@@ -162,3 +162,8 @@ test "two companies don't share a deposit, or a payment, through a name with no 
   rooms = [booking("A", "㈱もり", 100), booking("B", "㈲もり", 200)]
   expect reconcile(mori_payments([300]), rooms).sum(case => case.applied()) == 0
 }
+
+test "a combination of two companies is no rival to one company's" {
+  paid = [payment(1, "ｶ)ﾓﾘ", 100), payment(2, "ﾕ)ﾓﾘ", 200), payment(3, "ｶ)ﾓﾘ", 200)]
+  expect outcome(paid, mori_bookings([300])) == "no_booking 2, settled 1 3 A"
+}

@@ -44,3 +44,9 @@ pub fn Name.matches(self, other: Name) -> Bool {
     and not @is_blank()
     and (@form is none or other.form is none or @form == other.form)
 }
+
+// Whether these are the forms of more than one company.
+pub fn forms_differ(forms: [company.Form?]) -> Bool {
+  first = forms.first_where(form => form is not none) else return false
+  forms.any(form => form is not none and form != first)
+}

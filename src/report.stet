@@ -17,7 +17,7 @@ table Section | title: Str {
 table section_of(verdict: Verdict) -> Section {
   :settled => :settled
   :short   => :shortfalls
-  :tied or :crowded or :overpaid or :unclear or :no_booking => :front_desk
+  :tied or :crowded or :overpaid or :unclear or :two_companies or :no_booking => :front_desk
   :unpaid  => :unpaid
 }
 
@@ -48,6 +48,7 @@ fn headline(case: Case) -> Text {
     :crowded => "Too many combinations to try: {against}"
     :overpaid => "Over by {yen(case.received() - case.due())}: {against}"
     :unclear => "Can't tell which booking is paid: {against}"
+    :two_companies => "More than one company has this name: {against}"
     :no_booking => "No booking found for {received}"
     :unpaid => "Waiting for {yen(case.due())}"
   }

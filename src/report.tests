@@ -17,6 +17,12 @@ test "money that may be for either of two bookings goes to the front desk" {
     """
 }
 
+test "money from two companies for one booking goes to the front desk" {
+  paid = [payment(2, "ｶ)ﾓﾘ", 100), payment(3, "ﾕ)ﾓﾘ", 200)]
+  expect write(ledger.reconcile(paid, [booking("A", "もり", 300)])).lines()[..2]
+    == ["== For the front desk ==", "More than one company has this name: ¥300 came for ¥300"]
+}
+
 test "a crowd goes to the front desk whole" {
   rooms = List.filled_by(24, at => booking("{at}", "もり", 100))
   lines = write(ledger.reconcile([payment(2, "ﾓﾘ", 300)], rooms)).lines().map(line => copy line)

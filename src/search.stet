@@ -6,6 +6,8 @@
 part proofs/search
 
 import ./cases { Doubt }
+import ./company
+import ./names
 import ./records { Booking, Payment }
 
 // A match has at most this many payments and bookings together.
@@ -43,6 +45,10 @@ fn Search.booking(self, entry: Entry) -> read Booking { @bookings[entry - @payme
 // The entries of a match add up to 0.
 fn Search.signed_amount(self, entry: Entry) -> Int {
   if @is_payment(entry) { @payments[entry].amount } else { -@booking(entry).deposit }
+}
+
+fn Search.form(self, entry: Entry) -> company.Form? {
+  if @is_payment(entry) { @payments[entry].name.form } else { @booking(entry).name.form }
 }
 
 fn Search.links(self, payment_entry: Entry, booking_entry: Entry, standard: Standard) -> Bool {
@@ -140,6 +146,7 @@ fn Search.all_linked(self, entries: [Entry], standard: Standard) -> Bool {
 
   split = entries.count(entry => @is_payment(entry))
   entries[..split].all(payment => entries[split..].all(each => @links(payment, each, standard)))
+    and not names.forms_differ(entries.map(entry => @form(entry)))
 }
 
 // Offers each match that's made by adding `count` entries of `rest` to `chosen`.

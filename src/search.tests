@@ -34,6 +34,11 @@ fn model_fits(paid: Line, room: Line) -> Bool {
     and room.booked() <= paid.day() <= 25
 }
 
+fn has_two_companies(lines: [Line], members: [Int]) -> Bool {
+  guests = members.map(at => lines[at].guest())
+  guests.has(:stock) and guests.has(:limited)
+}
+
 fn balance(lines: [Line], members: [Int]) -> Int {
   members.sum(at => if lines[at].is_payment { lines[at].amount } else { -lines[at].amount })
 }
@@ -56,6 +61,7 @@ fn weigh(lines: [Line], members: [Int]) -> Match? {
   if members.size > 6 or balance(lines, members) != 0 { return none }
   links = pairs(lines, members)
   if not links.all(((paid, room)) => model_fits(paid, room)) { return none }
+  if has_two_companies(lines, members) { return none }
   lacks_form = links.any(((paid, room)) => paid.guest().form != room.guest().form)
   is_late = links.any(((paid, room)) => paid.day() > room.due())
   Match { members, weight: (lacks_form, members.size, is_late) }
@@ -92,6 +98,7 @@ fn leftover_verdict(lines: [Line], members: [Int], is_tied: Bool, is_untried: Bo
   if is_untried { return "crowded" }
   if is_tied { return "tied" }
   if excess > 0 { return "overpaid" }
+  if fits and has_two_companies(lines, members) { return "two_companies" }
   if fits and excess == 0 { return "settled" }
   if fits and rooms == 1 { "short" } else { "unclear" }
 }

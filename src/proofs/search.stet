@@ -34,10 +34,20 @@ spec fn Rules.joins(self, payment: Entry, booking: Entry) -> Bool {
     and @standard.accepts(@payments[payment], @bookings[booking - @payments.size])
 }
 
+spec fn Rules.form(self, entry: Entry) -> company.Form? {
+  if not @has(entry) { return none }
+  if entry < @payments.size {
+    @payments[entry].name.form
+  } else {
+    @bookings[entry - @payments.size].name.form
+  }
+}
+
 spec fn Rules.all_join(self, entries: [Entry]) -> Bool {
-  every payment in entries {
-    every booking in entries {
-      if @is_pair(payment, booking) { @joins(payment, booking) }
+  every one in entries {
+    every other in entries {
+      (not @is_pair(one, other) or @joins(one, other))
+        and (@form(one) is none or @form(other) is none or @form(one) == @form(other))
     }
   }
 }
