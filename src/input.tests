@@ -123,3 +123,11 @@ test "a row with any cell filled in is refused, and never skipped" {
 test "a payment with no name is kept" {
   expect read_payments("date,payer,amount\n2027-01-05,,100\n").map(each => each.amount) == [100]
 }
+
+test "two stray quotes don't hide the payment between them" {
+  file = each(
+    "date,payer,amount\n2027-01-05,\"ﾓﾘ,100\n2027-01-06,ﾊﾗ\",200\n",
+    "date,payer,amount,memo\n2027-01-05,ﾓﾘ,100,\"\n2027-01-06,ﾊﾗ,200,\"\n",
+  )
+  expect read_payments(file) fails BadRow { row: 2, .. }
+}
