@@ -131,3 +131,35 @@ test "two stray quotes don't hide the payment between them" {
   )
   expect read_payments(file) fails BadRow { row: 2, .. }
 }
+
+const memo_file: List<List<Text>> = [
+  ["note", "date", "payer", "amount", "memo"],
+  ["", "2027-01-05", "ﾓﾘ", "1", ""],
+  ["a", "2027/1/6", "ﾊﾗ", "20", "b"],
+  ["", " 2027-01-07", "", "300", "c"],
+]
+
+test "wherever two quotes stray, every yen is read or the file is refused" {
+  line_end = each("\n", "\r\n")
+  for opens in 0..20 {
+    for closes in opens..20 {
+      var rows = copy memo_file
+      rows[opens / 5][opens % 5].insert(0, "\"")
+      rows[closes / 5][closes % 5].add("\"")
+      payments = read_payments(rows.map(row => row.join(",") + line_end).join("")) catch _ {
+        expect opens != closes
+        continue
+      }
+
+      expect payments.map(payment => payment.amount) == [1, 20, 300]
+    }
+  }
+}
+
+test "a memo may have several lines, with dates and commas" {
+  memo = each("a\nb", "rang on\n2027-01-04", "1,000, 2,000, 3,000\n4,000, 5,000, 6,000", "\n\n")
+  var rows = copy memo_file
+  rows[each(0..4)][each(0, 4)] = quoted(memo)
+  expect read_payments(rows.map(row => row.join(",")).join("\n")).map(payment => payment.amount)
+    == [1, 20, 300]
+}
