@@ -24,6 +24,8 @@ SPEC.md is a brief, so these were decided without the owner.
 - A payment is never divided between cases. It's applied whole, or is unmatched whole.
 - One bad row refuses the run. So does an amount of 0, a repeated booking id, or a `due_on` that isn't
   from `booked_on` to `check_in`. Rows with only empty cells are skipped.
+- A cell may have several lines. But if two lines of one row could each be the header, or a whole row
+  with a date, they're taken for rows that stray quotes have joined, and the run is refused.
 - Two payment rows that are alike are two payments. Rows are numbered as in a spreadsheet.
 - A file whose bytes could be either UTF-8 or half-width katakana in Shift_JIS is read as katakana,
   unless UTF-8 gives a Latin word with an accent, such as Yūko.

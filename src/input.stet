@@ -34,8 +34,24 @@ pub fn decode(bytes: [u8]) -> Text? {
 
 type Row { number: Int, cells: Map<Text, Text> }
 
+// Whether a line could be the header by itself, or a row that has a date.
+fn is_whole_row(line: Str, columns: [Str], width: Int) -> Bool {
+  cells = line.split(',').list()
+  columns.all(column => cells.has(column))
+    or (cells.size >= width and cells.any(cell => parse_date(cell.trim()) is not none))
+}
+
+// Two stray quotes make one cell of all that's between them, which is valid CSV but hides rows.
+fn refuse_joined_rows(cells: [Text], number: Int, columns: [Str], width: Int) {
+  if not cells.any(cell => cell.has('\n')) { return }
+  if cells.join(",").lines().count(line => is_whole_row(line, columns, width)) > 1 {
+    fail BadRow { row: number, problem: "a stray quote joins this row to a later one" }
+  }
+}
+
 fn read_rows(text: Str, columns: [Str]) -> List<Row> {
   var reader = csv.named_reader(text, ',')
+  refuse_joined_rows(reader.names, reader.row_number, columns, width: columns.size)
   for column in columns {
     if not reader.names.any(name => name == column) {
       fail BadRow { row: 1, problem: "there's no column named {column}" }
@@ -46,6 +62,7 @@ fn read_rows(text: Str, columns: [Str]) -> List<Row> {
   while reader.next() {
     // A spreadsheet saves a cleared row as nothing but commas.
     if reader.row.all(cell => cell.is_blank()) { continue }
+    refuse_joined_rows(reader.row, reader.row_number, columns, width: reader.names.size)
     var cells = Map<Text, Text>()
     for column in columns {
       cells[column] = (reader.get(column) else panic("the header has this column")).trim()
