@@ -62,6 +62,10 @@ test "the word for a company may be read かいしゃ or がいしゃ" {
   expect name("{kind}{each("かいしゃ", "がいしゃ")} さくら") == name("{slip})ｻｸﾗ")
 }
 
+test "the word for a company may have a long mark" {
+  expect name(each("ﾕ)ｻｸﾗ", "ﾕｳｹﾞﾝｶﾞｲｼﾔ ｻｸﾗ")).matches(name("ユーゲンガイシャ サクラ"))
+}
+
 test "a name in Latin letters matches its slip" {
   expect name("YUKO SMITH").matches(name("Yūko Smith"))
 }
