@@ -100,6 +100,23 @@ test "cutting out any spelling of any form leaves each mark on its letter" {
   for read in read_all(with_form(form, head, tail)) { expect read == expected }
 }
 
+test "a form's word is that form however its long vowels are written" {
+  form = each(company.Form.all)
+  for word in form.words.words() {
+    letters = kana.plain_letters(unicode.nfd(word).char_list())
+    for at in 0..letters.size {
+      for other in "アイウエオー".chars {
+        var changed = copy letters
+        changed[at] = other
+        if kana.are_alike(kana.spelling(changed), kana.spelling(letters)) {
+          expect Name.from_normalized(changed + " サクラ".char_list())
+            == Name { ..name("サクラ"), form }
+        }
+      }
+    }
+  }
+}
+
 // The 27 names of three letters that differ only in their voicing, always in the same order.
 fn voicings(letters: [Str], form: Str) -> List<Name> {
   read_all(List.filled_by(27, n => "{form}{letters[n / 9]}{letters[n / 3 % 3]}{letters[n % 3]}"))
