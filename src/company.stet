@@ -22,14 +22,21 @@ pub table Form  | abbreviations: Str | words: Str {
 type Place = start | end | anywhere
 type Spelling { form: Form, letters: List<Char>, place: Place } where not letters.has(' ')
 
+fn letters_of(text: Str) -> List<Char> { kana.plain_letters(unicode.nfd(text).char_list()) }
+
 fn Spelling.new(form: Form, text: Str, place: Place) -> Spelling {
-  Spelling { form, letters: kana.plain_letters(unicode.nfd(text).char_list()), place }
+  Spelling { form, letters: letters_of(text), place }
 }
 
 fn list_spellings() -> List<Spelling> {
   var all = List<Spelling>()
   for form in Form.all {
-    for word in form.words.words() { all.push(Spelling(form, word, :anywhere)) }
+    for word in form.words.words() {
+      for letters in kana.respellings(letters_of(word)) {
+        all.push(Spelling { form, letters, place: :anywhere })
+      }
+    }
+
     for short in form.abbreviations.words() {
       all.push(Spelling(form, "({short})", :anywhere))
       all.push(Spelling(form, "{short})", :start))

@@ -143,3 +143,21 @@ pub fn are_alike(one: [Letter], other: [Letter]) -> Bool {
     letter.written == other[at].written or (letter.is_long and other[at].is_long)
   }
 }
+
+// Returns every way to write a word's long vowels, such as ホウ, ホオ and ホー.
+pub fn respellings(word: [Char]) -> List<List<Char>> {
+  var all: List<List<Char>> = [[]], previous: Char? = none
+  for letter in spelling(word) {
+    choices: List<Char> = if letter.is_long {
+      sound = sound_after(previous, long_mark, is_voiced: false)
+      "アイウエオー".char_list().filter(c => sound_after(previous, c, is_voiced: false) == sound)
+    } else {
+      [letter.written]
+    }
+
+    all = all.flat_map(start => choices.map(choice => start + [choice]))
+    if not is_voicing_mark(letter.written) { previous = letter.written }
+  }
+
+  all
+}

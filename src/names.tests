@@ -66,6 +66,10 @@ test "the word for a company may have a long mark" {
   expect name(each("ﾕ)ｻｸﾗ", "ﾕｳｹﾞﾝｶﾞｲｼﾔ ｻｸﾗ")).matches(name("ユーゲンガイシャ サクラ"))
 }
 
+test "the word for a company may have several long marks" {
+  expect name("ｶﾞｸ)ｻｸﾗ") == name(each("ｶﾞﾂｺ-ﾎ-ｼﾞﾝ ｻｸﾗ", "がっこおほーじん さくら"))
+}
+
 test "a name in Latin letters matches its slip" {
   expect name("YUKO SMITH").matches(name("Yūko Smith"))
 }
