@@ -74,6 +74,11 @@ test "a name in Latin letters matches its slip" {
   expect name("YUKO SMITH").matches(name("Yūko Smith"))
 }
 
+test "a stroke is an accent too" {
+  (slip, typed) = each(("DANG VAN", "Đặng Văn"), ("LUKASZ", "Łukasz"), ("SØREN", "Søren"))
+  expect name(slip).matches(name(typed))
+}
+
 test "a form doesn't lengthen the name's vowel" {
   expect name("ﾔﾏﾈ(ｲ").matches(name("やまねいりょうほうじん"))
 }
