@@ -79,6 +79,17 @@ test "a stroke is an accent too" {
   expect name(slip).matches(name(typed))
 }
 
+test "case never counts in a European or Vietnamese letter, and nor does an accent" {
+  // These aren't a plain letter with an accent.
+  others = "ÆæÞþßĸŉŊŋŒœ".char_list()
+  for code in 0xc0..=0x1ef9 {
+    c = Char.of(u32(code)) else panic("these are all characters")
+    if not unicode.is_letter(c) or 0x180 <= code < 0x1ea0 { continue }
+    expect name("{c}").matches(name("{unicode.upper_char(c)}"))
+    if not others.has(c) { expect name("{c}").sounds.all(letter => letter is 'A'..='Z') }
+  }
+}
+
 test "a form doesn't lengthen the name's vowel" {
   expect name("ﾔﾏﾈ(ｲ").matches(name("やまねいりょうほうじん"))
 }
