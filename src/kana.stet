@@ -9,7 +9,7 @@ pub fn is_voicing_mark(c: Char) -> Bool { c == '\u{3099}' or c == '\u{309a}' }
 pub spec fn voicing_marks(text: [Char]) -> [Char] { text.filter(c => c is '\u{3099}' | '\u{309a}') }
 
 fn parts_words(c: Char) -> Bool {
-  c is ' ' | '\t' | '\r' | '\n' | '・' | '.' | ',' | '、' | '。' | '/'
+  c is ' ' | '\t' | '\r' | '\n' | '・' | '·' | '.' | ',' | '、' | '。' | '/'
 }
 
 // Whether a character is invisible, or only accents a Latin name, which a slip may not show.
@@ -38,6 +38,23 @@ fn slip_letter(c: Char) -> Char {
     'ョ' => 'ヨ'
     'ヮ' => 'ワ'
     '-' | '\u{2010}'..='\u{2015}' | '−' | '─' | '~' | '〜' => long_mark
+    else => latin_capital(c)
+  }
+}
+
+// Normalizing takes most accents off their letters, but not a stroke.
+fn latin_capital(c: Char) -> Char {
+  match c {
+    'Đ' | 'đ' | 'Ð' | 'ð' => 'D'
+    'Ħ' | 'ħ' => 'H'
+    'ı' => 'I'
+    'Ł' | 'ł' => 'L'
+    'Ø' | 'ø' => 'O'
+    'Ŧ' | 'ŧ' => 'T'
+    'æ' => 'Æ'
+    'ŋ' => 'Ŋ'
+    'œ' => 'Œ'
+    'þ' => 'Þ'
     else => c.upper_ascii()
   }
 }
