@@ -163,3 +163,7 @@ test "a memo may have several lines, with dates and commas" {
   expect read_payments(rows.map(row => row.join(",")).join("\n")).map(payment => payment.amount)
     == [1, 20, 300]
 }
+
+test "two memo columns may have the same name" {
+  expect read_payments("date,memo,payer,amount,memo\n2027-01-05,a,ﾓﾘ,100,b\n").size == 1
+}
