@@ -160,10 +160,31 @@ test "a memo may have several lines, with dates and commas" {
   memo = each("a\nb", "rang on\n2027-01-04", "1,000, 2,000, 3,000\n4,000, 5,000, 6,000", "\n\n")
   var rows = copy memo_file
   rows[each(0..4)][each(0, 4)] = quoted(memo)
-  expect read_payments(rows.map(row => row.join(",")).join("\n")).map(payment => payment.amount)
-    == [1, 20, 300]
+  expect read_payments(file_of(rows)).map(payment => payment.amount) == [1, 20, 300]
 }
 
 test "two memo columns may have the same name" {
   expect read_payments("date,memo,payer,amount,memo\n2027-01-05,a,ﾓﾘ,100,b\n").size == 1
+}
+
+// Adds a column to a file, before the column at `at`.
+fn add_column(edit rows: List<List<Text>>, at: Int, name: Str) {
+  for number, edit row in rows {
+    row.insert(at, if number == 0 { name } else { "7" })
+  }
+}
+
+fn file_of(rows: [List<Text>]) -> Text { rows.map(row => row.join(",")).join("\n") }
+
+test "other columns change nothing, whatever their names and places" {
+  var rows = copy memo_file
+  add_column(edit rows, each(0..=5), each("", "memo", "Amount", "id"))
+  add_column(edit rows, each(0, 3, 6), each("", "memo", "id"))
+  expect read_payments(file_of(rows)) == read_payments(file_of(memo_file))
+}
+
+test "a column that's read may not be repeated" {
+  var rows = copy memo_file
+  add_column(edit rows, each(0..=5), each("date", "payer", "amount"))
+  expect read_payments(file_of(rows)) fails csv.ParseError { line: 1, kind: :duplicate_column }
 }
