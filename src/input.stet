@@ -49,25 +49,38 @@ fn refuse_joined_rows(cells: [Text], number: Int, columns: [Str], width: Int) {
   }
 }
 
-fn read_rows(text: Str, columns: [Str]) -> List<Row> {
-  var reader = csv.named_reader(text, ',')
-  refuse_joined_rows(reader.names, reader.row_number, columns, width: columns.size)
+// Returns where each of the columns is. The header's other names don't matter, and may repeat.
+fn find_columns(header: csv.Reader, columns: [Str]) -> Map<Text, Int> {
+  var places = Map<Text, Int>()
   for column in columns {
-    if not reader.names.any(name => name == column) {
-      fail BadRow { row: 1, problem: "there's no column named {column}" }
+    places[column] = header.row.find_where(name => name == column)
+      else fail BadRow { row: header.row_number, problem: "there's no column named {column}" }
+    if header.row.count(name => name == column) > 1 {
+      fail csv.ParseError { line: header.line, kind: :duplicate_column }
     }
   }
 
+  places
+}
+
+fn read_rows(text: Str, columns: [Str]) -> List<Row> {
+  var reader = csv.reader(text, ',')
+  if not reader.next() { fail BadRow { row: 1, problem: "there's no header" } }
+  refuse_joined_rows(reader.row, reader.row_number, columns, width: columns.size)
+  places = find_columns(reader, columns)
+  width = reader.row.size
+
   var rows = List<Row>()
   while reader.next() {
-    // A spreadsheet saves a cleared row as nothing but commas.
-    if reader.row.all(cell => cell.is_blank()) { continue }
-    refuse_joined_rows(reader.row, reader.row_number, columns, width: reader.names.size)
-    var cells = Map<Text, Text>()
-    for column in columns {
-      cells[column] = (reader.get(column) else panic("the header has this column")).trim()
+    if reader.row.size != width {
+      fail csv.ParseError { line: reader.line, kind: :wrong_cell_count }
     }
 
+    // A spreadsheet saves a cleared row as nothing but commas.
+    if reader.row.all(cell => cell.is_blank()) { continue }
+    refuse_joined_rows(reader.row, reader.row_number, columns, width)
+    var cells = Map<Text, Text>()
+    for column, place in places { cells[column] = reader.row[place].trim() }
     rows.push(Row { number: reader.row_number, cells })
   }
 
