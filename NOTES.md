@@ -11,6 +11,15 @@ SPEC.md is a brief, so these were decided without the owner.
 - **Two like payments for two like bookings under one name?** They're left to the staff, as a tie.
   One guest may have paid twice, and the other not at all.
 - **Is a bank's fee forgiven?** No. A deposit that's ¥440 short is a shortfall.
+- **Are names that are parted differently the same?** Yes, since many readings have no spaces. So
+  ﾓﾘ ﾀｶｺ pays for もりた かこ. And if neither side has a space, ｱﾍﾞｲﾂｺ pays for あべえつこ, as its ｲ may
+  be a long vowel. The other choice is to send these to the front desk, with some true matches.
+- **Is ｶ)ｻｸﾗ the same company as ｻｸﾗ(ｶ?** Yes, since a reading may put the form on the wrong side. In
+  law they may be two companies.
+- **Which company forms are needed?** The twelve in src/company.stet. Others, such as ｾﾞｲ), ﾄﾞｸ) and
+  (一社), and branches such as (ｴｲ, count as letters of the name, so their payments mostly go unmatched.
+- **Should the user name a file's encoding?** It's guessed. A short file can fit both, so a statement in
+  Shift_JIS whose only name is JRﾃｲ is read as JRò, and goes unmatched. An option would end the guess.
 
 ## Rules that must always hold
 1. Every yen that came in is applied once, or is listed as unmatched.

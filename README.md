@@ -32,11 +32,14 @@ runs, so give it all of those bookings' payments each time.
 It exits with 0 after a report, 1 for a mistake in a file, 2 for a wrong command line or a file that
 can't be read, and 3 if the report couldn't be written.
 
+The time grows with the square of the rows under one name, and with the payments that have no booking
+times the size of the files. 5,000 of either take a few seconds, and 20,000 can take minutes.
+
 ## How it matches
 - **Names** are normalized by Python's unicodedata. Then hiragana counts as katakana and small
   letters as large ones, サトウ, サトー and サトオ are one name, and so are ｶ), ㈱ and かぶしきがいしゃ.
-  A company's form may be missing on one side, but may not differ. Voicing marks and the length of a
-  vowel always count.
+  A company's form may be missing, but no two forms in a match may differ. Voicing marks and the length
+  of a vowel in kana always count.
 - **Dates.** A payment can go to a booking from `booked_on` to `check_in`, and is late after `due_on`.
 - **Amounts.** A match is up to six payments and bookings under one name, whose sums are equal.
 - **The better match wins.** That's the one whose company forms agree, then the one with fewer pieces,
@@ -55,8 +58,10 @@ Each proof covers the runs that finish without a panic.
 - A settled case's payments equal its deposits, a shortfall's are less, and no other case applies money.
 - Money is applied only where every payer's name, once evened out, is every booking's, and the dates
   allow it. So an amount alone settles nothing.
-- A case that's in no doubt, and whose names and dates fit, is settled if its sums are equal. With one
-  booking and too little money, it's a shortfall. That the search forms the right cases is only tested.
+- No case that has two different company forms applies money, even if another of its names has none.
+- Any other case that's in no doubt, and whose names and dates fit, is settled if its sums are equal.
+  With one booking and too little money, it's a shortfall. That the search forms the right cases is only
+  tested.
 
 **Voicing marks**
 - After Python's normalizing, a name keeps all of its voicing marks, in order. A company's name loses
@@ -87,8 +92,9 @@ Each proof covers the runs that finish without a panic.
   rows are compared with a slow model that tries every subset, and crowds of over 24 with one that
   tries every pair. Among up to 60 rows, one of two like rows is never settled without the other.
 - Python's normalizing and decoding, telling the two encodings apart, which spellings count as one name
-  or as a company's form, and which names are blank.
-- Splitting a file into rows, and reading their names, dates and amounts.
+  or as a company's form, which letters only lengthen a vowel, and which names are blank.
+- Splitting a file into rows, noticing rows that stray quotes have joined, and reading their names,
+  dates and amounts.
 - The report's headlines, dates, order and layout, and the suggestions to check. Generated reports are
   read back and added up. A year of 20,000 guests is run through the built program, and takes a few
   seconds.
