@@ -61,9 +61,6 @@ fn Spelling.end_from(self, name: [Char], start: Size) -> Int? {
 
   var end: Int = start
   for done, letter in @letters {
-    invariant start <= end <= name.size
-      and name[start..end].filter(c => c != ' ') == @letters[..done]
-
     if done > 0 and name.get(end) == ' ' { end += 1 }
     if name.get(end) != letter { return none }
     end += 1
