@@ -167,3 +167,9 @@ test "a combination of two companies is no rival to one company's" {
   paid = [payment(1, "ｶ)ﾓﾘ", 100), payment(2, "ﾕ)ﾓﾘ", 200), payment(3, "ｶ)ﾓﾘ", 200)]
   expect outcome(paid, mori_bookings([300])) == "no_booking 2, settled 1 3 A"
 }
+
+test "Mori Tamaki doesn't pay for Morita Maki" {
+  (payer, reading) = each(("ﾓﾘ ﾀﾏｷ", "もりた まき"), ("ﾊﾗ ﾀﾞｲｷ", "はらだ いき"))
+  expect outcome([payment(1, payer, 20_000)], [booking("A", reading, 20_000)])
+    == "no_booking 1, unpaid A"
+}
