@@ -1,6 +1,6 @@
 // Decides what becomes of some payments and bookings that belong together. Money is only ever
 // applied here, so these rules hold however the search grouped them.
-import ./names
+import ./names { Name }
 import ./records { Booking, Payment }
 
 // Why the search couldn't choose: it found equally good matches, or there were too many to try.
@@ -64,6 +64,7 @@ spec fn may_pay(payment: Payment, booking: Booking) -> Bool {
       other = booking.name.spelling[at]
       letter.written == other.written or (letter.is_long and other.is_long)
     })
+    and not are_two_people(payment.name, booking.name)
     and not payment.name.sounds.is_empty()
     and not payment.name.is_blank()
     and (payment.name.form is none
@@ -71,6 +72,19 @@ spec fn may_pay(payment: Payment, booking: Booking) -> Bool {
       or payment.name.form == booking.name.form)
     and payment.date >= booking.booked_on
     and payment.date <= booking.check_in
+}
+
+// Whether neither name is a company's, and each has a break where the other has none.
+spec fn are_two_people(payer: Name, guest: Name) -> Bool {
+  payer.form is none
+    and guest.form is none
+    and payer.spelling.size == guest.spelling.size
+    and (any at, letter in payer.spelling {
+      letter.starts_word and not guest.spelling[at].starts_word
+    })
+    and (any at, letter in guest.spelling {
+      letter.starts_word and not payer.spelling[at].starts_word
+    })
 }
 
 spec fn is_one_company(payments: [Payment], bookings: [Booking]) -> Bool {

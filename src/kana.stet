@@ -132,18 +132,18 @@ pub fn sounds(letters: [Char]) -> List<Char> {
 }
 
 // A letter is long if it only lengthens the vowel before it, in its own word.
-pub data Letter { written: Char, is_long: Bool }
+pub data Letter { written: Char, is_long: Bool, starts_word: Bool }
 
 // Returns how each of the `sounds` is written.
 pub fn spelling(letters: [Char]) -> List<Letter> {
   var spelled = List<Letter>(), previous: Char? = none, starts_word = true
   for at, letter in letters {
     if is_voicing_mark(letter) {
-      spelled.push(Letter { written: letter, is_long: false })
+      spelled.push(Letter { written: letter, is_long: false, starts_word: false })
     } else if sound_after(previous, letter, is_voiced_at(letters, at)) is some(sound) {
       written = if letter == long_mark or letter == repeat_mark { sound } else { letter }
       is_long = not starts_word and previous is some(before) and vowel_of(before) == sound
-      spelled.push(Letter { written, is_long })
+      spelled.push(Letter { written, is_long, starts_word })
       previous = written
       starts_word = false
     } else if is_gap(letter) {

@@ -99,25 +99,26 @@ test "a company's own name keeps its voicing marks" {
   expect not name("ｶ)ﾊﾟﾝﾔ").matches(name(each("㈱はんや", "㈱ばんや", "はんや")))
 }
 
-// Every way to write a company's name, given its own name in two parts.
-fn with_form(form: company.Form, head: Str, tail: Str) -> List<Text> {
-  var written = List<Text>()
-  for word in form.words.words() {
-    written.append(["{word}{head}{tail}", "{head} {word} {tail}", "{head}{tail}{word}"])
-  }
+// Every way to write a company's name with its form at either end.
+fn with_form_beside(form: company.Form, own: Str) -> List<Text> {
+  form.words.words().list().flat_map(word => ["{word}{own}", "{own}{word}"])
+    + form.abbreviations.words().list().flat_map(short => ["{short}){own}", "{own}({short}"])
+}
 
-  for short in form.abbreviations.words() {
-    written.append(["{short}){head}{tail}", "{head}({short}){tail}", "{head}{tail}({short}"])
-  }
-
-  written
+// Every way to write it with its form in the middle, where that parts two words.
+fn with_form_between(form: company.Form, head: Str, tail: Str) -> List<Text> {
+  form.words.words().map(word => "{head} {word} {tail}")
+    + form.abbreviations.words().map(short => "{head}({short}){tail}")
 }
 
 test "cutting out any spelling of any form leaves each mark on its letter" {
   form = each(company.Form.all)
   (head, tail) = each(("ﾊﾟﾝﾀﾞ", "ｶﾞｽﾎﾟ"), ("ばんぷ", "ぴざ"), ("ハンタ", "カスホ"))
-  expected = Name { ..name("{head}{tail}"), form }
-  for read in read_all(with_form(form, head, tail)) { expect read == expected }
+  whole = Name { ..name("{head}{tail}"), form }
+  for read in read_all(with_form_beside(form, "{head}{tail}")) { expect read == whole }
+
+  parted = Name { ..name("{head} {tail}"), form }
+  for read in read_all(with_form_between(form, head, tail)) { expect read == parted }
 }
 
 test "a form's word is that form however its long vowels are written" {
@@ -171,6 +172,46 @@ test "given names that differ by themselves still differ after any surname" {
       expect others[other].matches(parted[one]) == given.matches(other_given)
     }
   }
+}
+
+// The 16 ways to part five pieces. A name's position in the list has a bit set for each break.
+fn partings(pieces: [Str], gap: Str) -> List<Text> {
+  List.filled_by(16, breaks => {
+    var text = copy pieces[0]
+    for at, piece in pieces[1..] {
+      if ((breaks >> at) & 1) == 1 { text.add(gap) }
+      text.add(piece)
+    }
+
+    text
+  })
+}
+
+test "two names match unless each has a break where the other has none" {
+  // Some pieces have more characters on one side, which mustn't move the breaks after them.
+  (slip, typed) = each(
+    (["ﾓ", "ﾘ", "ﾀ", "ﾏ", "ｷ"], ["も", "り", "た", "ま", "き"]),
+    (["ｺﾞ", "ﾄ-", "ｽ", "ｽﾞ", "ｺ"], ["こ゛", "とう", "す", "ゞ", "こ"]),
+    (["OB", "RIEN", "JO", "SE", "P"], ["O'B", "ri-en", "Jo", "sé", "p"]),
+  )
+  gap = each(" ", "\u{3000}", "\t", "・", "･", ".", ",", "、", "。", "/", "(", ")", " ・ ")
+  margin = each("", gap)
+  payers = read_all(partings(slip, " "))
+  guests = read_all(partings(typed, gap).map(text => "{margin}{text}{margin}"))
+  for paid, payer in payers {
+    for booked, guest in guests {
+      is_one_name = (paid & ~booked) == 0 or (booked & ~paid) == 0
+      expect payer.matches(guest) == is_one_name
+      expect guest.matches(payer) == is_one_name
+    }
+  }
+}
+
+test "a company's name may be parted anywhere, even if just one side has its form" {
+  (short, word) = each(("ｶ)", ""), ("", "かぶしきがいしゃ"), ("ｶ)", "㈱"))
+  payers = read_all(partings(["ﾓ", "ﾘ", "ﾀ", "ﾏ", "ｷ"], " ").map(text => "{short}{text}"))
+  guests = read_all(partings(["も", "り", "た", "ま", "き"], " ").map(text => "{text}{word}"))
+  for payer in payers { expect guests.all(guest => payer.matches(guest)) }
 }
 
 test "a blank name matches nothing, not even itself" {
