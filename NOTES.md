@@ -11,9 +11,6 @@ SPEC.md is a brief, so these were decided without the owner.
 - **Two like payments for two like bookings under one name?** They're left to the staff, as a tie.
   One guest may have paid twice, and the other not at all.
 - **Is a bank's fee forgiven?** No. A deposit that's ¥440 short is a shortfall.
-- **Are names that are parted differently the same?** Yes, since many readings have no spaces. So
-  ﾓﾘ ﾀｶｺ pays for もりた かこ. And if neither side has a space, ｱﾍﾞｲﾂｺ pays for あべえつこ, as its ｲ may
-  be a long vowel. The other choice is to send these to the front desk, with some true matches.
 - **Is ｶ)ｻｸﾗ the same company as ｻｸﾗ(ｶ?** Yes, since a reading may put the form on the wrong side. In
   law they may be two companies.
 - **Which company forms are needed?** The twelve in src/company.stet. Others, such as ｾﾞｲ), ﾄﾞｸ) and
@@ -28,6 +25,8 @@ SPEC.md is a brief, so these were decided without the owner.
 4. Voicing marks are never discarded: Yamasaki doesn't pay for Yamazaki.
 5. When two matches are equally good, the staff choose, and the order of the rows never does.
 6. No payment goes to a booking that wasn't made yet, or whose guest had already arrived.
+7. No money goes to a booking whose name is parted differently from its payer's, however well the
+   amount fits. That's when neither has a company's form, and each has a break where the other has none.
 
 ## Other rules
 - A payment is never divided between cases. It's applied whole, or is unmatched whole.
@@ -38,8 +37,14 @@ SPEC.md is a brief, so these were decided without the owner.
 - Two payment rows that are alike are two payments. Rows are numbered as in a spreadsheet.
 - A file whose bytes could be either UTF-8 or half-width katakana in Shift_JIS is read as katakana,
   unless UTF-8 gives a Latin word with an accent, such as Yūko.
-- Most punctuation, and the case and accents of Latin letters, don't count in a name. Nor do spaces,
-  except that a vowel which starts a word lengthens nothing: ｱﾍﾞ ｲﾂｺ isn't あべ えつこ, or あべえつこ.
+- The case and accents of Latin letters don't count in a name, and nor does an apostrophe.
+- A break is a run of spaces, round brackets or the marks ・ . , 、 。 / between two of a name's letters.
+  A digit or another sign counts as a letter here. A hyphen is never a break.
+- Breaks are compared between a payment and a booking, and never two payments or two bookings. So
+  ﾓﾘ ﾀﾏｷ and ﾓﾘﾀ ﾏｷ can pay for one booking of もりたまき together.
+- A vowel after a break lengthens nothing: ｱﾍﾞ ｲﾂｺ isn't あべ えつこ, or あべえつこ.
+- A booking that differs from a payer only in its breaks is suggested if it's unsettled and the dates
+  fit, just after those that differ in a vowel.
 - ヰ, ヱ and ヲ count as イ, エ and オ, and ゝ as the letter that it repeats. ヅ isn't ズ, nor ヂ ジ.
 - A name with no letters matches nothing. A reading in kanji is accepted, but no slip will match it.
 - A name that the bank cut short, or that has a number or a branch added, is only suggested.

@@ -40,6 +40,11 @@ times the size of the files. 5,000 of either take a few seconds, and 20,000 can 
   letters as large ones, サトウ, サトー and サトオ are one name, and so are ｶ), ㈱ and かぶしきがいしゃ.
   A company's form may be missing, but no two forms in a match may differ. Voicing marks and the length
   of a vowel in kana always count.
+- **Breaks**, such as a space or ・, tell two names apart if each has one where the other has none. So
+  ﾓﾘ ﾀﾏｷ doesn't pay for もりた まき, which is only suggested, but ｼﾞﾖﾝ ﾎﾟ-ﾙ ｽﾐｽ pays for じょんぽーる すみす.
+  This doesn't apply if either name has a company's form.
+- **Where a name has no spaces, nobody can tell who is meant.** ﾓﾘﾀﾏｷ fits both もり たまき and
+  もりた まき, and ｱﾍﾞｲﾂｺ pays for あべえつこ. So type readings with a space after the surname.
 - **Dates.** A payment can go to a booking from `booked_on` to `check_in`, and is late after `due_on`.
 - **Amounts.** A match is up to six payments and bookings under one name, whose sums are equal.
 - **The better match wins.** That's the one whose company forms agree, then the one with fewer pieces,

@@ -161,6 +161,12 @@ pub fn are_alike(one: [Letter], other: [Letter]) -> Bool {
   }
 }
 
+// Whether a word starts in one spelling wherever it does in another of the same sounds.
+pub fn has_breaks_of(one: [Letter], other: [Letter]) -> Bool {
+  one.size == other.size
+    and every at, letter in one { letter.starts_word or not other[at].starts_word }
+}
+
 // Returns every way to write a word's long vowels, such as ホウ, ホオ and ホー.
 pub fn respellings(word: [Char]) -> List<List<Char>> {
   var all: List<List<Char>> = [[]], previous: Char? = none

@@ -10,6 +10,7 @@ pub table Clue  | description: Str {
   other_form    | "same name, but another kind of company"
   voicing       | "differs in voicing marks, so may be someone else"
   vowel         | "differs in a vowel, so may be someone else"
+  parting       | "parted in another place, so may be someone else"
   part_of_name  | "one name is part of the other"
   amount_only   | "same amount, but another name"
 }
@@ -43,8 +44,8 @@ fn clue(payment: Payment, booking: Booking, case: Case) -> Clue? {
   guest = booking.name.sounds
   if not payment.name.is_blank() {
     if payer == guest {
-      is_spelled_alike = kana.are_alike(payment.name.spelling, booking.name.spelling)
-      return if is_spelled_alike { :other_form } else { :vowel }
+      if not kana.are_alike(payment.name.spelling, booking.name.spelling) { return :vowel }
+      return if payment.name.is_parted_unlike(booking.name) { :parting } else { :other_form }
     }
 
     if unvoiced(payer) == unvoiced(guest) { return :voicing }

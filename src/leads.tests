@@ -26,6 +26,27 @@ test "a given name that starts with another vowel is a lead" {
   expect leads_of([payment(1, "ｱﾍﾞ ｲﾂｺ", 70)], [booking("A", "あべ えつこ", 100)]) == "A vowel"
 }
 
+test "a name that's parted in another place is a lead, while its booking is open and unsettled" {
+  room = [booking("A", "もりた まき", 100)]
+  expect leads_of([payment(1, "ﾓﾘ ﾀﾏｷ", each(70, 100))], room) == "A parting"
+  expect leads_of([payment(1, "ﾓﾘﾀ ﾏｷ", 30), payment(2, "ﾓﾘ ﾀﾏｷ", 70)], room) == "A parting"
+  expect leads_of([payment(1, "ﾓﾘﾀ ﾏｷ", 100), payment(2, "ﾓﾘ ﾀﾏｷ", 100)], room) == ""
+  expect leads_of([payment(1, "ﾓﾘ ﾀﾏｷ", 100, day: each(4, 26))], room) == ""
+}
+
+test "the parting is the clue only if nothing else differs, and comes after a vowel" {
+  rooms = [
+    booking("A", "あべ いつこう", 100),
+    booking("B", "あべいつ こ", 100),
+    booking("C", "あべえつ こ", 100),
+    booking("D", "あへいつ こ", 100),
+  ]
+  expect leads_of([payment(1, "ｱﾍﾞ ｲﾂｺ", 100)], rooms)
+    == "D voicing, C vowel, B parting, A part_of_name"
+  expect leads_of([payment(1, "ｶ)ﾓﾘ ﾀﾏｷ", 70)], [booking("A", "㈲もりた まき", 100)])
+    == "A other_form"
+}
+
 test "a settled booking is a lead only for its own guest" {
   paid = payment(1, "ﾓﾘ", 100)
   room = [booking("A", "もり", 100)]

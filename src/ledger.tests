@@ -173,3 +173,22 @@ test "Mori Tamaki doesn't pay for Morita Maki" {
   expect outcome([payment(1, payer, 20_000)], [booking("A", reading, 20_000)])
     == "no_booking 1, unpaid A"
 }
+
+test "breaks are compared between a payment and a booking, and never within one side" {
+  paid = [payment(1, "ﾓﾘ ﾀﾏｷ", 100), payment(2, "ﾓﾘﾀ ﾏｷ", 200)]
+  expect outcome(paid, [booking("A", "もりたまき", 300)]) == "settled 1 2 A"
+  expect outcome(paid, [booking("A", "もりた まき", 300)]) == "no_booking 1, short 2 A"
+
+  rooms = [booking("A", "もり たまき", 100), booking("B", "もりた まき", 200)]
+  expect outcome([payment(1, "ﾓﾘﾀﾏｷ", 300)], rooms) == "settled 1 A B"
+}
+
+test "a name with no breaks doesn't carry money between two that are parted differently" {
+  paid = [payment(1, "ﾓﾘ ﾀﾏｷ", 150), payment(2, "ﾓﾘﾀﾏｷ", 150)]
+  rooms = [booking("A", "もり たまき", 100), booking("B", "もりた まき", 200)]
+  expect outcome(paid, rooms) == "unclear 1 2 A B"
+}
+
+test "with no space on either side, Abe Itsuko can't be told from Abe Etsuko" {
+  expect outcome([payment(1, "ｱﾍﾞｲﾂｺ", 100)], [booking("A", "あべえつこ", 100)]) == "settled 1 A"
+}

@@ -36,11 +36,21 @@ pub fn read_all(texts: [Text]) -> List<Name> {
 // Whether this names nobody, as an empty cell or "???" does.
 pub fn Name.is_blank(self) -> Bool { not @sounds.any(c => unicode.is_letter(c)) }
 
+// Whether two names that are spelled alike each have a break where the other has none, as
+// モリ タマキ and モリタ マキ do. People part a company's name as they please.
+pub fn Name.is_parted_unlike(self, other: Name) -> Bool {
+  @form is none
+    and other.form is none
+    and not kana.has_breaks_of(@spelling, other.spelling)
+    and not kana.has_breaks_of(other.spelling, @spelling)
+}
+
 // Whether money from one name may go to a booking under the other. Readings often leave out a
 // company's form, so that's allowed, but two different forms are two different companies.
 pub fn Name.matches(self, other: Name) -> Bool {
   @sounds == other.sounds
     and kana.are_alike(@spelling, other.spelling)
+    and not @is_parted_unlike(other)
     and not @is_blank()
     and (@form is none or other.form is none or @form == other.form)
 }
