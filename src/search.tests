@@ -3,11 +3,15 @@ import random
 import ./ledger
 import ./samples
 
-table Guest | slip: Str | reading: Str | family: Int | form: Str {
-  person    | "ｻﾄｳ"     | "さとー"     | 1           | ""
-  stock     | "ｶ)ｻﾄｳ"   | "㈱さとう"   | 1           | "stock"
-  limited   | "ｻﾄｳ(ﾕ"   | "㈲サトオ"   | 1           | "limited"
-  voiced    | "ｻﾄﾞｳ"    | "さどう"     | 2           | ""
+// `breaks` lists how many letters stand before each of a name's breaks.
+table Guest | slip: Str  | reading: Str    | family: Int | form: Str | breaks: Str {
+  person    | "ｻﾄｳﾐｷ"    | "さとーみき"    | 1           | ""        | ""
+  stock     | "ｶ)ｻﾄｳ ﾐｷ" | "㈱さとう みき" | 1           | "stock"   | "3"
+  limited   | "ｻﾄｳﾐ ｷ(ﾕ" | "㈲サトオミ キ" | 1           | "limited" | "4"
+  voiced    | "ｻﾄﾞｳﾐｷ"   | "さどうみき"    | 2           | ""        | ""
+  sato      | "ｻﾄｳ ﾐｷ"   | "さとー・みき"  | 1           | ""        | "3"
+  satomi    | "ｻﾄｳﾐ ｷ"   | "さとうみ　き"  | 1           | ""        | "4"
+  in_three  | "ｻﾄ- ﾐ ｷ"  | "さとう み き"  | 1           | ""        | "34"
 }
 
 // Most rows are the same person's, so that they compete.
@@ -27,9 +31,17 @@ fn Line.day(self) -> Int { [10, 12, 6, 10, 15, 20, 10, 25, 26][@first * 3 + @sec
 fn Line.booked(self) -> Int { [5, 6, 10][@first] }
 fn Line.due(self) -> Int { [15, 10, 20][@second] }
 
+fn Guest.has_break_beyond(self, other: Guest) -> Bool {
+  @breaks.bytes.any(place => not other.breaks.has(place))
+}
+
 fn model_fits(paid: Line, room: Line) -> Bool {
   forms = [paid.guest().form, room.guest().form]
+  is_parted_differently = forms.all(form => form.is_empty())
+    and paid.guest().has_break_beyond(room.guest())
+    and room.guest().has_break_beyond(paid.guest())
   paid.guest().family == room.guest().family
+    and not is_parted_differently
     and (forms[0] == forms[1] or forms.any(form => form.is_empty()))
     and room.booked() <= paid.day() <= 25
 }
@@ -178,10 +190,23 @@ fn random_line(edit rng: random.Rng) -> Line {
   }
 }
 
+fn parted_line(edit rng: random.Rng) -> Line {
+  guest = Guest.all[rng.below(Guest.all.size)]
+  Line { ..random_line(edit rng), who: :other(guest) }
+}
+
 test "they're the model's when many rows compete" {
   var rng = random.new(1)
   for _ in 0..1500 {
     expect_agreement(List.filled_by(4 + rng.below(6), _ => random_line(edit rng)))
+  }
+}
+
+// Two payers may each fit one booking, and yet differ on another.
+test "they're the model's when the names are parted in every way" {
+  var rng = random.new(4)
+  for _ in 0..1500 {
+    expect_agreement(List.filled_by(4 + rng.below(6), _ => parted_line(edit rng)))
   }
 }
 
@@ -209,8 +234,12 @@ test "they're the model's among more than 24 namesakes" {
 // This needs no model, so its pools can be of any size, and mix names and forms.
 test "of two like rows, one is never settled without the other" {
   var rng = random.new(3)
+  has_partings = each(false, true)
   for _ in 0..150 {
-    var lines = List.filled_by(10 + rng.below(50), _ => random_line(edit rng))
+    var lines = List.filled_by(10 + rng.below(50), _ => {
+      if has_partings { parted_line(edit rng) } else { random_line(edit rng) }
+    })
+
     original = rng.below(lines.size)
     lines.push(lines[original])
     outcome = actual(lines, is_reversed: false)
