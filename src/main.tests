@@ -144,3 +144,148 @@ test "a file in neither encoding is refused" with scenarios {
       == CommandResult { exit_code: 1, stderr: "match-deposits: p: it isn't UTF-8 or Shift_JIS\n" }
   })
 }
+
+// The bookings are B1, B2 and so on, with check-ins a day apart, and all payments are on time.
+fn expect_report(rooms: [(Str, Int)], paid: [(Str, Int)], expected: Str) {
+  var booked = "id,reading,deposit,booked_on,due_on,check_in\n", statement = "date,payer,amount\n"
+  for at, (reading, deposit) in rooms {
+    booked.add("B{at + 1},{reading},{deposit},2027-01-04,2027-01-11,2027/2/{at + 1}\n")
+  }
+
+  for (payer, amount) in paid { statement.add("2027-01-05,{payer},{amount}\n") }
+
+  scenarios.run(
+    main,
+    autostart: false,
+    files: [("b", booked.bytes), ("p", statement.bytes)],
+    () => {
+      expect run_command("b p") == CommandResult { stdout: expected }
+    },
+  )
+}
+
+test "a booking that's parted in another place is suggested, and still waits" with scenarios {
+  expected = """
+    == For the front desk ==
+    No booking found for ¥20,000
+      payment row 2  paid 2027-01-05  ¥20,000  ﾓﾘ ﾀﾏｷ
+      check B1  ¥20,000  もりた まき (parted in another place, so may be someone else)
+
+    == No payment found ==
+    Waiting for ¥20,000
+      booking B1  due  2027-01-11  ¥20,000  もりた まき
+
+    Received   ¥20,000
+    Applied         ¥0
+    Unmatched  ¥20,000
+
+    """
+  expect_report([("もりた まき", 20_000)], [("ﾓﾘ ﾀﾏｷ", 20_000)], expected)
+}
+
+test "the break chooses between two bookings" with scenarios {
+  expected = """
+    == Settled ==
+    Paid in full: ¥20,000
+      booking B2     due  2027-01-11  ¥20,000  もりた　まき
+      payment row 2  paid 2027-01-05  ¥20,000  ﾓﾘﾀ ﾏｷ
+
+    == No payment found ==
+    Waiting for ¥20,000
+      booking B1  due  2027-01-11  ¥20,000  もり たまき
+
+    Received   ¥20,000
+    Applied    ¥20,000
+    Unmatched       ¥0
+
+    """
+  expect_report([("もり たまき", 20_000), ("もりた　まき", 20_000)], [("ﾓﾘﾀ ﾏｷ", 20_000)], expected)
+}
+
+test "a parting is suggested after voicing marks, and before a part of a name" with scenarios {
+  expected = """
+    == For the front desk ==
+    No booking found for ¥19,560
+      payment row 2  paid 2027-01-05  ¥19,560  ﾊﾗ ﾀﾞｲｷ
+      check B2  ¥30,000  はら たいき (differs in voicing marks, so may be someone else)
+      check B1  ¥20,000  ハラダ・イキ (parted in another place, so may be someone else)
+      check B3  ¥30,000  はら だいきち (one name is part of the other)
+
+    == No payment found ==
+    Waiting for ¥20,000
+      booking B1  due  2027-01-11  ¥20,000  ハラダ・イキ
+    Waiting for ¥30,000
+      booking B2  due  2027-01-11  ¥30,000  はら たいき
+    Waiting for ¥30,000
+      booking B3  due  2027-01-11  ¥30,000  はら だいきち
+
+    Received   ¥19,560
+    Applied         ¥0
+    Unmatched  ¥19,560
+
+    """
+  expect_report(
+    [("ハラダ・イキ", 20_000), ("はら たいき", 30_000), ("はら だいきち", 30_000)],
+    [("ﾊﾗ ﾀﾞｲｷ", 19_560)],
+    expected,
+  )
+}
+
+test "a name with fewer breaks or none still matches, and so does a company" with scenarios {
+  expected = """
+    == Settled ==
+    Paid in full: ¥20,000
+      booking B1     due  2027-01-11  ¥20,000  もりたまき
+      payment row 2  paid 2027-01-05  ¥20,000  ﾓﾘ ﾀﾏｷ
+    Paid in full: ¥20,000
+      booking B2     due  2027-01-11  ¥20,000  おおの けん
+      payment row 3  paid 2027-01-05  ¥20,000  ｵｵﾉｹﾝ
+    Paid in full: ¥20,000
+      booking B3     due  2027-01-11  ¥20,000  じょんぽーる すみす
+      payment row 4  paid 2027-01-05  ¥20,000  ｼﾞﾖﾝ ﾎﾟ-ﾙ ｽﾐｽ
+    Paid in full: ¥20,000
+      booking B4     due  2027-01-11  ¥20,000  にほんでんき こうぎょう
+      payment row 5  paid 2027-01-05  ¥20,000  ｶ)ﾆﾎﾝ ﾃﾞﾝｷｺｳｷﾞﾖｳ
+    Paid in full: ¥20,000
+      booking B5     due  2027-01-11  ¥20,000  さとう\u{3000}\u{3000}たろう
+      payment row 6  paid 2027-01-05  ¥20,000  ｻﾄ- ﾀﾛｳ
+
+    Received   ¥100,000
+    Applied    ¥100,000
+    Unmatched        ¥0
+
+    """
+  expect_report(
+    [
+      ("もりたまき", 20_000),
+      ("おおの けん", 20_000),
+      ("じょんぽーる すみす", 20_000),
+      ("にほんでんき こうぎょう", 20_000),
+      ("さとう\u{3000}\u{3000}たろう", 20_000),
+    ],
+    [
+      ("ﾓﾘ ﾀﾏｷ", 20_000),
+      ("ｵｵﾉｹﾝ", 20_000),
+      ("ｼﾞﾖﾝ ﾎﾟ-ﾙ ｽﾐｽ", 20_000),
+      ("ｶ)ﾆﾎﾝ ﾃﾞﾝｷｺｳｷﾞﾖｳ", 20_000),
+      ("ｻﾄ- ﾀﾛｳ", 20_000),
+    ],
+    expected,
+  )
+}
+
+test "a payer with no spaces fits both guests, so the staff choose" with scenarios {
+  expected = """
+    == For the front desk ==
+    Equally good matches: ¥20,000 came for ¥40,000
+      booking B1     due  2027-01-11  ¥20,000  もり たまき
+      booking B2     due  2027-01-11  ¥20,000  もりた まき
+      payment row 2  paid 2027-01-05  ¥20,000  ﾓﾘﾀﾏｷ
+
+    Received   ¥20,000
+    Applied         ¥0
+    Unmatched  ¥20,000
+
+    """
+  expect_report([("もり たまき", 20_000), ("もりた まき", 20_000)], [("ﾓﾘﾀﾏｷ", 20_000)], expected)
+}
