@@ -13,8 +13,10 @@ SPEC.md is a brief, so these were decided without the owner.
 - **Is a bank's fee forgiven?** No. A deposit that's ¥440 short is a shortfall.
 - **Is ｶ)ｻｸﾗ the same company as ｻｸﾗ(ｶ?** Yes, since a reading may put the form on the wrong side. In
   law they may be two companies.
-- **Which company forms are needed?** The twelve in src/company.stet. Others, such as ｾﾞｲ), ﾄﾞｸ) and
-  (一社), and branches such as (ｴｲ, count as letters of the name, so their payments mostly go unmatched.
+- **Which form counts if a name has two?** ｾﾞｲ), ﾍﾞﾝ), ﾄﾞｸ) and ﾀﾞｲ), however they're written, give way to
+  any other form, and are then letters of the name. Otherwise the longest counts. If the longest always
+  did, ｶ)ﾓﾘ(ﾀﾞｲ would stop matching かぶしきがいしゃ もり(だい), and the ticket says that matches stay.
+- **Should (税), (弁), (独) and (大) be read as (株) is?** They aren't, since the ticket doesn't list them.
 - **Should the user name a file's encoding?** It's guessed. A short file can fit both, so a statement in
   Shift_JIS whose only name is JRﾃｲ is read as JRò, and goes unmatched. An option would end the guess.
 
@@ -46,6 +48,9 @@ SPEC.md is a brief, so these were decided without the owner.
 - A booking that differs from a payer only in its breaks is suggested if it's unsettled and the dates
   fit, just after those that differ in a vowel.
 - ヰ, ヱ and ヲ count as イ, エ and オ, and ゝ as the letter that it repeats. ヅ isn't ズ, nor ヂ ジ.
+- The company forms are the sixteen in src/company.stet, and each is a different kind of company. 国立
+  and 公立 universities are one kind. Other forms, and branches such as (ｴｲ, count as letters of the
+  name, so their payments mostly go unmatched.
 - A name with no letters matches nothing. A reading in kanji is accepted, but no slip will match it.
 - A name that the bank cut short, or that has a number or a branch added, is only suggested.
 - In a match, every payment has to fit every booking's name and dates, and there's at most one

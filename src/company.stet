@@ -17,7 +17,16 @@ pub table Form  | abbreviations: Str | words: Str {
   welfare       | "フク 福"          | "シャカイフクシホウジン 社会福祉法人"
   religious     | "シュウ 宗"        | "シュウキョウホウジン 宗教法人"
   nonprofit     | "トクヒ"           | "トクテイヒエイリカツドウホウジン 特定非営利活動法人 NPOホウジン NPO法人"
+  tax_firm      | "ゼイ"             | "ゼイリシホウジン 税理士法人"
+  law_firm      | "ベン"             | "ベンゴシホウジン 弁護士法人"
+  agency        | "ドク"             | "ドクリツギョウセイホウジン 独立行政法人"
+  university    | "ダイ"             | "コクリツダイガクホウジン コウリツダイガクホウジン 国立大学法人 公立大学法人"
 }
+
+// Whether this is only letters of the name when another form is there too. Otherwise ｶ)ﾓﾘ(ﾀﾞｲ would
+// be a university, since ｶ) is the shorter, while かぶしきがいしゃ もり(だい) would be a stock
+// company.
+fn Form.gives_way(self) -> Bool { self is :tax_firm | :law_firm | :agency | :university }
 
 type Place = start | end | anywhere
 type Spelling { form: Form, letters: List<Char>, place: Place } where not letters.has(' ')
@@ -44,10 +53,10 @@ fn list_spellings() -> List<Spelling> {
     }
   }
 
-  all.sorted_by(spelling => -spelling.letters.size)
+  all.sorted_by(spelling => (spelling.form.gives_way(), -spelling.letters.size))
 }
 
-// The longest come first, since 一般社団法人 has 社団法人 inside it.
+// Longer ones come first, since 一般社団法人 has 社団法人 inside it.
 const spellings: List<Spelling> = list_spellings()
 
 spec fn Spelling.stands_at(self, name: [Char], start: Int, end: Int) -> Bool {

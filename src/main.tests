@@ -289,3 +289,22 @@ test "a payer with no spaces fits both guests, so the staff choose" with scenari
     """
   expect_report([("もり たまき", 20_000), ("もりた まき", 20_000)], [("ﾓﾘﾀﾏｷ", 20_000)], expected)
 }
+
+test "a tax firm doesn't pay for a law firm of the same name" with scenarios {
+  expected = """
+    == For the front desk ==
+    No booking found for ¥20,000
+      payment row 2  paid 2027-01-05  ¥20,000  ｾﾞｲ)ｱｵﾊﾞ
+      check B1  ¥20,000  べんごしほうじん あおば (same name, but another kind of company)
+
+    == No payment found ==
+    Waiting for ¥20,000
+      booking B1  due  2027-01-11  ¥20,000  べんごしほうじん あおば
+
+    Received   ¥20,000
+    Applied         ¥0
+    Unmatched  ¥20,000
+
+    """
+  expect_report([("べんごしほうじん あおば", 20_000)], [("ｾﾞｲ)ｱｵﾊﾞ", 20_000)], expected)
+}

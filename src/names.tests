@@ -33,6 +33,16 @@ test "each form's abbreviation agrees with its words" {
     ("ﾌｸ)ｻｸﾗ", "しゃかいふくしほうじん さくら", company.Form.welfare),
     ("ｼﾕｳ)ｻｸﾗ", "しゅうきょうほうじん さくら", company.Form.religious),
     ("ﾄｸﾋ)ｻｸﾗ", "ＮＰＯ法人さくら", company.Form.nonprofit),
+    ("ｾﾞｲ)ｻｸﾗ", "ぜいりしほうじん さくら", company.Form.tax_firm),
+    ("ｻｸﾗ(ｾﾞｲ", "さくら税理士法人", company.Form.tax_firm),
+    ("ﾍﾞﾝ)ｻｸﾗ", "べんごしほうじん さくら", company.Form.law_firm),
+    ("ｻｸﾗ(ﾍﾞﾝ", "さくら弁護士法人", company.Form.law_firm),
+    ("ﾄﾞｸ)ｻｸﾗ", "どくりつぎょうせいほうじん さくら", company.Form.agency),
+    ("ｻｸﾗ(ﾄﾞｸ", "独立行政法人さくら", company.Form.agency),
+    ("ﾀﾞｲ)ｻｸﾗ", "こくりつだいがくほうじん さくら", company.Form.university),
+    ("ﾀﾞｲ)ｻｸﾗ", "こうりつだいがくほうじん さくら", company.Form.university),
+    ("ｻｸﾗ(ﾀﾞｲ", "国立大学法人さくら", company.Form.university),
+    ("ｻｸﾗ(ﾀﾞｲ", "公立大学法人さくら", company.Form.university),
   )
   expect name(each(slip, typed)) == Name { ..name("サクラ"), sounds: "サクラ".char_list(), form }
 }
@@ -42,12 +52,38 @@ test "a form may be left out, but may not differ" {
   expect not name("ｶ)ｻｸﾗ").matches(name("(有)さくら"))
 }
 
+test "each form is a different kind of company from all the others" {
+  all = read_all(company.Form.all.map(form => with_form_beside(form, "サクラ")[0]))
+  for at, one in all {
+    for other_at, other in all { expect one.matches(other) == (at == other_at) }
+  }
+}
+
+test "a company keeps its form when its own name has the letters of one that gives way" {
+  own = each(
+    "モリ(ダイ)タロウ",
+    "モリ(ゼイ)",
+    "ベンゴシホウジンサポート",
+    "ドクリツギョウセイホウジンクラブ",
+  )
+  for form in company.Form.all.filter(kind => Int(kind) <= Int(company.Form.nonprofit)) {
+    written = read_all(with_form_beside(form, own))
+    expect written.all(read => read.form == form and read.matches(written[0]))
+  }
+}
+
 test "a letter is only an abbreviation beside its bracket" {
   expect name(each("ｶﾄｳ ﾕｶ", "ｲ", "ｻｸﾗ(ｶﾄｳ", "ﾀﾅｶ)ｻｸﾗ", "ｶﾞ)ｻｸﾗ")).form is none
+  expect name(each("ﾍﾞﾝ ｽﾐｽ", "ﾓﾘ ﾀﾞｲ", "ﾓﾘ(ﾀﾞｲｷ", "ｾﾝﾀﾞｲ)ｻｸﾗ")).form is none
+}
+
+test "other forms, and branches, are letters of the name" {
+  expect name(each("ﾁﾄﾞｸ)ｻｸﾗ", "ｷﾞﾖ)ｻｸﾗ", "ｻｸﾗ(ｴｲ", "(税)さくら", "(大)さくら")).form is none
 }
 
 test "an abbreviation with other voicing marks isn't that form" {
-  short = each("ｶﾞ", "ﾄ", "ｼﾞ", "ｼﾞﾔ", "ｻｲ", "ｶｸ", "ｶﾞｸﾞ", "ﾌﾞｸ", "ﾌﾟｸ", "ｼﾞﾕｳ", "ﾄｸﾋﾞ", "ﾄｸﾋﾟ")
+  near = "ｶﾞ ﾄ ｼﾞ ｼﾞﾔ ｻｲ ｶｸ ｶﾞｸﾞ ﾌﾞｸ ﾌﾟｸ ｼﾞﾕｳ ﾄｸﾋﾞ ﾄｸﾋﾟ ｾｲ ﾍﾝ ﾍﾟﾝ ﾄｸ ﾄﾞｸﾞ ﾀｲ"
+  short = each(near.words().list())
   expect name(each("{short})ｻｸﾗ", "ｻｸﾗ({short}", "ｻ({short})ｸﾗ")).form is none
 }
 
