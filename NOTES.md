@@ -51,6 +51,7 @@ SPEC.md is a brief, so these were decided without the owner.
 - The company forms are the sixteen in src/company.stet, and each is a different kind of company. 国立
   and 公立 universities are one kind. Other forms, and branches such as (ｴｲ, count as letters of the
   name, so their payments mostly go unmatched.
+- (一社) and (公社) are read as (社), and (一財) and (公財) as (財).
 - A name with no letters matches nothing. A reading in kanji is accepted, but no slip will match it.
 - A name that the bank cut short, or that has a number or a branch added, is only suggested.
 - In a match, every payment has to fit every booking's name and dates, and there's at most one

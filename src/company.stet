@@ -4,23 +4,23 @@ import unicode
 import ./kana
 
 // Each column lists its choices with spaces between them.
-pub table Form  | abbreviations: Str | words: Str {
-  stock         | "カ 株"            | "カブシキガイシャ カブシキカイシャ 株式会社"
-  limited       | "ユ 有"            | "ユウゲンガイシャ ユウゲンカイシャ 有限会社"
-  llc           | "ド 同"            | "ゴウドウガイシャ ゴウドウカイシャ 合同会社"
-  partnership   | "メ 名"            | "ゴウメイガイシャ ゴウメイカイシャ 合名会社"
-  joint_capital | "シ 資"            | "ゴウシガイシャ ゴウシカイシャ 合資会社"
-  medical       | "イ 医"            | "イリョウホウジン イリョウホウジンシャダン イリョウホウジンザイダン 医療法人 医療法人社団 医療法人財団"
-  association   | "シャ 社"          | "シャダンホウジン イッパンシャダンホウジン コウエキシャダンホウジン 社団法人 一般社団法人 公益社団法人"
-  foundation    | "ザイ 財"          | "ザイダンホウジン イッパンザイダンホウジン コウエキザイダンホウジン 財団法人 一般財団法人 公益財団法人"
-  school        | "ガク 学"          | "ガッコウホウジン 学校法人"
-  welfare       | "フク 福"          | "シャカイフクシホウジン 社会福祉法人"
-  religious     | "シュウ 宗"        | "シュウキョウホウジン 宗教法人"
-  nonprofit     | "トクヒ"           | "トクテイヒエイリカツドウホウジン 特定非営利活動法人 NPOホウジン NPO法人"
-  tax_firm      | "ゼイ"             | "ゼイリシホウジン 税理士法人"
-  law_firm      | "ベン"             | "ベンゴシホウジン 弁護士法人"
-  agency        | "ドク"             | "ドクリツギョウセイホウジン 独立行政法人"
-  university    | "ダイ"             | "コクリツダイガクホウジン コウリツダイガクホウジン 国立大学法人 公立大学法人"
+pub table Form  | abbreviations: Str  | words: Str {
+  stock         | "カ 株"             | "カブシキガイシャ カブシキカイシャ 株式会社"
+  limited       | "ユ 有"             | "ユウゲンガイシャ ユウゲンカイシャ 有限会社"
+  llc           | "ド 同"             | "ゴウドウガイシャ ゴウドウカイシャ 合同会社"
+  partnership   | "メ 名"             | "ゴウメイガイシャ ゴウメイカイシャ 合名会社"
+  joint_capital | "シ 資"             | "ゴウシガイシャ ゴウシカイシャ 合資会社"
+  medical       | "イ 医"             | "イリョウホウジン イリョウホウジンシャダン イリョウホウジンザイダン 医療法人 医療法人社団 医療法人財団"
+  association   | "シャ 社 一社 公社" | "シャダンホウジン イッパンシャダンホウジン コウエキシャダンホウジン 社団法人 一般社団法人 公益社団法人"
+  foundation    | "ザイ 財 一財 公財" | "ザイダンホウジン イッパンザイダンホウジン コウエキザイダンホウジン 財団法人 一般財団法人 公益財団法人"
+  school        | "ガク 学"           | "ガッコウホウジン 学校法人"
+  welfare       | "フク 福"           | "シャカイフクシホウジン 社会福祉法人"
+  religious     | "シュウ 宗"         | "シュウキョウホウジン 宗教法人"
+  nonprofit     | "トクヒ"            | "トクテイヒエイリカツドウホウジン 特定非営利活動法人 NPOホウジン NPO法人"
+  tax_firm      | "ゼイ"              | "ゼイリシホウジン 税理士法人"
+  law_firm      | "ベン"              | "ベンゴシホウジン 弁護士法人"
+  agency        | "ドク"              | "ドクリツギョウセイホウジン 独立行政法人"
+  university    | "ダイ"              | "コクリツダイガクホウジン コウリツダイガクホウジン 国立大学法人 公立大学法人"
 }
 
 // Whether this is only letters of the name when another form is there too. Otherwise ｶ)ﾓﾘ(ﾀﾞｲ would

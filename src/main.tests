@@ -308,3 +308,51 @@ test "a tax firm doesn't pay for a law firm of the same name" with scenarios {
     """
   expect_report([("べんごしほうじん あおば", 20_000)], [("ｾﾞｲ)ｱｵﾊﾞ", 20_000)], expected)
 }
+
+test "firms, agencies, universities, associations and foundations settle" with scenarios {
+  expected = """
+    == Settled ==
+    Paid in full: ¥20,000
+      booking B1     due  2027-01-11  ¥20,000  ぜいりしほうじん あおば
+      payment row 2  paid 2027-01-05  ¥20,000  ｾﾞｲ)ｱｵﾊﾞ
+    Paid in full: ¥20,000
+      booking B2     due  2027-01-11  ¥20,000  みどり ベンゴシホージン
+      payment row 3  paid 2027-01-05  ¥20,000  ﾐﾄﾞﾘ(ﾍﾞﾝ
+    Paid in full: ¥20,000
+      booking B3     due  2027-01-11  ¥20,000  独立行政法人 うみ
+      payment row 4  paid 2027-01-05  ¥20,000  ﾄﾞｸ)ｳﾐ
+    Paid in full: ¥20,000
+      booking B4     due  2027-01-11  ¥20,000  こくりつだいがくほうじん やまのて
+      payment row 5  paid 2027-01-05  ¥20,000  ﾀﾞｲ)ﾔﾏﾉﾃ
+    Paid in full: ¥20,000
+      booking B5     due  2027-01-11  ¥20,000  （一社）さくらかい
+      payment row 6  paid 2027-01-05  ¥20,000  ｼﾔ)ｻｸﾗｶｲ
+    Paid in full: ¥20,000
+      booking B6     due  2027-01-11  ¥20,000  (公財)もみじ
+      payment row 7  paid 2027-01-05  ¥20,000  ｻﾞｲ)ﾓﾐｼﾞ
+
+    Received   ¥120,000
+    Applied    ¥120,000
+    Unmatched        ¥0
+
+    """
+  expect_report(
+    [
+      ("ぜいりしほうじん あおば", 20_000),
+      ("みどり ベンゴシホージン", 20_000),
+      ("独立行政法人 うみ", 20_000),
+      ("こくりつだいがくほうじん やまのて", 20_000),
+      ("（一社）さくらかい", 20_000),
+      ("(公財)もみじ", 20_000),
+    ],
+    [
+      ("ｾﾞｲ)ｱｵﾊﾞ", 20_000),
+      ("ﾐﾄﾞﾘ(ﾍﾞﾝ", 20_000),
+      ("ﾄﾞｸ)ｳﾐ", 20_000),
+      ("ﾀﾞｲ)ﾔﾏﾉﾃ", 20_000),
+      ("ｼﾔ)ｻｸﾗｶｲ", 20_000),
+      ("ｻﾞｲ)ﾓﾐｼﾞ", 20_000),
+    ],
+    expected,
+  )
+}

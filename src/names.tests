@@ -47,6 +47,18 @@ test "each form's abbreviation agrees with its words" {
   expect name(each(slip, typed)) == Name { ..name("サクラ"), sounds: "サクラ".char_list(), form }
 }
 
+test "(一社) and (公社) are read as (社) is, and (一財) and (公財) as (財) is" {
+  (short, slip) = each(("社", "ｼﾔ"), ("財", "ｻﾞｲ"))
+  kind = each("", "一", "公")
+  typed = each(
+    "({kind}{short})さくら",
+    "さくら（{kind}{short}）",
+    "{kind}{short})さくら",
+    "さくら({kind}{short}",
+  )
+  expect name(typed) == name("{slip})ｻｸﾗ")
+}
+
 test "a form may be left out, but may not differ" {
   expect name("ｶ)ｻｸﾗ").matches(name("さくら")) and name("ｻｸﾗ").matches(name("(有)さくら"))
   expect not name("ｶ)ｻｸﾗ").matches(name("(有)さくら"))
