@@ -1,24 +1,12 @@
 # Notes
 
 ## Open questions
-SPEC.md is a brief, so these were decided without the owner.
+These were decided without the owner.
 
-- **What do the files look like?** Two CSV files with columns of our own. A bank's export needs its
-  header renamed, and its withdrawals removed.
-- **Is a payment after the due date still a deposit?** Yes, up to the day of check-in. It's marked late.
-- **Does an overpayment settle a booking?** No. It may be a namesake's money, or be meant for another
-  room too, so the front desk gets it and none of it is applied.
-- **Two like payments for two like bookings under one name?** They're left to the staff, as a tie.
-  One guest may have paid twice, and the other not at all.
-- **Is a bank's fee forgiven?** No. A deposit that's ¥440 short is a shortfall.
-- **Is ｶ)ｻｸﾗ the same company as ｻｸﾗ(ｶ?** Yes, since a reading may put the form on the wrong side. In
-  law they may be two companies.
 - **Which form counts if a name has two?** ｾﾞｲ), ﾍﾞﾝ), ﾄﾞｸ) and ﾀﾞｲ), however they're written, give way to
   any other form, and are then letters of the name. Otherwise the longest counts. If the longest always
-  did, ｶ)ﾓﾘ(ﾀﾞｲ would stop matching かぶしきがいしゃ もり(だい), and the ticket says that matches stay.
-- **Should (税), (弁), (独) and (大) be read as (株) is?** They aren't, since the ticket doesn't list them.
-- **Should the user name a file's encoding?** It's guessed. A short file can fit both, so a statement in
-  Shift_JIS whose only name is JRﾃｲ is read as JRò, and goes unmatched. An option would end the guess.
+  did, ｶ)ﾓﾘ(ﾀﾞｲ would stop matching かぶしきがいしゃ もり(だい), and rule 8 forbids that.
+- **Should (税), (弁), (独) and (大) be read as (株) is?** They aren't, since the owner didn't list them.
 
 ## Rules that must always hold
 1. Every yen that came in is applied once, or is listed as unmatched.
@@ -29,16 +17,25 @@ SPEC.md is a brief, so these were decided without the owner.
 6. No payment goes to a booking that wasn't made yet, or whose guest had already arrived.
 7. No money goes to a booking whose name is parted differently from its payer's, however well the
    amount fits. That's when neither has a company's form, and each has a break where the other has none.
+8. Two names that match go on matching, unless rule 7 or a newly known form tells them apart.
 
 ## Other rules
+- The files are two CSVs with the columns in README.md. A bank's export needs its header renamed, and
+  its withdrawals removed.
+- A late payment counts up to the day of check-in, and is marked late.
+- An overpayment goes to the front desk, and none of it is applied.
+- Like payments for like bookings under one name go to the front desk, as a tie. One guest may have
+  paid twice, and the other not at all.
+- A deposit that lacks a bank's fee is a shortfall, even by ¥440.
 - A payment is never divided between cases. It's applied whole, or is unmatched whole.
 - One bad row refuses the run. So does an amount of 0, a repeated booking id, or a `due_on` that isn't
   from `booked_on` to `check_in`. Rows with only empty cells are skipped.
 - A cell may have several lines. But if two lines of one row could each be the header, or a whole row
   with a date, they're taken for rows that stray quotes have joined, and the run is refused.
 - Two payment rows that are alike are two payments. Rows are numbered as in a spreadsheet.
-- A file whose bytes could be either UTF-8 or half-width katakana in Shift_JIS is read as katakana,
-  unless UTF-8 gives a Latin word with an accent, such as Yūko.
+- A file's encoding is guessed. Bytes that could be either UTF-8 or half-width katakana in Shift_JIS
+  are read as katakana, unless UTF-8 gives a Latin word with an accent, such as Yūko. So a statement in
+  Shift_JIS whose only name is JRﾃｲ is read as JRò, and goes unmatched.
 - The case and accents of Latin letters don't count in a name, and nor does an apostrophe.
 - A break is a run of spaces, round brackets or the marks ・ . , 、 。 / between two of a name's letters.
   A digit or another sign counts as a letter here. A hyphen is never a break.
@@ -51,6 +48,7 @@ SPEC.md is a brief, so these were decided without the owner.
 - The company forms are the sixteen in src/company.stet, and each is a different kind of company. 国立
   and 公立 universities are one kind. Other forms, and branches such as (ｴｲ, count as letters of the
   name, so their payments mostly go unmatched.
+- ｶ)ｻｸﾗ and ｻｸﾗ(ｶ are one company, since a reading may put the form on the wrong side.
 - (一社) and (公社) are read as (社), and (一財) and (公財) as (財).
 - A name with no letters matches nothing. A reading in kanji is accepted, but no slip will match it.
 - A name that the bank cut short, or that has a number or a branch added, is only suggested.

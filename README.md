@@ -29,6 +29,10 @@ Both are CSV with a header, in UTF-8 or Shift_JIS. Other columns are ignored.
 Dates are `2027-01-05` or `2027/1/5`, and amounts are `30000` or `"30,000"`. Nothing is kept between
 runs, so give it all of those bookings' payments each time.
 
+**An amount with a comma needs its quotes.** Without them, a row can be read as ¥30 with no error. That
+happens to `2027-01-05,ﾓﾘ,30,000` under the header `date,payer,amount,memo`, where `000` is taken for
+the memo.
+
 It exits with 0 after a report, 1 for a mistake in a file, 2 for a wrong command line or a file that
 can't be read, and 3 if the report couldn't be written.
 
@@ -63,6 +67,8 @@ Each proof covers the runs that finish without a panic.
 - A settled case's payments equal its deposits, a shortfall's are less, and no other case applies money.
 - Money is applied only where every payer's name, once evened out, is every booking's, and the dates
   allow it. So an amount alone settles nothing.
+- No money is applied where a payer and a booking each have a break that the other lacks, unless one of
+  the two has a company's form. Finding a name's breaks and its form is only tested.
 - No case that has two different company forms applies money, even if another of its names has none.
 - Any other case that's in no doubt, and whose names and dates fit, is settled if its sums are equal.
   With one booking and too little money, it's a shortfall. That the search forms the right cases is only
@@ -97,7 +103,8 @@ Each proof covers the runs that finish without a panic.
   rows are compared with a slow model that tries every subset, and crowds of over 24 with one that
   tries every pair. Among up to 60 rows, one of two like rows is never settled without the other.
 - Python's normalizing and decoding, telling the two encodings apart, which spellings count as one name
-  or as a company's form, which letters only lengthen a vowel, and which names are blank.
+  or as a company's form, which letters only lengthen a vowel, where the breaks are, and which names are
+  blank.
 - Splitting a file into rows, noticing rows that stray quotes have joined, and reading their names,
   dates and amounts.
 - The report's headlines, dates, order and layout, and the suggestions to check. Generated reports are

@@ -51,6 +51,11 @@ test "an amount with an unquoted comma isn't cut short" {
   expect read_payments("date,payer,amount\n2027-01-05,ｱ,30,000\n") fails csv.ParseError { .. }
 }
 
+test "an unquoted comma goes unseen if the row also lacks its last cell, as README.md warns" {
+  payments = read_payments("date,payer,amount,memo\n2027-01-05,ﾓﾘ,30,000\n")
+  expect payments.map(payment => Int(payment.amount)) == [30]
+}
+
 test "a booking needs an id of its own, and dates in order" {
   first = "A1,あ,1,2027-01-02,2027-01-02,2027-01-02\n"
   second = each(
