@@ -180,6 +180,7 @@ test "the cases are the model's, in either order of the rows" (lines: Lines) {
   expect_agreement(lines)
 }
 
+// This draws from the first four guests, whom no break tells apart.
 fn random_line(edit rng: random.Rng) -> Line {
   Line {
     is_payment: rng.below(2) == 0,
