@@ -3,14 +3,16 @@
 ## Open questions
 These were decided without the owner.
 
-- **Which form counts if a name has two?** ｾﾞｲ), ﾍﾞﾝ), ﾄﾞｸ) and ﾀﾞｲ), however they're written, give way to
-  any other form, and are then letters of the name. Otherwise the longest counts. If the longest always
-  did, ｶ)ﾓﾘ(ﾀﾞｲ would stop matching かぶしきがいしゃ もり(だい), and rule 8 forbids that.
-- **Should (税), (弁), (独) and (大) be read as (株) is?** They aren't, since the owner didn't list them.
+- **Does a decisions file of no bytes have "no rows"?** It's refused for having no header, as the other
+  two files are. One with only its header changes nothing.
+- **Can a decision name a booking whose id has a `+`?** It can't, since `+` always joins two ids.
+- **What is "same amount" for a part-paid booking whose case is at the front desk?** It's the whole
+  deposit, since none of that case's money is applied.
 
 ## Rules that must always hold
 1. Every yen that came in is applied once, or is listed as unmatched.
-2. Every booking is in the report once, and is called settled only if its deposit came in full.
+2. Every booking is in the report once, takes no more than its deposit, and is called settled only if
+   all of that came.
 3. Nobody's money goes to a booking under another name, however well the amount fits.
 4. Voicing marks are never discarded: Yamasaki doesn't pay for Yamazaki.
 5. When two matches are equally good, the staff choose, and the order of the rows never does.
@@ -18,16 +20,21 @@ These were decided without the owner.
 7. No money goes to a booking whose name is parted differently from its payer's, however well the
    amount fits. That's when neither has a company's form, and each has a break where the other has none.
 8. Two names that match go on matching, unless rule 7 or a newly known form tells them apart.
+9. A decided payment never goes to a booking that the staff didn't name, and one that's set aside goes
+   to none.
+10. Only the staff can overrule 3, 4, 6 and 7, and only for the payment that they name. A payment with
+    no decision obeys every rule on names, dates and ties.
 
 ## Other rules
-- The files are two CSVs with the columns in README.md. A bank's export needs its header renamed, and
+- The files are CSVs with the columns in README.md. A bank's export needs its header renamed, and
   its withdrawals removed.
 - A late payment counts up to the day of check-in, and is marked late.
-- An overpayment goes to the front desk, and none of it is applied.
+- An overpayment goes to the front desk, and none of it is applied, unless the staff decided all of it.
 - Like payments for like bookings under one name go to the front desk, as a tie. One guest may have
   paid twice, and the other not at all.
 - A deposit that lacks a bank's fee is a shortfall, even by ¥440.
-- A payment is never divided between cases. It's applied whole, or is unmatched whole.
+- A payment is never divided between cases. It's applied whole, or is unmatched whole, unless the staff
+  gave its bookings more than their deposits.
 - One bad row refuses the run. So does an amount of 0, a repeated booking id, or a `due_on` that isn't
   from `booked_on` to `check_in`. Rows with only empty cells are skipped.
 - A cell may have several lines. But if two lines of one row could each be the header, or a whole row
@@ -48,6 +55,9 @@ These were decided without the owner.
 - The company forms are the sixteen in src/company.stet, and each is a different kind of company. 国立
   and 公立 universities are one kind. Other forms, and branches such as (ｴｲ, count as letters of the
   name, so their payments mostly go unmatched.
+- If a name has two forms, ｾﾞｲ), ﾍﾞﾝ), ﾄﾞｸ) and ﾀﾞｲ), however they're written, give way to any other, and
+  are then letters of the name. Otherwise the longest counts.
+- (税), (弁), (独) and (大) aren't read as forms.
 - ｶ)ｻｸﾗ and ｻｸﾗ(ｶ are one company, since a reading may put the form on the wrong side.
 - (一社) and (公社) are read as (社), and (一財) and (公財) as (財).
 - A name with no letters matches nothing. A reading in kanji is accepted, but no slip will match it.
@@ -61,3 +71,22 @@ These were decided without the owner.
 - A payment with no booking shows at most three bookings to check, and counts the rest. The
   likeliest come first, and then those that are due soonest.
 - In each section, the soonest check-in comes first, and payments with no booking come last.
+
+## Rules for the staff's decisions
+- A row names one payment by its date, its amount and its payer's exact text. Among payments that are
+  alike in all three, the rows take one each, the earliest first.
+- The spaces around a payer or an id that don't count include wide ones.
+- A payment that's set aside matches nothing, gets no suggestions, and is a case in the last section.
+- Rows that apply payments to the same bookings, in any order, make one case. It's settled if at least
+  the deposits came, and what's over is set aside.
+- Several bookings that were given too little are one shortfall, and take no other payment. Each is
+  suggested for a payment that fits its name and dates, just after those that are already paid in full.
+- One booking that was given too little is matched as if its deposit were what it still owes. Its
+  decided payments are in whichever case it ends in, and aren't applied if that's for the front desk.
+  They don't count towards a match's six pieces, a crowd's 24 rows or its company forms.
+- For a shortfall, "same amount" is what its case still owes.
+- An applied payment that the staff decided is late only for the bookings that they named.
+- Money that's set aside counts as unmatched.
+- The run is refused if no payment is left for a row, its action isn't exactly `aside` or `apply`,
+  `aside` has bookings or `apply` has none, an id is unknown, empty or repeated, or the row shares only
+  some of an earlier row's bookings or adds to them.
