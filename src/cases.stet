@@ -16,6 +16,7 @@ pub table Verdict | applies_money: Bool {
   two_companies   | false  // A name with no form could be either's.
   no_booking      | false
   unpaid          | false
+  set_aside       | false
 }
 
 pub type Case {
@@ -40,7 +41,9 @@ pub type Case {
 
   // What the staff are told of the other cases is true too.
   claim (@verdict is :unpaid) == @payments.is_empty()
-  claim if not @payments.is_empty() { (@verdict is :no_booking) == @bookings.is_empty() }
+  claim if not @payments.is_empty() {
+    (@verdict is :no_booking | :set_aside) == @bookings.is_empty()
+  }
   claim if @verdict is :two_companies { not is_one_company(@payments, @bookings) }
   claim if @verdict is :overpaid {
     @payments.sum(payment => payment.amount) > @bookings.sum(booking => booking.deposit)
@@ -108,6 +111,7 @@ fn has_two_companies(payments: [Payment], bookings: [Booking]) -> Bool {
 
 fn judge(payments: [Payment], bookings: [Booking], doubt: Doubt?) -> Verdict {
   if payments.is_empty() { return :unpaid }
+  if payments[0].decision == :aside { return :set_aside }
   if bookings.is_empty() { return :no_booking }
   if doubt == :tie { return :tied }
 
@@ -167,4 +171,9 @@ pub fn Case.unmatched(self) -> Int {
   claim @applied() + result == @payments.sum(payment => payment.amount)
 
   if @verdict.applies_money { 0 } else { @received() }
+}
+
+// The part of the unmatched money that the staff have already dealt with.
+pub fn Case.set_aside(self) -> Int {
+  if @verdict is :set_aside { @received() } else { 0 }
 }

@@ -1,9 +1,10 @@
-// Reads the two CSV files. One bad row refuses the whole file, since skipping it would lose money.
+// Reads the CSV files. One bad row refuses the whole file, since skipping it would lose money.
 import csv
 import time { Date }
+import unicode
 import ./names
 import ./python_text { PythonText }
-import ./records { Booking, Payment, Yen }
+import ./records { Booking, Decision, Payment, Yen }
 
 // Rows are numbered as a spreadsheet shows them, so the header is row 1.
 pub data BadRow { row: Int, problem: Text }
@@ -187,4 +188,45 @@ pub fn read_bookings(text: Str) -> List<Booking> {
   }
 
   bookings
+}
+
+// Row numbers change between statements, so this is how the staff name a payment.
+type Slip { date: Date, payer: Text, amount: Yen }
+
+// A bank may pad a name with wide spaces, which the staff can't see.
+fn Slip.new(date: Date, payer: Str, amount: Yen) -> Slip {
+  Slip { date, payer: unicode.trim(payer), amount }
+}
+
+// Returns where each slip's payments are, with the earliest row last.
+fn index_slips(payments: [Payment]) -> Map<Slip, List<Int>> {
+  var places = Map<Slip, List<Int>>()
+  for at, payment in reverse payments {
+    places.get_or_insert(Slip(payment.date, payment.payer, payment.amount), []).push(at)
+  }
+
+  places
+}
+
+fn Row.decision(self) -> Decision {
+  has_bookings = not unicode.trim(@text("bookings")).is_empty()
+  match @text("action") {
+    "aside" if has_bookings => fail @refusal("bookings has to be empty for aside")
+    "aside" => :aside
+    else => fail @refusal("action has to be aside")
+  }
+}
+
+// Returns the payments, each with its decision if a row names it.
+pub fn read_decisions(text: Str, payments: [Payment]) -> List<Payment> {
+  rows = read_rows(text, ["date", "payer", "amount", "action", "bookings"])
+  var decided = payments.list(), unnamed = index_slips(payments), total = 0
+  for row in rows {
+    slip = Slip(row.date("date"), row.text("payer"), row.yen("amount", edit total))
+    at = unnamed.get_or_insert(slip, []).pop()
+      else fail row.refusal("no payment with this date, payer and amount is left to decide")
+    decided[at].decision = row.decision()
+  }
+
+  decided
 }

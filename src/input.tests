@@ -193,3 +193,34 @@ test "a column that's read may not be repeated" {
   add_column(edit rows, each(0..=5), each("date", "payer", "amount"))
   expect read_payments(file_of(rows)) fails csv.ParseError { line: 1, kind: :duplicate_column }
 }
+
+const decision_header = "date,payer,amount,action,bookings\n"
+
+// Returns the rows of the payments that are decided.
+fn decided_rows(rows: Str, payments: [Payment]) -> List<Int> {
+  read_decisions("{decision_header}{rows}", payments)
+    .filter(payment => payment.decision is not none)
+    .map(payment => payment.row)
+}
+
+test "a decision names a payment by its date, its amount and its payer's exact text" {
+  paid = [
+    samples.payment(2, "ﾓﾘ ｱｲ", 1000, day: 11),
+    samples.payment(3, "ﾓﾘ ｱｲ", 1001),
+    samples.payment(4, each("モリ アイ", "ﾓﾘｱｲ", "ﾓﾘ  ｱｲ"), 1000),
+    samples.payment(5, each("ﾓﾘ ｱｲ", "ﾓﾘ ｱｲ\u{3000}"), 1000),
+  ]
+  row = each("2027-01-10,ﾓﾘ ｱｲ,1000,aside,", "2027/1/10, \u{3000}ﾓﾘ ｱｲ ,\"1,000\", aside ,\u{3000}")
+  expect decided_rows(row, paid) == [5]
+  expect decided_rows(row, paid[..3]) fails BadRow { row: 2, .. }
+}
+
+test "like payments are decided one each, the earliest first, until none is left" {
+  payer = each("ﾓﾘ", "")
+  paid = [2, 3, 4].map(row => samples.payment(row, payer, 100))
+  row = "2027-01-10,{payer},100,aside,\n"
+  expect decided_rows("", paid) == []
+  expect decided_rows(row, paid) == [2]
+  expect decided_rows(row.repeat(2), paid) == [2, 3]
+  expect decided_rows(row.repeat(4), paid) fails BadRow { row: 5, .. }
+}

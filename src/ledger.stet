@@ -1,5 +1,6 @@
 // Puts every payment and every booking into one case, whatever the search proposes.
 import ./cases { Case, Doubt }
+import ./decisions
 import ./records { Booking, Payment }
 import ./search { pays_exactly }
 
@@ -108,7 +109,7 @@ pub fn reconcile(payments: [Payment], bookings: [Booking]) -> List<Case> {
   }
 
   // The search's doubts are heeded.
-  claim heeds(result, search.group(payments, bookings).doubts)
+  claim heeds(result, decisions.group(payments, bookings).doubts)
 
   // However many namesakes there are, a payment that's right for two bookings settles neither.
   claim every payment in payments, one in bookings, other in bookings {
@@ -124,7 +125,7 @@ pub fn reconcile(payments: [Payment], bookings: [Booking]) -> List<Case> {
     }
   }
 
-  all = make_cases(payments, bookings, search.group(payments, bookings))
+  all = make_cases(payments, bookings, decisions.group(payments, bookings))
 
   // A crowd can settle by its one payment or booking, but then no single rival is as large as that.
   prove every case in all {

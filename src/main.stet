@@ -1,4 +1,4 @@
-// match-deposits BOOKINGS PAYMENTS
+// match-deposits BOOKINGS PAYMENTS [--decisions FILE]
 import cli
 import csv
 import io
@@ -9,11 +9,14 @@ import ./report
 
 // Matches bank transfers to an inn's bookings.
 data Options {
-  bookings: cli.File,  // a CSV with id, reading, deposit, booked_on, due_on and check_in
-  payments: cli.File,  // a CSV with date, payer and amount
+  bookings: cli.File,    // a CSV with id, reading, deposit, booked_on, due_on and check_in
+  payments: cli.File,    // a CSV with date, payer and amount
+  decisions: cli.File?,  // a CSV with date, payer, amount, action and bookings
 }
 
-Options is cli.Cli { bookings as "BOOKINGS", payments as "PAYMENTS" }
+Options is cli.Cli {
+  bookings as "BOOKINGS", payments as "PAYMENTS", decisions as "--decisions FILE"
+}
 
 type Failure = bad_input(Text) | read_failed(Text) | write_failed(Text)
 
@@ -39,7 +42,11 @@ fn run(options: Options) {
   }
 
   bookings = load(options.bookings, text => input.read_bookings(text))
-  payments = load(options.payments, text => input.read_payments(text))
+  var payments = load(options.payments, text => input.read_payments(text))
+  if options.decisions is some(file) {
+    payments = load(file, text => input.read_decisions(text, payments))
+  }
+
   io.write_stdout(report.write(ledger.reconcile(payments, bookings))) catch e {
     fail Failure.write_failed("the report is incomplete: {e}")
   }

@@ -356,3 +356,73 @@ test "firms, agencies, universities, associations and foundations settle" with s
     expected,
   )
 }
+
+fn expect_decided(rooms: Str, paid: Str, decided: Str, expected: CommandResult) {
+  files = [("b", rooms.bytes), ("p", paid.bytes), ("d", decided.bytes)]
+  scenarios.run(main, autostart: false, files: files, () => {
+    expect run_command("b p --decisions d") == expected
+  })
+}
+
+fn refusal(message: Str) -> CommandResult {
+  CommandResult { exit_code: 1, stderr: "match-deposits: d: {message}\n" }
+}
+
+const decision_header = "date,payer,amount,action,bookings\n"
+
+test "decisions with no rows change nothing" with scenarios {
+  decided = decision_header + each("", ",,,,\n")
+  files = [("b", bookings.bytes), ("p", payments.bytes), ("d", decided.bytes)]
+  scenarios.run(main, autostart: false, files: files, () => {
+    expect run_command("b p --decisions d") == CommandResult { stdout: run_command("b p").stdout }
+  })
+}
+
+test "a payment that's set aside matches nothing, and has no leads" with scenarios {
+  rooms = "id,reading,deposit,booked_on,due_on,check_in\nB1,もり,900,2027/1/4,2027/1/5,2027/2/5"
+  paid = "date,payer,amount\n2027-01-07,ﾓﾘ,900\n2027-01-06,ﾘｿｸ,12"
+  decided = "{decision_header}2027-01-06,ﾘｿｸ,12,aside,\n2027-01-07,ﾓﾘ,900,aside,"
+  expected = """
+    == No payment found ==
+    Waiting for ¥900
+      booking B1  due  2027-01-05  ¥900  もり
+
+    == Set aside ==
+    Set aside: ¥900
+      payment row 2  paid 2027-01-07  ¥900  ﾓﾘ (by staff)
+    Set aside: ¥12
+      payment row 3  paid 2027-01-06  ¥12  ﾘｿｸ (by staff)
+
+    Received            ¥912
+    Applied               ¥0
+    Unmatched           ¥912
+    Of that, set aside  ¥912
+
+    """
+  expect_decided(rooms, paid, decided, CommandResult { stdout: expected })
+}
+
+test "a mistake in the decisions refuses the run, and is named" with scenarios {
+  (row, problem) = each(
+    (
+      "2027-01-05,ﾀﾅｶ ﾘｴ,501,aside,",
+      "no payment with this date, payer and amount is left to decide",
+    ),
+    ("2027-01-05,ﾀﾅｶ ﾘｴ,500,Aside,", "action has to be aside"),
+    ("2027-01-05,ﾀﾅｶ ﾘｴ,500,,B1", "action has to be aside"),
+    ("2027-01-05,ﾀﾅｶ ﾘｴ,500,aside,B1", "bookings has to be empty for aside"),
+    (",ﾀﾅｶ ﾘｴ,500,aside,", "date has to be a date, such as 2027-01-05 or 2027/1/5"),
+  )
+  expect_decided(bookings, payments, "{decision_header}\n{row}", refusal("row 3: {problem}"))
+}
+
+test "the decisions need their header, and a missing file exits with 2" with scenarios {
+  with_payments(payments, () => {
+    expect run_command("b p --decisions x")
+      == CommandResult { exit_code: 2, stderr: "match-deposits: \"x\": no such file or folder\n" }
+    expect run_command("b p --decisions p") == CommandResult {
+      exit_code: 1,
+      stderr: "match-deposits: p: row 1: there's no column named action\n",
+    }
+  })
+}

@@ -4,8 +4,18 @@ import ./names { Name }
 
 pub type Yen = Int where it > 0
 
+// What the staff said of a payment.
+pub type Decision = | aside
+
 // A bank's statement has no ids, so a payment is known by its row in the file.
-pub data Payment { row: Int, date: Date, payer: Text, name: Name, amount: Yen }
+pub data Payment {
+  row: Int,
+  date: Date,
+  payer: Text,
+  name: Name,
+  amount: Yen,
+  decision: Decision? = none,
+}
 
 pub data Booking {
   id: Text,
@@ -24,4 +34,8 @@ pub fn Payment.is_late_for(self, booking: Booking) -> Bool { @date > booking.due
 // Whether the name and the date allow this payment to go to a booking, whatever the amounts are.
 pub fn Payment.fits(self, booking: Booking) -> Bool {
   booking.is_open_on(@date) and @name.matches(booking.name)
+}
+
+pub fn undecided(payments: [Payment]) -> List<Payment> {
+  payments.filter(payment => payment.decision is none)
 }

@@ -12,19 +12,22 @@ table Section | title: Str {
   shortfalls  | "Shortfalls"
   front_desk  | "For the front desk"
   unpaid      | "No payment found"
+  set_aside   | "Set aside"
 }
 
 table section_of(verdict: Verdict) -> Section {
-  :settled => :settled
-  :short   => :shortfalls
+  :settled   => :settled
+  :short     => :shortfalls
   :tied or :crowded or :overpaid or :unclear or :two_companies or :no_booking => :front_desk
-  :unpaid  => :unpaid
+  :unpaid    => :unpaid
+  :set_aside => :set_aside
 }
 
 // The title that the staff have to find a case under.
 spec fn title_for(case: Case) -> Str {
   if case.verdict is :settled { return "Settled" }
   if case.verdict is :short { return "Shortfalls" }
+  if case.payments.any(payment => payment.decision == :aside) { return "Set aside" }
   if case.payments.is_empty() { "No payment found" } else { "For the front desk" }
 }
 
@@ -51,6 +54,7 @@ fn headline(case: Case) -> Text {
     :two_companies => "More than one company has this name: {against}"
     :no_booking => "No booking found for {received}"
     :unpaid => "Waiting for {yen(case.due())}"
+    :set_aside => "Set aside: {received}"
   }
 }
 
@@ -82,7 +86,8 @@ fn booking_row(booking: Booking) -> List<Text> {
 fn payment_row(payment: Payment, case: Case) -> List<Text> {
   is_late = case.verdict.applies_money and case.bookings.any(each => payment.is_late_for(each))
   when = "{if is_late { "late" } else { "paid" }} {payment.date}"
-  ["payment row {payment.row}", when, yen(payment.amount), payment.payer]
+  mark = if payment.decision is none { "" } else { " (by staff)" }
+  ["payment row {payment.row}", when, yen(payment.amount), "{payment.payer}{mark}"]
 }
 
 fn describe(case: Case, all: [Case]) -> Text {
@@ -116,16 +121,21 @@ spec fn shows_total(row: [Text], label: Str, amount: Int) -> Bool {
 }
 
 fn total_rows(all: [Case]) -> List<List<Text>> {
-  claim result.size == 3
+  spec aside = money_under(["Set aside"], all)
+  claim result.size == if aside == 0 { 3 } else { 4 }
   claim shows_total(result[0], "Received", all.sum(case => case.payments.sum(each => each.amount)))
   claim shows_total(result[1], "Applied", money_under(["Settled", "Shortfalls"], all))
-  claim shows_total(result[2], "Unmatched", money_under(["For the front desk"], all))
+  claim shows_total(result[2], "Unmatched", money_under(["For the front desk"], all) + aside)
+  claim if aside != 0 { shows_total(result[3], "Of that, set aside", aside) }
 
-  [
+  var rows: List<List<Text>> = [
     ["Received", yen(all.sum(case => case.received()))],
     ["Applied", yen(all.sum(case => case.applied()))],
     ["Unmatched", yen(all.sum(case => case.unmatched()))],
   ]
+  set_aside = all.sum(case => case.set_aside())
+  if set_aside != 0 { rows.push(["Of that, set aside", yen(set_aside)]) }
+  rows
 }
 
 fn totals(all: [Case]) -> Text { unicode.format_table(total_rows(all), [:left, :right]) }
