@@ -25,19 +25,30 @@ pub type Case {
   pub readonly bookings: List<Booking>,
 }
   claim if @verdict is :settled {
-    @payments.sum(payment => payment.amount) == @bookings.sum(booking => booking.deposit)
+    @payments.sum(payment => payment.amount) >= @bookings.sum(booking => booking.deposit)
   }
   claim if @verdict is :short {
-    @bookings.size == 1 and @payments.sum(payment => payment.amount) < @bookings[0].deposit
+    @payments.sum(payment => payment.amount) < @bookings.sum(booking => booking.deposit)
   }
+
+  // Only the staff can settle a case with too much, or leave several bookings short together.
+  claim if @verdict is :settled and not are_all_decided(@payments) {
+    @payments.sum(payment => payment.amount) == @bookings.sum(booking => booking.deposit)
+  }
+  claim if @verdict is :short and not are_all_decided(@payments) { @bookings.size == 1 }
+
   claim if @verdict is :settled | :short {
     every payment in @payments {
-      every booking in @bookings { may_pay(payment, booking) }
+      if payment.decision is none {
+        every booking in @bookings { may_pay(payment, booking) }
+      }
     }
   }
 
   // Two companies never share a case's money, even through a name that has no form.
-  claim if @verdict is :settled | :short { is_one_company(@payments, @bookings) }
+  claim if @verdict is :settled | :short and not are_all_decided(@payments) {
+    is_one_company(@payments, @bookings)
+  }
 
   // What the staff are told of the other cases is true too.
   claim (@verdict is :unpaid) == @payments.is_empty()
@@ -58,6 +69,10 @@ pub spec fn Case.heeds(self, doubt: Doubt?) -> Bool {
     some(:crowd) => @verdict is not :settled | :short
       or (@verdict is :settled and (@payments.size == 1 or @bookings.size == 1))
   }
+}
+
+pub fn are_all_decided(payments: [Payment]) -> Bool {
+  payments.all(payment => payment.decision is not none)
 }
 
 spec fn may_pay(payment: Payment, booking: Booking) -> Bool {
@@ -117,6 +132,9 @@ fn judge(payments: [Payment], bookings: [Booking], doubt: Doubt?) -> Verdict {
 
   received = payments.sum(payment => payment.amount)
   due = bookings.sum(booking => booking.deposit)
+  if doubt is none and are_all_decided(payments) {
+    return if received < due { :short } else { :settled }
+  }
 
   // When one payment covers a whole crowd of rooms, or the reverse, no smaller match was missed.
   is_only_match = received == due and (payments.size == 1 or bookings.size == 1)
@@ -159,21 +177,25 @@ pub fn Case.received(self) -> Int { @payments.sum(payment => payment.amount) }
 pub fn Case.due(self) -> Int { @bookings.sum(booking => booking.deposit) }
 
 pub fn Case.applied(self) -> Int {
-  claim result == if @verdict is :settled | :short { @payments.sum(each => each.amount) } else { 0 }
+  claim result == match @verdict {
+    :settled => @bookings.sum(booking => booking.deposit)
+    :short => @payments.sum(payment => payment.amount)
+    else => 0
+  }
 
   // No booking takes more of a guest's money than it asked for.
   claim result <= @bookings.sum(booking => booking.deposit)
 
-  if @verdict.applies_money { @received() } else { 0 }
+  if @verdict.applies_money { min(@received(), @due()) } else { 0 }
 }
 
 pub fn Case.unmatched(self) -> Int {
   claim @applied() + result == @payments.sum(payment => payment.amount)
 
-  if @verdict.applies_money { 0 } else { @received() }
+  @received() - @applied()
 }
 
 // The part of the unmatched money that the staff have already dealt with.
 pub fn Case.set_aside(self) -> Int {
-  if @verdict is :set_aside { @received() } else { 0 }
+  if @verdict is :set_aside | :settled { @unmatched() } else { 0 }
 }

@@ -3,20 +3,29 @@ import ./records { Booking, Payment }
 import ./search { Grouping }
 
 pub fn group(payments: [Payment], bookings: [Booking]) -> Grouping {
-  found = search.group(records.undecided(payments), bookings)
-  var doubts = found.doubts, of_payments = List<Int>(), searched = 0
+  named = Set.of(payments.flat_map(payment => payment.named_ids()))
+  open = bookings.filter(booking => not named.has(booking.id))
+  found = search.group(records.undecided(payments), open)
+
+  var doubts = found.doubts, of_ids = Map<Text, Int>()
+  for at, booking in open { of_ids[booking.id] = found.of_bookings[at] }
+
+  var of_payments = List<Int>(), searched = 0
   for payment in payments {
-    match payment.decision {
-      none => {
-        of_payments.push(found.of_payments[searched])
-        searched += 1
-      }
-      some(:aside) => {
-        of_payments.push(doubts.size)
-        doubts.push(none)
-      }
+    ids = payment.named_ids()
+    if payment.decision is none {
+      of_payments.push(found.of_payments[searched])
+      searched += 1
+    } else if ids.first() is some(id) and of_ids.get(id) is some(joined) {
+      of_payments.push(joined)
+    } else {
+      // It's set aside, or is the first payment for bookings that take only what the staff gave.
+      for id in ids { of_ids[id] = doubts.size }
+      of_payments.push(doubts.size)
+      doubts.push(none)
     }
   }
 
-  Grouping { doubts, of_payments, of_bookings: found.of_bookings }
+  of_bookings = bookings.map(booking => of_ids.get(booking.id) else panic("it's open or named"))
+  Grouping { doubts, of_payments, of_bookings }
 }

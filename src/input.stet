@@ -208,24 +208,53 @@ fn index_slips(payments: [Payment]) -> Map<Slip, List<Int>> {
   places
 }
 
-fn Row.decision(self) -> Decision {
+// Reads "B2 + B1" as B1 and B2.
+fn Row.booking_ids(self, known: Set<Text>) -> List<Text> {
+  var ids = Set<Text>()
+  for part in @text("bookings").split('+') {
+    // A booking's own id may end in a wide space.
+    id = if known.has(part.trim()) { part.trim() } else { unicode.trim(part) }
+    if id.is_empty() { fail @refusal("bookings has an empty id") }
+    if not known.has(id) { fail @refusal("no booking has the id {id}") }
+    if ids.has(id) { fail @refusal("bookings has {id} twice") }
+    ids.add(id)
+  }
+
+  ids.keys().sorted()
+}
+
+fn Row.decision(self, known: Set<Text>) -> Decision {
   has_bookings = not unicode.trim(@text("bookings")).is_empty()
   match @text("action") {
     "aside" if has_bookings => fail @refusal("bookings has to be empty for aside")
     "aside" => :aside
-    else => fail @refusal("action has to be aside")
+    "apply" if has_bookings => :apply(@booking_ids(known))
+    "apply" => fail @refusal("bookings can't be empty for apply")
+    else => fail @refusal("action has to be apply or aside")
   }
 }
 
 // Returns the payments, each with its decision if a row names it.
-pub fn read_decisions(text: Str, payments: [Payment]) -> List<Payment> {
+pub fn read_decisions(text: Str, payments: [Payment], bookings: [Booking]) -> List<Payment> {
   rows = read_rows(text, ["date", "payer", "amount", "action", "bookings"])
+  known = Set.of(bookings.map(booking => booking.id))
   var decided = payments.list(), unnamed = index_slips(payments), total = 0
+  var named_ids = Set<Text>(), named_together = Set<List<Text>>()
   for row in rows {
     slip = Slip(row.date("date"), row.text("payer"), row.yen("amount", edit total))
+    decision = row.decision(known)
+    if decision is :apply(ids) and not named_together.has(ids) {
+      if ids.first_where(id => named_ids.has(id)) is some(id) {
+        fail row.refusal("an earlier row names {id} too, but not the same bookings")
+      }
+
+      named_ids.extend(ids)
+      named_together.add(ids)
+    }
+
     at = unnamed.get_or_insert(slip, []).pop()
       else fail row.refusal("no payment with this date, payer and amount is left to decide")
-    decided[at].decision = row.decision()
+    decided[at].decision = decision
   }
 
   decided

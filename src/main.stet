@@ -44,7 +44,7 @@ fn run(options: Options) {
   bookings = load(options.bookings, text => input.read_bookings(text))
   var payments = load(options.payments, text => input.read_payments(text))
   if options.decisions is some(file) {
-    payments = load(file, text => input.read_decisions(text, payments))
+    payments = load(file, text => input.read_decisions(text, payments, bookings))
   }
 
   io.write_stdout(report.write(ledger.reconcile(payments, bookings))) catch e {

@@ -4,8 +4,8 @@ import ./names { Name }
 
 pub type Yen = Int where it > 0
 
-// What the staff said of a payment.
-pub type Decision = | aside
+// What the staff said of a payment. The bookings' ids are sorted, so that like rows are equal.
+pub type Decision = aside | apply(List<Text>)
 
 // A bank's statement has no ids, so a payment is known by its row in the file.
 pub data Payment {
@@ -35,6 +35,13 @@ pub fn Payment.is_late_for(self, booking: Booking) -> Bool { @date > booking.due
 pub fn Payment.fits(self, booking: Booking) -> Bool {
   booking.is_open_on(@date) and @name.matches(booking.name)
 }
+
+// The ids of the bookings that the staff gave this payment to.
+pub fn Payment.named_ids(self) -> [Text] {
+  if @decision is some(:apply(ids)) { ids } else { [] }
+}
+
+pub fn Payment.is_given_to(self, booking: Booking) -> Bool { @named_ids().has(booking.id) }
 
 pub fn undecided(payments: [Payment]) -> List<Payment> {
   payments.filter(payment => payment.decision is none)

@@ -45,6 +45,8 @@ fn headline(case: Case) -> Text {
   received = yen(case.received())
   against = "{received} came for {yen(case.due())}"
   match case.verdict {
+    :settled if case.set_aside() > 0 =>
+      "Paid in full: {yen(case.due())}, and {yen(case.set_aside())} set aside"
     :settled => "Paid in full: {received}"
     :short => "Short by {yen(case.due() - case.received())}: {against}"
     :tied => "Equally good matches: {against}"
@@ -84,7 +86,10 @@ fn booking_row(booking: Booking) -> List<Text> {
 }
 
 fn payment_row(payment: Payment, case: Case) -> List<Text> {
-  is_late = case.verdict.applies_money and case.bookings.any(each => payment.is_late_for(each))
+  is_late = case.verdict.applies_money and case.bookings.any(booking => {
+    payment.is_late_for(booking) and (payment.decision is none or payment.is_given_to(booking))
+  })
+
   when = "{if is_late { "late" } else { "paid" }} {payment.date}"
   mark = if payment.decision is none { "" } else { " (by staff)" }
   ["payment row {payment.row}", when, yen(payment.amount), "{payment.payer}{mark}"]
@@ -116,15 +121,24 @@ spec fn money_under(titles: [Str], all: [Case]) -> Int {
   })
 }
 
+// What came for settled cases, beyond their deposits.
+spec fn excess(all: [Case]) -> Int {
+  all.sum(case => if title_for(case) == "Settled" {
+    case.payments.sum(each => each.amount) - case.bookings.sum(each => each.deposit)
+  } else {
+    0
+  })
+}
+
 spec fn shows_total(row: [Text], label: Str, amount: Int) -> Bool {
   row.size == 2 and row[0] == label and shows_yen(row[1], amount)
 }
 
 fn total_rows(all: [Case]) -> List<List<Text>> {
-  spec aside = money_under(["Set aside"], all)
+  spec aside = money_under(["Set aside"], all) + excess(all)
   claim result.size == if aside == 0 { 3 } else { 4 }
   claim shows_total(result[0], "Received", all.sum(case => case.payments.sum(each => each.amount)))
-  claim shows_total(result[1], "Applied", money_under(["Settled", "Shortfalls"], all))
+  claim shows_total(result[1], "Applied", money_under(["Settled", "Shortfalls"], all) - excess(all))
   claim shows_total(result[2], "Unmatched", money_under(["For the front desk"], all) + aside)
   claim if aside != 0 { shows_total(result[3], "Of that, set aside", aside) }
 
@@ -155,7 +169,7 @@ fn listed_in(section: Section, all: [Case]) -> List<Case> {
   // No guest is taken to have paid while any of their deposit is missing.
   claim if section.title == "Settled" {
     every case in result {
-      case.payments.sum(each => each.amount) == case.bookings.sum(each => each.deposit)
+      case.payments.sum(each => each.amount) >= case.bookings.sum(each => each.deposit)
     }
   }
 
