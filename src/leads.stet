@@ -7,6 +7,7 @@ import ./records { Booking, Payment }
 pub table Clue  | description: Str {
   outside_dates | "same name, but paid before the booking or after check-in"
   paid_already  | "same name, but already paid in full"
+  decided       | "same name, but decided by staff"
   other_form    | "same name, but another kind of company"
   voicing       | "differs in voicing marks, so may be someone else"
   vowel         | "differs in a vowel, so may be someone else"
@@ -31,13 +32,16 @@ fn is_part(part: [Char], whole: [Char]) -> Bool {
   false
 }
 
-fn clue(payment: Payment, booking: Booking, case: Case) -> Clue? {
-  is_settled = case.verdict is :settled
+fn clue(payment: Payment, booking: Booking, is_settled: Bool, owed: Int) -> Clue? {
   if not booking.is_open_on(payment.date) {
     return if not is_settled and payment.name.matches(booking.name) { :outside_dates } else { none }
   }
 
-  if payment.name.matches(booking.name) { return :paid_already }
+  // An unsettled booking that fits would be in the payment's own case, if the staff had let it.
+  if payment.name.matches(booking.name) {
+    return if is_settled { :paid_already } else { :decided }
+  }
+
   if is_settled { return none }
 
   payer = payment.name.sounds
@@ -52,8 +56,7 @@ fn clue(payment: Payment, booking: Booking, case: Case) -> Clue? {
     if is_part(payer, guest) or is_part(guest, payer) { return :part_of_name }
   }
 
-  // A case that's short has just one booking, and any other that's unsettled has applied nothing.
-  if payment.amount == booking.deposit - case.applied() { :amount_only } else { none }
+  if payment.amount == owed { :amount_only } else { none }
 }
 
 // Returns the likeliest first. Among like clues, that's the name that starts most like the
@@ -61,8 +64,13 @@ fn clue(payment: Payment, booking: Booking, case: Case) -> Clue? {
 pub fn find(payment: Payment, all: [Case]) -> List<Lead> {
   var leads = List<Lead>()
   for case in all {
+    // Any other case that's unsettled has applied nothing.
+    shortfall: Int? = if case.verdict is :short { case.due() - case.applied() } else { none }
     for booking in case.bookings {
-      if clue(payment, booking, case) is some(found) { leads.push(Lead { clue: found, booking }) }
+      owed = shortfall else booking.deposit
+      if clue(payment, booking, case.verdict is :settled, owed) is some(found) {
+        leads.push(Lead { clue: found, booking })
+      }
     }
   }
 

@@ -1,5 +1,5 @@
 import ./ledger
-import ./samples { booking, payment }
+import ./samples { booking, given, payment }
 
 // Returns the leads of the last payment.
 fn leads_of(payments: [Payment], bookings: [Booking]) -> Text {
@@ -76,4 +76,22 @@ test "a like name comes first, and then a relative" {
 test "of two like leads, the one that's due sooner comes first" {
   rooms = [booking("A", "もり", 100, due: 20), booking("B", "はら", 100, due: 12)]
   expect leads_of([payment(1, "ｵﾉ", 100)], rooms) == "B amount_only, A amount_only"
+}
+
+test "a booking in the staff's shortfall comes just after one that's paid in full" {
+  rooms = [
+    booking("A", "㈲もり", 100),
+    booking("B", "もり", 100),
+    booking("C", "はら", 100),
+    booking("D", "もり", 100),
+    booking("E", "もり", 100, booked: 11),
+  ]
+  paid = [given(1, "B+C+E", 50), given(2, "D", each(100, 150)), payment(3, "ｶ)ﾓﾘ", 100)]
+  expect leads_of(paid, rooms) == "E outside_dates, D paid_already, B decided, A other_form"
+}
+
+test "for several bookings that are short, the same amount is what they owe together" {
+  rooms = [booking("A", "もり", 100), booking("B", "はら", 200)]
+  (amount, expected) = each((270, "A amount_only, B amount_only"), (70, ""), (100, ""), (170, ""))
+  expect leads_of([given(1, "A+B", 30), payment(2, "ｵﾉ", amount)], rooms) == expected
 }

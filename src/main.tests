@@ -617,3 +617,42 @@ test "a booking can't be named both with another and alone" with scenarios {
     refusal("row 3: an earlier row names B2 too, but not the same bookings"),
   )
 }
+
+test "several bookings that were given too little take no other payment" with scenarios {
+  rooms = """
+    id,reading,deposit,booked_on,due_on,check_in
+    B1,もり たろう,20000,2027-01-04,2027-01-11,2027-02-05
+    B2,はら ゆみ,20000,2027-01-04,2027-01-11,2027-02-05
+    """
+  paid = """
+    date,payer,amount
+    2027-01-05,ｶ)ｻｸﾗ,30000
+    2027-01-06,ｶ)ｻｸﾗ,9560
+    2027-01-08,ﾓﾘ ﾀﾛｳ,440
+    """
+  decided = """
+    date,payer,amount,action,bookings
+    2027-01-05,ｶ)ｻｸﾗ,30000,apply,B1+B2
+    2027-01-06,ｶ)ｻｸﾗ,9560,apply,B2+B1
+    """
+  expected = """
+    == Shortfalls ==
+    Short by ¥440: ¥39,560 came for ¥40,000
+      booking B1     due  2027-01-11  ¥20,000  もり たろう
+      booking B2     due  2027-01-11  ¥20,000  はら ゆみ
+      payment row 2  paid 2027-01-05  ¥30,000  ｶ)ｻｸﾗ (by staff)
+      payment row 3  paid 2027-01-06   ¥9,560  ｶ)ｻｸﾗ (by staff)
+
+    == For the front desk ==
+    No booking found for ¥440
+      payment row 4  paid 2027-01-08  ¥440  ﾓﾘ ﾀﾛｳ
+      check B1  ¥20,000  もり たろう (same name, but decided by staff)
+      check B2  ¥20,000  はら ゆみ (same amount, but another name)
+
+    Received   ¥40,000
+    Applied    ¥39,560
+    Unmatched     ¥440
+
+    """
+  expect_decided(rooms, paid, decided, CommandResult { stdout: expected })
+}

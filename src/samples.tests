@@ -9,6 +9,14 @@ pub fn payment(row: Int, payer: Str, amount: Yen, day: Int = 10) -> Payment {
   Payment { row, date: january(day), payer, name: names.read_all([payer])[0], amount }
 }
 
+// A payment that the staff gave to some bookings, whose ids are in order, as in "A+B".
+pub fn given(row: Int, ids: Str, amount: Yen, day: Int = 10) -> Payment {
+  Payment {
+    ..payment(row, "ｶ)ｻｸﾗ", amount, day),
+    decision: :apply(ids.split('+').map(id => copy id)),
+  }
+}
+
 pub fn booking(id: Str, reading: Str, deposit: Yen, booked: Int = 5, due: Int = 15) -> Booking {
   Booking {
     id,
