@@ -47,7 +47,7 @@ pub type Case {
 
   // Two companies never share a case's money, even through a name that has no form.
   claim if @verdict is :settled | :short and not are_all_decided(@payments) {
-    is_one_company(@payments, @bookings)
+    is_one_company(records.undecided(@payments), @bookings)
   }
 
   // What the staff are told of the other cases is true too.
@@ -55,19 +55,21 @@ pub type Case {
   claim if not @payments.is_empty() {
     (@verdict is :no_booking | :set_aside) == @bookings.is_empty()
   }
-  claim if @verdict is :two_companies { not is_one_company(@payments, @bookings) }
+  claim if @verdict is :two_companies {
+    not is_one_company(records.undecided(@payments), @bookings)
+  }
   claim if @verdict is :overpaid {
     @payments.sum(payment => payment.amount) > @bookings.sum(booking => booking.deposit)
   }
 
-// A tie takes no money. A crowd only does if it's paid exactly, and has just one payment or just
-// one booking, so that no other match could be hiding in it.
+// A tie takes no money. A crowd only does if it's paid exactly, and has just one payment with no
+// decision or just one booking, so that no other match could be hiding in it.
 pub spec fn Case.heeds(self, doubt: Doubt?) -> Bool {
   match doubt {
     none => @verdict is not :tied | :crowded
     some(:tie) => @verdict is not :settled | :short
     some(:crowd) => @verdict is not :settled | :short
-      or (@verdict is :settled and (@payments.size == 1 or @bookings.size == 1))
+      or (@verdict is :settled and (records.undecided(@payments).size == 1 or @bookings.size == 1))
   }
 }
 
@@ -136,12 +138,15 @@ fn judge(payments: [Payment], bookings: [Booking], doubt: Doubt?) -> Verdict {
     return if received < due { :short } else { :settled }
   }
 
+  // The staff's payments count towards the sums, and only the others have rules to meet.
+  matched = records.undecided(payments)
+
   // When one payment covers a whole crowd of rooms, or the reverse, no smaller match was missed.
-  is_only_match = received == due and (payments.size == 1 or bookings.size == 1)
+  is_only_match = received == due and (matched.size == 1 or bookings.size == 1)
   if doubt == :crowd and not is_only_match { return :crowded }
   if received > due { return :overpaid }
-  if not all_fit(payments, bookings) { return :unclear }
-  if has_two_companies(payments, bookings) { return :two_companies }
+  if not all_fit(matched, bookings) { return :unclear }
+  if has_two_companies(matched, bookings) { return :two_companies }
   if received == due { return :settled }
   if bookings.size == 1 { :short } else { :unclear }
 }

@@ -1,10 +1,29 @@
 // Groups what the staff have decided, and leaves the rest to the search.
-import ./records { Booking, Payment }
+import ./records { Booking, Payment, Yen }
 import ./search { Grouping }
 
+// Returns the bookings that can take a payment with no decision, each with what it still owes as
+// its deposit.
+fn open_bookings(payments: [Payment], bookings: [Booking]) -> List<Booking> {
+  var given = Map<Text, Int>(), named_with_others = Set<Text>()
+  for payment in payments {
+    ids = payment.named_ids()
+    if ids is [id] {
+      given.get_or_insert(id, 0) += payment.amount
+    } else {
+      named_with_others.extend(ids)
+    }
+  }
+
+  bookings.filter_map(booking => {
+    if named_with_others.has(booking.id) { return none }
+    owed = try Yen.of(booking.deposit - (given.get(booking.id) else 0))
+    Booking { ..booking, deposit: owed }
+  })
+}
+
 pub fn group(payments: [Payment], bookings: [Booking]) -> Grouping {
-  named = Set.of(payments.flat_map(payment => payment.named_ids()))
-  open = bookings.filter(booking => not named.has(booking.id))
+  open = open_bookings(payments, bookings)
   found = search.group(records.undecided(payments), open)
 
   var doubts = found.doubts, of_ids = Map<Text, Int>()

@@ -656,3 +656,95 @@ test "several bookings that were given too little take no other payment" with sc
     """
   expect_decided(rooms, paid, decided, CommandResult { stdout: expected })
 }
+
+test "a booking that was given a part takes the rest as usual" with scenarios {
+  rooms = """
+    id,reading,deposit,booked_on,due_on,check_in
+    B1,もり たろう,30000,2027-01-04,2027-01-11,2027-02-05
+    B2,はら ゆみ,20000,2027-01-04,2027-01-11,2027-02-06
+    B3,おおの けん,20000,2027-01-04,2027-01-11,2027-02-07
+    B4,おおの けん,15000,2027-01-04,2027-01-11,2027-02-07
+    """
+  paid = """
+    date,payer,amount
+    2027-01-05,ﾓﾘ ﾀﾛｳ,20000
+    2027-01-06,ﾓﾘ ﾊﾅｺ,10000
+    2027-01-06,ﾊﾗ ｼﾞﾛｳ,12000
+    2027-01-07,ﾊﾗ ｼﾞﾛｳ,8000
+    2027-01-08,ｶ)ｻｸﾗ,5000
+    2027-01-09,ｵｵﾉ ｹﾝ,30000
+    """
+  decided = """
+    date,payer,amount,action,bookings
+    2027-01-06,ﾓﾘ ﾊﾅｺ,10000,apply,B1
+    2027-01-06,ﾊﾗ ｼﾞﾛｳ,12000,apply,B2
+    2027-01-08,ｶ)ｻｸﾗ,5000,apply,B3
+    """
+  expected = """
+    == Settled ==
+    Paid in full: ¥30,000
+      booking B1     due  2027-01-11  ¥30,000  もり たろう
+      payment row 2  paid 2027-01-05  ¥20,000  ﾓﾘ ﾀﾛｳ
+      payment row 3  paid 2027-01-06  ¥10,000  ﾓﾘ ﾊﾅｺ (by staff)
+    Paid in full: ¥35,000
+      booking B3     due  2027-01-11  ¥20,000  おおの けん
+      booking B4     due  2027-01-11  ¥15,000  おおの けん
+      payment row 6  paid 2027-01-08   ¥5,000  ｶ)ｻｸﾗ (by staff)
+      payment row 7  paid 2027-01-09  ¥30,000  ｵｵﾉ ｹﾝ
+
+    == Shortfalls ==
+    Short by ¥8,000: ¥12,000 came for ¥20,000
+      booking B2     due  2027-01-11  ¥20,000  はら ゆみ
+      payment row 4  paid 2027-01-06  ¥12,000  ﾊﾗ ｼﾞﾛｳ (by staff)
+
+    == For the front desk ==
+    No booking found for ¥8,000
+      payment row 5  paid 2027-01-07  ¥8,000  ﾊﾗ ｼﾞﾛｳ
+      check B2  ¥20,000  はら ゆみ (same amount, but another name)
+
+    Received   ¥85,000
+    Applied    ¥77,000
+    Unmatched   ¥8,000
+
+    """
+  expect_decided(rooms, paid, decided, CommandResult { stdout: expected })
+}
+
+test "a part that the staff gave isn't applied if its case is for the front desk" with scenarios {
+  rooms = """
+    id,reading,deposit,booked_on,due_on,check_in
+    B1,もり たろう,30000,2027-01-04,2027-01-11,2027-02-05
+    B2,もり たろう,20000,2027-01-04,2027-01-11,2027-02-06
+    B3,はら ゆみ,20000,2027-01-04,2027-01-11,2027-02-07
+    """
+  paid = """
+    date,payer,amount
+    2027-01-05,ﾓﾘ ﾊﾅｺ,10000
+    2027-01-06,ﾓﾘ ﾀﾛｳ,20000
+    2027-01-07,ﾊﾗ ｼﾞﾛｳ,5000
+    2027-01-08,ﾊﾗ ﾕﾐ,20000
+    """
+  decided = """
+    date,payer,amount,action,bookings
+    2027-01-05,ﾓﾘ ﾊﾅｺ,10000,apply,B1
+    2027-01-07,ﾊﾗ ｼﾞﾛｳ,5000,apply,B3
+    """
+  expected = """
+    == For the front desk ==
+    Equally good matches: ¥30,000 came for ¥50,000
+      booking B1     due  2027-01-11  ¥30,000  もり たろう
+      booking B2     due  2027-01-11  ¥20,000  もり たろう
+      payment row 2  paid 2027-01-05  ¥10,000  ﾓﾘ ﾊﾅｺ (by staff)
+      payment row 3  paid 2027-01-06  ¥20,000  ﾓﾘ ﾀﾛｳ
+    Over by ¥5,000: ¥25,000 came for ¥20,000
+      booking B3     due  2027-01-11  ¥20,000  はら ゆみ
+      payment row 4  paid 2027-01-07   ¥5,000  ﾊﾗ ｼﾞﾛｳ (by staff)
+      payment row 5  paid 2027-01-08  ¥20,000  ﾊﾗ ﾕﾐ
+
+    Received   ¥55,000
+    Applied         ¥0
+    Unmatched  ¥55,000
+
+    """
+  expect_decided(rooms, paid, decided, CommandResult { stdout: expected })
+}
