@@ -1,3 +1,4 @@
+import ./input
 import ./ledger
 import ./samples { booking, given, payment }
 
@@ -69,7 +70,7 @@ test "the soonest check-in comes first, and payments with no booking come last" 
 }
 
 // A row of the printed report, with the title and the headline that it stands under.
-type Printed { title: Text, headline: Text, label: Text, amount: Int }
+type Printed { title: Text, headline: Text, headline_at: Int, label: Text, amount: Int }
 
 fn amount_in(line: Str) -> Int {
   figure = line.words().first_where(word => word.starts_with("¥")) else panic("it has an amount")
@@ -77,12 +78,13 @@ fn amount_in(line: Str) -> Int {
 }
 
 fn read_back(report: Str) -> List<Printed> {
-  var rows = List<Printed>(), title = "", headline = ""
-  for line in report.lines() {
+  var rows = List<Printed>(), title = "", headline = "", headline_at = 0
+  for at, line in report.lines() {
     if line.starts_with("  booking ") or line.starts_with("  payment ") {
       rows.push(Printed {
         title,
         headline,
+        headline_at,
         label: line.trim().cut_text("  ").0,
         amount: amount_in(line),
       })
@@ -90,6 +92,7 @@ fn read_back(report: Str) -> List<Printed> {
       title = line.trim_chars(ascii_set("= "))
     } else if not line.starts_with(" ") {
       headline = line
+      headline_at = at
     }
   }
 
@@ -107,6 +110,7 @@ table title_above(headline_start: Str) -> Str {
   "Paid"    => "Settled"
   "Short"   => "Shortfalls"
   "Waiting" => "No payment found"
+  "Set"     => "Set aside"
   else      => "For the front desk"
 }
 
@@ -148,4 +152,65 @@ test "the printed report has each row once, and its totals are its rows'" (
     sum_of(rows, "payment", ["Settled", "Shortfalls"]),
     sum_of(rows, "payment", ["For the front desk"]),
   ]
+}
+
+// What the staff may say of a payment. Booking C is only ever named with D.
+table Said | decision: Str {
+  nothing  | ""
+  aside    | "aside,"
+  a        | "apply,A"
+  b        | "apply,B"
+  c_and_d  | "apply,D+C"
+}
+
+type Statement = List<(Guest, Thousands, Said)> where it.size <= 8
+
+test "the printed report keeps to the decisions, and accounts for every yen" (
+  paid: Statement,
+  booked: [(Guest, Thousands); 5],
+) {
+  ids = ["A", "B", "C", "D", "E"]
+  bookings = List.filled_by(5, at => {
+    booking(ids[at], ["もり", "はら", "ぱら"][booked[at].0], 1000 * booked[at].1)
+  })
+
+  // Each payment has its own day, so a decision can only mean one.
+  var payments = List<Payment>(), file = "date,payer,amount,action,bookings\n"
+  for at, (guest, amount, said) in paid {
+    next = payment(at, ["ﾓﾘ", "ﾊﾗ", "ﾊﾞﾗ"][guest], 1000 * amount, day: 6 + at)
+    if said is not :nothing {
+      file.add("{next.date},{next.payer},{next.amount},{said.decision}\n")
+    }
+
+    payments.push(next)
+  }
+
+  report = write(ledger.reconcile(input.read_decisions(file, payments, bookings), bookings))
+  rows = read_back(report)
+  listed: List<(Text, Int)> = payments.map(each => ("payment row {each.row}", Int(each.amount)))
+    + bookings.map(each => ("booking {each.id}", Int(each.deposit)))
+  expect rows.map(row => (row.label, row.amount)).sorted() == listed.sorted()
+  expect rows.all(row => row.title == title_above(row.headline.cut(' ').0))
+
+  by_label = Map.of(rows, row => (row.label, row))
+  for at, (_, _, said) in paid {
+    row = by_label["payment row {at}"]
+    expect (row.title == "Set aside") == (said is :aside)
+    for id in ids {
+      if said.decision.contains(id) {
+        expect by_label["booking {id}"].headline_at == row.headline_at
+      }
+    }
+  }
+
+  for case in rows.filter(row => row.title == "Settled").chunks_by(row => row.headline_at) {
+    expect sum_of(case, "payment", ["Settled"]) >= sum_of(case, "booking", ["Settled"])
+  }
+
+  received = payments.sum(each => each.amount)
+  applied = sum_of(rows, "booking", ["Settled"]) + sum_of(rows, "payment", ["Shortfalls"])
+  aside = received - applied - sum_of(rows, "payment", ["For the front desk"])
+  totals = report.split_text("\n\n").last() else panic("a split has a part")
+  expect totals.lines().map(line => amount_in(line))
+    == [received, applied, received - applied, aside].first_items(if aside > 0 { 4 } else { 3 })
 }

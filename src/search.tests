@@ -115,13 +115,15 @@ fn leftover_verdict(lines: [Line], members: [Int], is_tied: Bool, is_untried: Bo
   if fits and rooms == 1 { "short" } else { "unclear" }
 }
 
-fn model(lines: [Line], is_crowd: Bool) -> List<Text> {
+type Outcome { verdict: Text, members: List<Int> }
+
+fn match_by_model(lines: [Line], is_crowd: Bool) -> List<Outcome> {
   var live = all_matches(lines, is_crowd)
   var left = List.filled_by(lines.size, at => at)
-  var outcome = List<Text>()
+  var outcome = List<Outcome>()
   while live.find_where(each => each.is_unrivaled(live)) is some(best) {
     winner = copy live[best]
-    outcome.push("settled {winner.members}")
+    outcome.push(Outcome { verdict: "settled", members: winner.members })
     live.retain(each => not each.overlaps(winner))
     left.retain(at => not winner.members.has(at))
   }
@@ -138,18 +140,70 @@ fn model(lines: [Line], is_crowd: Bool) -> List<Text> {
 
     // A crowd in which every row is already in a tie has nothing left to try.
     is_untried = is_crowd and members.any(at => not live.any(each => each.members.has(at)))
-    outcome.push("{leftover_verdict(lines, members, is_tied, is_untried)} {members.sorted()}")
+    outcome.push(Outcome {
+      verdict: leftover_verdict(lines, members, is_tied, is_untried),
+      members,
+    })
   }
 
-  outcome.sorted()
+  outcome
 }
 
-fn actual(lines: [Line], is_reversed: Bool) -> List<Text> {
+// The lines of the bookings that the staff gave a payment to, by its line. None sets it aside.
+type Decided = Map<Int, List<Int>>
+
+fn given_to(rooms: [Int], decided: Decided) -> List<Int> {
+  decided.keys().filter(at => decided[at] == rooms)
+}
+
+fn model(lines: [Line], is_crowd: Bool, decided: Decided) -> List<Text> {
+  var outcome = List<Outcome>(), owing = lines.list()
+  var left = List.filled_by(lines.size, at => at).filter(at => not decided.has(at))
+  for at, rooms in decided {
+    members = given_to(rooms, decided) + rooms
+    excess = balance(lines, members)
+    if rooms.is_empty() {
+      outcome.push(Outcome { verdict: "set_aside", members: [at] })
+    } else if excess < 0 and rooms is [room] {
+      owing[room].amount = -excess
+    } else {
+      outcome.push_unique(Outcome {
+        verdict: if excess < 0 { "short" } else { "settled" },
+        members,
+      })
+
+      left.retain(each => not rooms.has(each))
+    }
+  }
+
+  for found in match_by_model(left.map(at => owing[at]), is_crowd) {
+    members = found.members.map(at => left[at])
+    parts = members.flat_map(at => given_to([at], decided))
+    is_part_paid = found.verdict == "unpaid" and not parts.is_empty()
+    outcome.push(Outcome {
+      verdict: if is_part_paid { "short" } else { found.verdict },
+      members: members + parts,
+    })
+  }
+
+  outcome.map(each => "{each.verdict} {each.members.sorted()}").sorted()
+}
+
+fn actual(lines: [Line], is_reversed: Bool, decided: Decided = Map()) -> List<Text> {
   var payments = List<Payment>(), bookings = List<Booking>()
   for at, line in lines {
     guest = line.guest()
     if line.is_payment {
-      payments.push(samples.payment(at, guest.slip, line.amount, line.day()))
+      var payment = samples.payment(at, guest.slip, line.amount, line.day())
+      if decided.get(at) is some(rooms) {
+        payment.decision = if rooms.is_empty() {
+          :aside
+        } else {
+          :apply(rooms.map(room => "{room}").sorted())
+        }
+      }
+
+      payments.push(payment)
     } else {
       bookings.push(samples.booking("{at}", guest.reading, line.amount, line.booked(), line.due()))
     }
@@ -168,10 +222,10 @@ fn actual(lines: [Line], is_reversed: Bool) -> List<Text> {
     .sorted()
 }
 
-fn expect_agreement(lines: [Line], is_crowd: Bool = false) {
-  expected = model(lines, is_crowd)
-  expect actual(lines, is_reversed: false) == expected
-  expect actual(lines, is_reversed: true) == expected
+fn expect_agreement(lines: [Line], is_crowd: Bool = false, decided: Decided = Map()) {
+  expected = model(lines, is_crowd, decided)
+  expect actual(lines, is_reversed: false, decided: decided) == expected
+  expect actual(lines, is_reversed: true, decided: decided) == expected
 }
 
 type Lines = List<Line> where it.size <= 9
@@ -208,6 +262,34 @@ test "they're the model's when the names are parted in every way" {
   var rng = random.new(4)
   for _ in 0..1500 {
     expect_agreement(List.filled_by(4 + rng.below(6), _ => parted_line(edit rng)))
+  }
+}
+
+// Decides some of the payments. Most bookings are named alone, and the rest in parties.
+fn random_decisions(lines: [Line], edit rng: random.Rng) -> Decided {
+  var choices: List<List<Int>> = [[]], decided = Decided()
+  for at, line in lines {
+    if line.is_payment { continue }
+    last = choices.size - 1
+    if last > 0 and rng.below(4) == 0 { choices[last].push(at) } else { choices.push([at]) }
+  }
+
+  for at, line in lines {
+    if line.is_payment and rng.below(5) < 2 { decided[at] = choices[rng.below(choices.size)] }
+  }
+
+  decided
+}
+
+test "they're the model's when the staff have decided some of the payments" {
+  var rng = random.new(5)
+  has_partings = each(false, true)
+  for _ in 0..1000 {
+    lines = List.filled_by(3 + rng.below(7), _ => {
+      if has_partings { parted_line(edit rng) } else { random_line(edit rng) }
+    })
+
+    expect_agreement(lines, decided: random_decisions(lines, edit rng))
   }
 }
 
