@@ -1,7 +1,7 @@
 // Decides what becomes of some payments and bookings that belong together. Money is only ever
 // applied here, so these rules hold however the search grouped them.
 import ./names { Name }
-import ./records { Booking, Payment }
+import ./records { Booking, Payment, given_to }
 
 // Why the search couldn't choose: it found equally good matches, or there were too many to try.
 pub type Doubt = tie | crowd
@@ -48,6 +48,23 @@ pub type Case {
   // Two companies never share a case's money, even through a name that has no form.
   claim if @verdict is :settled | :short and not are_all_decided(@payments) {
     is_one_company(records.undecided(@payments), @bookings)
+  }
+
+  // A payment that's set aside is with no booking, and any other that's decided is with its own.
+  claim every payment in @payments { (payment.decision == :aside) == (@verdict is :set_aside) }
+  claim if @verdict is :set_aside { @payments.size == 1 and @bookings.is_empty() }
+  claim every payment in @payments {
+    every id in payment.named_ids() {
+      any booking in @bookings { booking.id == id }
+    }
+  }
+
+  // It's with other rows only as a part of one deposit, so none of it is left for another booking.
+  claim if are_all_decided(@payments) {
+    every payment in @payments, booking in @bookings { payment.named_ids().has(booking.id) }
+  } else {
+    (every payment in @payments { payment.decision is none or payment.named_ids().size == 1 })
+      and every booking in @bookings { given_to(booking.id, @payments) < booking.deposit }
   }
 
   // What the staff are told of the other cases is true too.
@@ -126,6 +143,29 @@ fn has_two_companies(payments: [Payment], bookings: [Booking]) -> Bool {
   names.forms_differ(payments.map(each => each.name.form) + bookings.map(each => each.name.form))
 }
 
+fn still_owes(booking: Booking, payments: [Payment]) -> Bool {
+  claim result == (given_to(booking.id, payments) < booking.deposit)
+
+  payments.sum(payment => if payment.named_ids() == [booking.id] { payment.amount } else { 0 })
+    < booking.deposit
+}
+
+// Whether these may be one case, given what the staff decided.
+fn keeps_decisions(payments: [Payment], bookings: [Booking]) -> Bool {
+  if payments.any(payment => payment.decision == :aside) {
+    return payments.size == 1 and bookings.is_empty()
+  }
+
+  if are_all_decided(payments) {
+    ids = bookings.map(booking => booking.id).sorted()
+    return payments.all(payment => payment.named_ids() == ids)
+  }
+
+  bookings.all(booking => still_owes(booking, payments)) and payments.all(payment => {
+    payment.decision is none or bookings.any(booking => payment.named_ids() == [booking.id])
+  })
+}
+
 fn judge(payments: [Payment], bookings: [Booking], doubt: Doubt?) -> Verdict {
   if payments.is_empty() { return :unpaid }
   if payments[0].decision == :aside { return :set_aside }
@@ -152,14 +192,23 @@ fn judge(payments: [Payment], bookings: [Booking], doubt: Doubt?) -> Verdict {
 }
 
 pub fn Case.new(take payments: List<Payment>, take bookings: List<Booking>, doubt: Doubt?) -> Case {
+  require keeps_decisions(payments, bookings)
   claim result.payments == old payments and result.bookings == old bookings
   claim result.heeds(doubt)
 
-  // A guest who paid the right amount isn't turned away without a reason.
+  // What the staff gave is applied, whatever the names and the dates are.
   claim if doubt is none
       and result.payments.size > 0
-      and all_fit(result.payments, result.bookings)
-      and is_one_company(result.payments, result.bookings) {
+      and result.bookings.size > 0
+      and are_all_decided(result.payments) {
+    result.verdict is :settled | :short
+  }
+
+  // A guest who paid the right amount isn't turned away without a reason.
+  claim if doubt is none
+      and not are_all_decided(result.payments)
+      and all_fit(records.undecided(result.payments), result.bookings)
+      and is_one_company(records.undecided(result.payments), result.bookings) {
     (result.verdict is :settled)
       == (result.payments.sum(each => each.amount) == result.bookings.sum(each => each.deposit))
   }
@@ -168,8 +217,8 @@ pub fn Case.new(take payments: List<Payment>, take bookings: List<Booking>, doub
   claim if doubt is none
       and result.payments.size > 0
       and result.bookings.size == 1
-      and all_fit(result.payments, result.bookings)
-      and is_one_company(result.payments, result.bookings) {
+      and all_fit(records.undecided(result.payments), result.bookings)
+      and is_one_company(records.undecided(result.payments), result.bookings) {
     (result.verdict is :short)
       == (result.payments.sum(each => each.amount) < result.bookings[0].deposit)
   }
@@ -202,5 +251,11 @@ pub fn Case.unmatched(self) -> Int {
 
 // The part of the unmatched money that the staff have already dealt with.
 pub fn Case.set_aside(self) -> Int {
+  claim result == match @verdict {
+    :set_aside => @payments.sum(payment => payment.amount)
+    :settled => @payments.sum(payment => payment.amount) - @bookings.sum(booking => booking.deposit)
+    else => 0
+  }
+
   if @verdict is :set_aside | :settled { @unmatched() } else { 0 }
 }

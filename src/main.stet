@@ -36,7 +36,15 @@ fn run(options: Options) {
   claim if succeeds {
     any input.read_bookings(_) returned all_bookings {
       any input.read_payments(_) returned all_payments {
-        io.printed() == report.write(ledger.reconcile(all_payments, all_bookings)).bytes
+        if options.decisions is none {
+          io.printed() == report.write(ledger.reconcile(all_payments, all_bookings)).bytes
+        } else {
+          any input.read_decisions(_, paid, booked) returned decided {
+            paid == all_payments
+              and booked == all_bookings
+              and io.printed() == report.write(ledger.reconcile(decided, all_bookings)).bytes
+          }
+        }
       }
     }
   }

@@ -46,3 +46,12 @@ pub fn Payment.is_given_to(self, booking: Booking) -> Bool { @named_ids().has(bo
 pub fn undecided(payments: [Payment]) -> List<Payment> {
   payments.filter(payment => payment.decision is none)
 }
+
+// The yen that the staff gave to one booking by itself.
+pub spec fn given_to(id: Str, payments: [Payment]) -> Int {
+  payments.sum(payment => if payment.named_ids() is [only] and only == id {
+    payment.amount
+  } else {
+    0
+  })
+}

@@ -113,33 +113,35 @@ fn describe_leads(payment: Payment, all: [Case]) -> Text {
   indented(text)
 }
 
-spec fn money_under(titles: [Str], all: [Case]) -> Int {
-  all.sum(case => if titles.has(title_for(case)) {
-    case.payments.sum(each => each.amount)
-  } else {
-    0
-  })
+spec fn money_under(titles: [Str], case: Case) -> Int {
+  if titles.has(title_for(case)) { case.payments.sum(each => each.amount) } else { 0 }
 }
 
-// What came for settled cases, beyond their deposits.
-spec fn excess(all: [Case]) -> Int {
-  all.sum(case => if title_for(case) == "Settled" {
-    case.payments.sum(each => each.amount) - case.bookings.sum(each => each.deposit)
-  } else {
-    0
-  })
+// What came for a settled case, beyond its deposits.
+spec fn excess(case: Case) -> Int {
+  if title_for(case) != "Settled" { return 0 }
+  case.payments.sum(each => each.amount) - case.bookings.sum(each => each.deposit)
 }
 
 spec fn shows_total(row: [Text], label: Str, amount: Int) -> Bool {
   row.size == 2 and row[0] == label and shows_yen(row[1], amount)
 }
 
+fn total_set_aside(all: [Case]) -> Int {
+  claim result == all.sum(case => money_under(["Set aside"], case) + excess(case))
+
+  all.sum(case => case.set_aside())
+}
+
 fn total_rows(all: [Case]) -> List<List<Text>> {
-  spec aside = money_under(["Set aside"], all) + excess(all)
+  spec applied = all.sum(case => money_under(["Settled", "Shortfalls"], case) - excess(case))
+  spec unmatched =
+    all.sum(case => money_under(["For the front desk", "Set aside"], case) + excess(case))
+  spec aside = all.sum(case => money_under(["Set aside"], case) + excess(case))
   claim result.size == if aside == 0 { 3 } else { 4 }
   claim shows_total(result[0], "Received", all.sum(case => case.payments.sum(each => each.amount)))
-  claim shows_total(result[1], "Applied", money_under(["Settled", "Shortfalls"], all) - excess(all))
-  claim shows_total(result[2], "Unmatched", money_under(["For the front desk"], all) + aside)
+  claim shows_total(result[1], "Applied", applied)
+  claim shows_total(result[2], "Unmatched", unmatched)
   claim if aside != 0 { shows_total(result[3], "Of that, set aside", aside) }
 
   var rows: List<List<Text>> = [
@@ -147,7 +149,7 @@ fn total_rows(all: [Case]) -> List<List<Text>> {
     ["Applied", yen(all.sum(case => case.applied()))],
     ["Unmatched", yen(all.sum(case => case.unmatched()))],
   ]
-  set_aside = all.sum(case => case.set_aside())
+  set_aside = total_set_aside(all)
   if set_aside != 0 { rows.push(["Of that, set aside", yen(set_aside)]) }
   rows
 }
