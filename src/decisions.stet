@@ -1,12 +1,55 @@
 // Groups what the staff have decided, and leaves the rest to the search.
-import ./records { Booking, Payment, Yen }
+part proofs/decisions
+
+import ./records { Booking, Payment, given_to, has_distinct_ids }
 import ./search { Grouping }
+
+pub spec fn is_named_with_others(id: Str, payments: [Payment]) -> Bool {
+  any payment in payments {
+    payment.named_ids().size != 1 and payment.named_ids().has(id)
+  }
+}
+
+// Whether a booking can still take a payment with no decision.
+pub spec fn is_open(booking: Booking, payments: [Payment]) -> Bool {
+  not is_named_with_others(booking.id, payments)
+    and given_to(booking.id, payments) < booking.deposit
+}
+
+// Whether a payment with no decision is just what a booking still owes, on time and under the very
+// same name.
+pub spec fn pays_the_rest(payment: Payment, booking: Booking, payments: [Payment]) -> Bool {
+  payment.decision is none
+    and not is_named_with_others(booking.id, payments)
+    and payment.amount == booking.deposit - given_to(booking.id, payments)
+    and search.fits_best(payment, booking)
+}
+
+// Whether a payment pays the rest of a booking, and one of them has another such match too.
+pub spec fn is_contested(
+  payment: Payment,
+  booking: Booking,
+  payments: [Payment],
+  bookings: [Booking],
+) -> Bool {
+  pays_the_rest(payment, booking, payments)
+    and ((any other in bookings { other != booking and pays_the_rest(payment, other, payments) })
+      or (any other in payments { other != payment and pays_the_rest(other, booking, payments) }))
+}
 
 // Returns the bookings that can take a payment with no decision, each with what it still owes as
 // its deposit.
 fn open_bookings(payments: [Payment], bookings: [Booking]) -> List<Booking> {
+  proved require has_distinct_ids(bookings)
+  claim lists_open(result, payments, bookings)
+
   var given = Map<Text, Int>(), named_with_others = Set<Text>()
-  for payment in payments {
+  for at, payment in payments {
+    invariant every id: Text { (given.get(id) else 0) == given_to(id, payments[..at]) }
+    invariant every id: Text {
+      named_with_others.has(id) == is_named_with_others(id, payments[..at])
+    }
+
     ids = payment.named_ids()
     if ids is [id] {
       given.get_or_insert(id, 0) += payment.amount
@@ -15,24 +58,71 @@ fn open_bookings(payments: [Payment], bookings: [Booking]) -> List<Booking> {
     }
   }
 
-  bookings.filter_map(booking => {
-    if named_with_others.has(booking.id) { return none }
-    owed = try Yen.of(booking.deposit - (given.get(booking.id) else 0))
-    Booking { ..booking, deposit: owed }
-  })
+  var open = List<Booking>()
+  for at, booking in bookings {
+    invariant lists_open(open, payments, bookings[..at])
+
+    owed = booking.deposit - (given.get(booking.id) else 0)
+    if owed > 0 and not named_with_others.has(booking.id) {
+      open.push(Booking { ..booking, deposit: owed })
+    }
+  }
+
+  open
 }
 
 pub fn group(payments: [Payment], bookings: [Booking]) -> Grouping {
-  open = open_bookings(payments, bookings)
-  found = search.group(records.undecided(payments), open)
+  proved require has_distinct_ids(bookings)
 
-  var doubts = found.doubts, of_ids = Map<Text, Int>()
-  for at, booking in open { of_ids[booking.id] = found.of_bookings[at] }
+  claim result.of_payments.size == payments.size and result.of_bookings.size == bookings.size
+
+  // The decisions hide no tie among the rest, and a part payment goes wherever its booking does.
+  claim every paid, payment in payments, booked, booking in bookings {
+    if is_contested(payment, booking, payments, bookings) {
+      result.of_payments[paid] == result.of_bookings[booked]
+        and result.doubts.get(result.of_payments[paid]) is some(some(_))
+    }
+  }
+
+  claim every paid, payment in payments, booked, booking in bookings {
+    if is_open(booking, payments) and payment.named_ids() == [booking.id] {
+      result.of_payments[paid] == result.of_bookings[booked]
+    }
+  }
+
+  open = open_bookings(payments, bookings)
+  undecided = records.undecided(payments)
+  found = search.group(undecided, open)
+
+  var doubts = copy found.doubts, of_ids = Map<Text, Int>()
+  for at, booking in open {
+    invariant every done in 0..at { of_ids.get(open[done].id) == found.of_bookings[done] }
+
+    of_ids[booking.id] = found.of_bookings[at]
+  }
 
   var of_payments = List<Int>(), searched = 0
-  for payment in payments {
+  for at, payment in payments {
+    invariant of_payments.size == at and found.doubts.is_prefix_of(doubts)
+    invariant searched == payments[..at].filter(each => each.decision is none).size
+    invariant every place, booking in open { of_ids.get(booking.id) == found.of_bookings[place] }
+    invariant every done in 0..at {
+      if payments[done].decision is none {
+        any place, each in undecided {
+          each == payments[done] and found.of_payments.get(place) == of_payments[done]
+        }
+      }
+    }
+
+    invariant every done in 0..at, place, booking in open {
+      if payments[done].named_ids() == [booking.id] {
+        of_payments[done] == found.of_bookings[place]
+      }
+    }
+
     ids = payment.named_ids()
     if payment.decision is none {
+      proof next_undecided(payments, at)
       of_payments.push(found.of_payments[searched])
       searched += 1
     } else if ids.first() is some(id) and of_ids.get(id) is some(joined) {
@@ -45,6 +135,7 @@ pub fn group(payments: [Payment], bookings: [Booking]) -> Grouping {
     }
   }
 
+  proof ties_are_searched(payments, bookings, undecided, open)
   of_bookings = bookings.map(booking => of_ids.get(booking.id) else panic("it's open or named"))
   Grouping { doubts, of_payments, of_bookings }
 }

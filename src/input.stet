@@ -160,12 +160,16 @@ pub fn read_bookings(text: Str) -> List<Booking> {
     }
   }
 
+  claim if succeeds { records.has_distinct_ids(result) }
+
   rows = read_rows(text, ["id", "reading", "deposit", "booked_on", "due_on", "check_in"])
   guests = names.read_all(rows.map(row => copy row.text("reading")))
   var bookings = List<Booking>(), ids = Set<Text>(), total = 0
   for at, row in rows {
     invariant bookings.size == at
       and every done, earlier in bookings { earlier.id == rows[done].text("id") }
+    invariant records.has_distinct_ids(bookings)
+      and every earlier in bookings { ids.has(earlier.id) }
 
     booking = Booking {
       id: row.text("id"),

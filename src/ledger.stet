@@ -1,8 +1,10 @@
 // Puts every payment and every booking into one case, whatever the search proposes.
+part proofs/ledger
+
 import ./cases { Case, Doubt }
-import ./decisions
-import ./records { Booking, Payment }
-import ./search { pays_exactly }
+import ./decisions { pays_the_rest }
+import ./records { Booking, Payment, given_to }
+import ./search
 
 type Folder { payments: List<Payment> = [], bookings: List<Booking> = [] }
 
@@ -26,12 +28,23 @@ fn make_cases(payments: [Payment], bookings: [Booking], grouping: search.Groupin
   claim heeds(result, grouping.doubts)
   claim every at, payment in payments { result[grouping.of_payments[at]].payments.has(payment) }
   claim every at, booking in bookings { result[grouping.of_bookings[at]].bookings.has(booking) }
+  claim every group, case in result, id: Text {
+    if are_all_in(group, id, payments, grouping.of_payments) {
+      given_to(id, case.payments) == given_to(id, payments)
+    }
+  }
 
   var folders = List.filled(grouping.doubts.size, Folder {})
   for at, payment in payments {
     invariant every folder in folders { folder.bookings.is_empty() }
     invariant every done in 0..at {
       folders[grouping.of_payments[done]].payments.has(payments[done])
+    }
+
+    invariant every group, folder in folders, id: Text {
+      if are_all_in(group, id, payments, grouping.of_payments) {
+        given_to(id, folder.payments) == given_to(id, payments[..at])
+      }
     }
 
     folders[grouping.of_payments[at]].payments.push(payment)
@@ -49,6 +62,12 @@ fn make_cases(payments: [Payment], bookings: [Booking], grouping: search.Groupin
 
     invariant every done in 0..at {
       folders[grouping.of_bookings[done]].bookings.has(bookings[done])
+    }
+
+    invariant every group, folder in folders, id: Text {
+      if are_all_in(group, id, payments, grouping.of_payments) {
+        given_to(id, folder.payments) == given_to(id, payments)
+      }
     }
 
     folders[grouping.of_bookings[at]].bookings.push(next)
@@ -85,16 +104,9 @@ spec fn is_undecided(case: Case, payments: [Payment], bookings: [Booking]) -> Bo
     and (every booking in bookings { case.bookings.has(booking) })
 }
 
-spec fn leaves_rivals(case: Case) -> Bool {
-  (every payment in case.payments, one in case.bookings, other in case.bookings {
-    if one != other and one.deposit == payment.amount { case.verdict is not :settled | :short }
-  })
-    and (every booking in case.bookings, one in case.payments, other in case.payments {
-      if one != other and one.amount == booking.deposit { case.verdict is not :settled | :short }
-    })
-}
-
 pub fn reconcile(payments: [Payment], bookings: [Booking]) -> List<Case> {
+  proved require records.has_distinct_ids(bookings)
+
   // No yen, payment or booking is lost, repeated or made up.
   claim result.sum(case => case.payments.sum(payment => payment.amount))
     == payments.sum(payment => payment.amount)
@@ -113,23 +125,47 @@ pub fn reconcile(payments: [Payment], bookings: [Booking]) -> List<Case> {
 
   // However many namesakes there are, a payment that's right for two bookings settles neither.
   claim every payment in payments, one in bookings, other in bookings {
-    if one != other and pays_exactly(payment, one) and pays_exactly(payment, other) {
+    if one != other
+        and pays_the_rest(payment, one, payments)
+        and pays_the_rest(payment, other, payments) {
       any case in result { is_undecided(case, [payment], [one, other]) }
     }
   }
 
   // Nor is one of two payments chosen for a booking that both are right for.
   claim every booking in bookings, one in payments, other in payments {
-    if one != other and pays_exactly(one, booking) and pays_exactly(other, booking) {
+    if one != other
+        and pays_the_rest(one, booking, payments)
+        and pays_the_rest(other, booking, payments) {
       any case in result { is_undecided(case, [one, other], [booking]) }
     }
   }
 
-  all = make_cases(payments, bookings, decisions.group(payments, bookings))
+  grouping = decisions.group(payments, bookings)
+  all = make_cases(payments, bookings, grouping)
 
   // A crowd can settle by its one payment or booking, but then no single rival is as large as that.
   prove every case in all {
     if case.heeds(:crowd) { leaves_rivals(case) }
+  } by {
+    crowd_leaves_rivals(case)
+  }
+
+  prove every booked, booking in bookings, group, case in all {
+    if decisions.is_open(booking, payments) and grouping.of_bookings.get(booked) == group {
+      are_all_in(group, booking.id, payments, grouping.of_payments)
+        and given_to(booking.id, case.payments) == given_to(booking.id, payments)
+    }
+  }
+
+  prove every payment in payments, booked, booking in bookings {
+    if decisions.is_contested(payment, booking, payments, bookings) {
+      all.get(grouping.of_bookings[booked]) is some(case)
+        and case.payments.has(payment)
+        and case.bookings.has(booking)
+        and is_the_rest(payment, booking, case)
+        and leaves_rivals(case)
+    }
   }
 
   all

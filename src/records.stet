@@ -55,3 +55,9 @@ pub spec fn given_to(id: Str, payments: [Payment]) -> Int {
     0
   })
 }
+
+pub spec fn has_distinct_ids(bookings: [Booking]) -> Bool {
+  every later in 0..bookings.size, earlier in 0..later {
+    bookings[earlier].id != bookings[later].id
+  }
+}

@@ -391,9 +391,14 @@ fn sort_by_name(payments: [Payment], bookings: [Booking]) -> Map<List<Char>, Lis
   by_name
 }
 
-// Whether this is the best kind of match: the whole deposit, on time, under the very same name.
+// Whether a payment is on time, and under the very same name.
+pub spec fn fits_best(payment: Payment, booking: Booking) -> Bool {
+  highest_standard.accepts(payment, booking)
+}
+
+// Whether this is the best kind of match, which also has the whole deposit.
 pub spec fn pays_exactly(payment: Payment, booking: Booking) -> Bool {
-  payment.amount == booking.deposit and highest_standard.accepts(payment, booking)
+  payment.amount == booking.deposit and fits_best(payment, booking)
 }
 
 // Whether a payment and a booking match exactly, and one of them has another exact match too.

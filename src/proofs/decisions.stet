@@ -1,0 +1,53 @@
+// Why a tie among what the staff left open is one that the search sees.
+part of decisions
+
+// Whether the search is shown a booking as it is, but for its deposit, which is what's still owed.
+spec fn stands_for(shown: Booking, booking: Booking, payments: [Payment]) -> Bool {
+  shown == Booking { ..booking, deposit: shown.deposit }
+    and shown.deposit == booking.deposit - given_to(booking.id, payments)
+}
+
+spec fn lists_open(open: [Booking], payments: [Payment], bookings: [Booking]) -> Bool {
+  has_distinct_ids(open)
+    and (every shown in open {
+      not is_named_with_others(shown.id, payments)
+        and any booking in bookings { booking.id == shown.id }
+    })
+    and every booking in bookings {
+      if is_open(booking, payments) {
+        any shown in open { stands_for(shown, booking, payments) }
+      }
+    }
+}
+
+proof fn ties_are_searched(
+  payments: [Payment],
+  bookings: [Booking],
+  undecided: [Payment],
+  open: [Booking],
+) {
+  require has_distinct_ids(bookings), lists_open(open, payments, bookings)
+  require every payment in payments {
+    if payment.decision is none { undecided.has(payment) }
+  }
+
+  claim every paid, payment in undecided, place, shown in open, booking in bookings {
+    if stands_for(shown, booking, payments) and is_contested(payment, booking, payments, bookings) {
+      search.is_contested(paid, place, undecided, open)
+    }
+  }
+}
+
+proof fn next_undecided(payments: [Payment], at: Int) {
+  require 0 <= at < payments.size, payments[at].decision is none
+  claim payments
+      .filter(each => each.decision is none)
+      .get(payments[..at].filter(each => each.decision is none).size)
+    == payments[at]
+
+  prove payments == payments[..at] + [payments[at]] + payments[at + 1..]
+  prove payments.filter(each => each.decision is none)
+    == payments[..at].filter(each => each.decision is none)
+      + [payments[at]]
+      + payments[at + 1..].filter(each => each.decision is none)
+}
