@@ -202,10 +202,23 @@ fn Slip.new(date: Date, payer: Str, amount: Yen) -> Slip {
   Slip { date, payer: unicode.trim(payer), amount }
 }
 
+spec fn is_index(places: Map<Slip, List<Int>>, payments: [Payment]) -> Bool {
+  every slip, listed in places, at in listed {
+    payments.get(at) is some(payment)
+      and slip.date == payment.date
+      and slip.amount == payment.amount
+      and slip.payer == unicode.trim(payment.payer)
+  }
+}
+
 // Returns where each slip's payments are, with the earliest row last.
 fn index_slips(payments: [Payment]) -> Map<Slip, List<Int>> {
+  claim is_index(result, payments)
+
   var places = Map<Slip, List<Int>>()
   for at, payment in reverse payments {
+    invariant is_index(places, payments)
+
     places.get_or_insert(Slip(payment.date, payment.payer, payment.amount), []).push(at)
   }
 
@@ -238,13 +251,37 @@ fn Row.decision(self, known: Set<Text>) -> Decision {
   }
 }
 
+spec fn is_decided_by(payment: Payment, row: Row) -> Bool {
+  parse_date(row.text("date")) == payment.date
+    and parse_yen(row.text("amount")) == payment.amount
+    and unicode.trim(row.text("payer")) == unicode.trim(payment.payer)
+    and row.text("action") == if payment.decision == :aside { "aside" } else { "apply" }
+}
+
+// Whether all that's changed is the decisions of payments that the rows name.
+spec fn follows_rows(decided: [Payment], payments: [Payment], rows: [Row]) -> Bool {
+  decided.size == payments.size and every at, payment in decided {
+    payment == payments[at]
+      or (payment == Payment { ..payments[at], decision: payment.decision }
+        and any row in rows { is_decided_by(payment, row) })
+  }
+}
+
 // Returns the payments, each with its decision if a row names it.
 pub fn read_decisions(text: Str, payments: [Payment], bookings: [Booking]) -> List<Payment> {
+  claim if succeeds {
+    any read_rows(source, _) returned found {
+      source == text and follows_rows(result, payments, found)
+    }
+  }
+
   rows = read_rows(text, ["date", "payer", "amount", "action", "bookings"])
   known = Set.of(bookings.map(booking => booking.id))
   var decided = payments.list(), unnamed = index_slips(payments), total = 0
   var named_ids = Set<Text>(), named_together = Set<List<Text>>()
   for row in rows {
+    invariant is_index(unnamed, payments) and follows_rows(decided, payments, rows)
+
     slip = Slip(row.date("date"), row.text("payer"), row.yen("amount", edit total))
     decision = row.decision(known)
     if decision is :apply(ids) and not named_together.has(ids) {
