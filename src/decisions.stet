@@ -76,6 +76,10 @@ pub fn group(payments: [Payment], bookings: [Booking]) -> Grouping {
 
   claim result.of_payments.size == payments.size and result.of_bookings.size == bookings.size
 
+  // The search's doubts are passed on.
+  claim search.group(records.undecided(payments), open_bookings(payments, bookings)).doubts
+    .is_prefix_of(result.doubts)
+
   // The decisions hide no tie among the rest, and a part payment goes wherever its booking does.
   claim every paid, payment in payments, booked, booking in bookings {
     if is_contested(payment, booking, payments, bookings) {
