@@ -44,10 +44,4 @@ proof fn next_undecided(payments: [Payment], at: Int) {
       .filter(each => each.decision is none)
       .get(payments[..at].filter(each => each.decision is none).size)
     == payments[at]
-
-  prove payments == payments[..at] + [payments[at]] + payments[at + 1..]
-  prove payments.filter(each => each.decision is none)
-    == payments[..at].filter(each => each.decision is none)
-      + [payments[at]]
-      + payments[at + 1..].filter(each => each.decision is none)
 }

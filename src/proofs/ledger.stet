@@ -31,11 +31,6 @@ spec fn undecided_yen(payments: [Payment]) -> Int {
   payments.filter(payment => payment.decision is none).sum(payment => payment.amount)
 }
 
-// No payment is both undecided and given to the booking.
-proof fn parts_fit_in_whole(id: Text, payments: [Payment]) {
-  claim undecided_yen(payments) + given_to(id, payments) <= payments.sum(payment => payment.amount)
-}
-
 // Each decided payment is counted for its booking.
 proof fn parts_cover_whole(bookings: [Booking], payments: [Payment]) {
   require every payment in payments {
@@ -50,10 +45,6 @@ proof fn parts_cover_whole(bookings: [Booking], payments: [Payment]) {
     before = payments[..payments.size - 1]
     last = payments[payments.size - 1]
     parts_cover_whole(bookings, before)
-    prove payments == before + [last]
-    prove every booking in bookings {
-      given_to(booking.id, payments) == given_to(booking.id, before) + given_to(booking.id, [last])
-    }
 
     prove bookings.sum(booking => given_to(booking.id, payments))
       == bookings.sum(booking => given_to(booking.id, before))
@@ -78,16 +69,6 @@ proof fn one_payment_is_more(case: Case, payment: Payment, one: Booking, other: 
     >= owed(one, case.payments) + owed(other, case.payments)
 }
 
-proof fn one_booking_is_more(case: Case, booking: Booking, one: Payment, other: Payment) {
-  require case.verdict is :settled, case.bookings.size == 1, case.bookings.has(booking)
-  require case.payments.has(one), case.payments.has(other), one != other
-  require one.decision is none, other.decision is none
-  claim one.amount < owed(booking, case.payments)
-
-  parts_fit_in_whole(booking.id, case.payments)
-  prove undecided_yen(case.payments) >= one.amount + other.amount
-}
-
 proof fn crowd_leaves_rivals(case: Case) {
   require case.heeds(:crowd)
   claim leaves_rivals(case)
@@ -107,7 +88,5 @@ proof fn crowd_leaves_rivals(case: Case) {
         and other.decision is none {
       one.amount < owed(booking, case.payments)
     }
-  } by {
-    one_booking_is_more(case, booking, one, other)
   }
 }
