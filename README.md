@@ -19,15 +19,16 @@ like these, and ends with the yen received, applied and unmatched:
       check B7  ¥15,000  やまざき まい (differs in voicing marks, so may be someone else)
 
 ## The files
-Both are CSV with a header, in UTF-8 or Shift_JIS. Other columns are ignored.
+All are CSV with a header, in UTF-8 or Shift_JIS. Other columns are ignored.
 
 | File | Columns |
 |-|-|
 | Bookings | `id`, `reading` (in kana or Latin letters), `deposit`, `booked_on`, `due_on`, `check_in` |
 | Payments | `date`, `payer`, `amount` |
+| Decisions, if any | `date`, `payer`, `amount`, `action`, `bookings` |
 
 Dates are `2027-01-05` or `2027/1/5`, and amounts are `30000` or `"30,000"`. Nothing is kept between
-runs, so give it all of those bookings' payments each time.
+runs, so give it all of those bookings' payments and decisions each time.
 
 **An amount with a comma needs its quotes.** Without them, a row can be read as ¥30 with no error. That
 happens to `2027-01-05,ﾓﾘ,30,000` under the header `date,payer,amount,memo`, where `000` is taken for
@@ -39,7 +40,32 @@ can't be read, and 3 if the report couldn't be written.
 The time grows with the square of the rows under one name, and with the payments that have no booking
 times the size of the files. 5,000 of either take a few seconds, and 20,000 can take minutes.
 
+## Recording what the front desk decided
+Keep a file like this, and pass it with `--decisions`:
+
+    date,payer,amount,action,bookings,note
+    2027-01-12,ﾓﾘ ﾊﾅｺ,20000,apply,B1,his mother
+    2027-01-07,ｶ)ｻｸﾗ,25000,apply,B2 + B3,their employer
+    2027-01-08,ﾘｿｸ,12,aside,,interest
+
+Each row names one payment by its date, its amount and its payer's exact text, so copy those from the
+statement. If several payments are alike, each row takes the earliest that's left. A row says nothing
+of that payer's other payments. The report marks a decided payment "(by staff)".
+
+- **`aside`** says that it's no deposit, or was refunded. It's listed last, under "Set aside".
+- **`apply`** gives it to the bookings, whatever the names and dates are. Rows that name the same
+  bookings are added up. If they reach the deposits, the case is settled, and anything over is set aside.
+- **Too little for several bookings** is one shortfall, which takes no other payment.
+- **Too little for one booking** leaves it to be matched as usual, by what it still owes. If its case
+  then goes to the front desk, none of that case's money is applied.
+
+Money that's set aside counts as unmatched, and a fourth total gives it. The run is refused if a row
+names a payment or a booking that isn't there, so remove a row when they leave the files. It's also
+refused if two rows share a booking but don't name the same ones. An id that has a `+` can't be named.
+
 ## How it matches
+This is for the payments that have no decision.
+
 - **Names** are normalized by Python's unicodedata. Then hiragana counts as katakana and small
   letters as large ones, サトウ, サトー and サトオ are one name, and so are ｶ), ㈱ and かぶしきがいしゃ.
   A company's form may be missing, but no two forms in a match may differ. Voicing marks and the length
@@ -61,18 +87,28 @@ times the size of the files. 5,000 of either take a few seconds, and 20,000 can 
 Each proof covers the runs that finish without a panic.
 
 **Money and bookings**
-- Once a file is split into rows, each row gives one payment or booking, or the run is refused.
-- Every payment and every booking is in exactly one case, and each case's yen are either applied or
-  unmatched.
-- A settled case's payments equal its deposits, a shortfall's are less, and no other case applies money.
-- Money is applied only where every payer's name, once evened out, is every booking's, and the dates
-  allow it. So an amount alone settles nothing.
-- No money is applied where a payer and a booking each have a break that the other lacks, unless one of
+- Once a file is split into rows, each row gives one payment or booking, or the run is refused. No two
+  bookings have the same id.
+- Every payment and every booking is in exactly one case, and each of a case's yen is either applied or
+  unmatched. No case applies more than its deposits.
+- A settled case's payments equal its deposits, or are more if the staff decided them all. A shortfall's
+  are less, and no other case applies money.
+- A payment with no decision is applied only where its payer's name, once evened out, is that of every
+  booking in its case, and the dates allow it. So an amount alone settles nothing.
+- Nor is it applied where its payer and a booking each have a break that the other lacks, unless one of
   the two has a company's form. Finding a name's breaks and its form is only tested.
-- No case that has two different company forms applies money, even if another of its names has none.
+- Nor is it applied if its case's bookings and undecided payments have two different company forms,
+  even if another of those names has none.
 - Any other case that's in no doubt, and whose names and dates fit, is settled if its sums are equal.
   With one booking and too little money, it's a shortfall. That the search forms the right cases is only
   tested.
+
+**Decisions**
+- Reading the decisions changes nothing of a payment but its decision, and only if a row has its date,
+  payer and amount. It's set aside only if that row says `aside`. That every row takes a payment, which
+  of several like ones it takes, and reading its ids are only tested.
+- A case with bookings that's in no doubt, and whose payments were all given to them by the staff, is
+  settled or is a shortfall, whatever the names and dates are.
 
 **Voicing marks**
 - After Python's normalizing, a name keeps all of its voicing marks, in order. A company's name loses
@@ -80,36 +116,44 @@ Each proof covers the runs that finish without a panic.
   stays on its own letter is only tested.
 
 **Ties**
-- If a payment is exactly right for two bookings (the whole deposit, on time, under the same name and
-  company form), all three are in one case that applies no money. The same goes for two payments and
-  one booking. This holds however many namesakes there are, and in any order of the rows.
+- If a payment with no decision is exactly right for two bookings (all that's still owed, on time,
+  under the same name and company form), all three are in one case that applies no money. The same goes
+  for two such payments and one booking. This holds however many namesakes there are, and in any order
+  of the rows. It leaves out bookings that the staff named together, which take no other payment.
 - The search goes in rounds, one for each kind of match. Within a round, two matches that want the same
   payment or booking are both put in doubt, and nothing that's in doubt is matched. For ties between
   combinations, late payments or names that lack a form, putting the rounds together is only tested.
 - A case that the search calls a tie applies no money. One with too many combinations applies money
-  only if it's paid exactly, and has just one payment or just one booking.
+  only if it's paid exactly, and has just one undecided payment or just one booking.
 
 **The report**
 - After a successful run, what was printed is the report on all that was read.
 - Each case is in it once. Only settled cases are under "Settled", and only shortfalls under
-  "Shortfalls". Any other that has a payment is under "For the front desk".
+  "Shortfalls". A payment that's set aside is under "Set aside", and any other case that has a payment
+  is under "For the front desk".
 - A case has one row for each of its bookings and payments, with its id or row number and its amount.
-- Received is the sum of all the payments, Applied of those under "Settled" and "Shortfalls", and
-  Unmatched of those under "For the front desk".
+- Received is the sum of all the payments, and Applied of the deposits under "Settled" and the payments
+  under "Shortfalls". What's set aside is the payments under "Set aside" and what's over under "Settled",
+  and is shown unless it's 0. Unmatched is that and the payments under "For the front desk".
 - These proofs stop at the cells of the rows and totals. Laying those out as text is only tested.
 
 ## What's only tested
 - That the search finds the best matches and the other ties, in either order of the rows. Up to nine
   rows are compared with a slow model that tries every subset, and crowds of over 24 with one that
   tries every pair. Among up to 60 rows, one of two like rows is never settled without the other.
+- That the decisions make the right cases, which are compared with the slow model up to nine rows, and
+  that each kind of mistake in them is refused.
 - Python's normalizing and decoding, telling the two encodings apart, which spellings count as one name
   or as a company's form, which letters only lengthen a vowel, where the breaks are, and which names are
   blank.
 - Splitting a file into rows, noticing rows that stray quotes have joined, and reading their names,
   dates and amounts.
-- The report's headlines, dates, order and layout, and the suggestions to check. Generated reports are
-  read back and added up. A year of 20,000 guests is run through the built program, and takes a few
-  seconds.
+- The report's headlines, dates, marks, order and layout, and the suggestions to check. Generated reports are
+  read back and added up. A year of 20,000 guests is run through the built program, with decisions and
+  without, and takes a few seconds.
 
 That Python returns one name for each that it was given, and that the search leaves no row without a
-case, are checked on every run.
+case, are checked on every run. So is that each case keeps to the decisions:
+- A payment that's set aside is alone, with no booking.
+- One that's given to bookings is in a case with all of them. Any other booking, or a payment with no
+  decision, is there only if it was given to one booking, and that booking still owes money.
