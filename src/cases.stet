@@ -23,7 +23,12 @@ pub type Case {
   pub readonly verdict: Verdict,
   pub readonly payments: List<Payment>,
   pub readonly bookings: List<Booking>,
+
+  // The deposits less the payments. It's kept, since each stray payment is compared with it.
+  pub readonly missing: Int,
 }
+  claim @missing
+    == @bookings.sum(booking => booking.deposit) - @payments.sum(payment => payment.amount)
   claim if @verdict is :settled {
     @payments.sum(payment => payment.amount) >= @bookings.sum(booking => booking.deposit)
   }
@@ -224,7 +229,8 @@ pub fn Case.new(take payments: List<Payment>, take bookings: List<Booking>, doub
   }
 
   verdict = judge(payments, bookings, doubt)
-  Case { verdict, payments, bookings }
+  missing = bookings.sum(booking => booking.deposit) - payments.sum(payment => payment.amount)
+  Case { verdict, payments, bookings, missing }
 }
 
 pub fn Case.received(self) -> Int { @payments.sum(payment => payment.amount) }

@@ -32,7 +32,8 @@ fn is_part(part: [Char], whole: [Char]) -> Bool {
   false
 }
 
-fn clue(payment: Payment, booking: Booking, is_settled: Bool, owed: Int) -> Clue? {
+fn clue(payment: Payment, booking: Booking, case: Case) -> Clue? {
+  is_settled = case.verdict is :settled
   if not booking.is_open_on(payment.date) {
     return if not is_settled and payment.name.matches(booking.name) { :outside_dates } else { none }
   }
@@ -56,6 +57,8 @@ fn clue(payment: Payment, booking: Booking, is_settled: Bool, owed: Int) -> Clue
     if is_part(payer, guest) or is_part(guest, payer) { return :part_of_name }
   }
 
+  // An unsettled case that isn't short has applied nothing.
+  owed = if case.verdict is :short { case.missing } else { booking.deposit }
   if payment.amount == owed { :amount_only } else { none }
 }
 
@@ -64,13 +67,8 @@ fn clue(payment: Payment, booking: Booking, is_settled: Bool, owed: Int) -> Clue
 pub fn find(payment: Payment, all: [Case]) -> List<Lead> {
   var leads = List<Lead>()
   for case in all {
-    // Any other case that's unsettled has applied nothing.
-    shortfall: Int? = if case.verdict is :short { case.due() - case.applied() } else { none }
     for booking in case.bookings {
-      owed = shortfall else booking.deposit
-      if clue(payment, booking, case.verdict is :settled, owed) is some(found) {
-        leads.push(Lead { clue: found, booking })
-      }
+      if clue(payment, booking, case) is some(found) { leads.push(Lead { clue: found, booking }) }
     }
   }
 

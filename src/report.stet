@@ -48,7 +48,7 @@ fn headline(case: Case) -> Text {
     :settled if case.set_aside() > 0 =>
       "Paid in full: {yen(case.due())}, and {yen(case.set_aside())} set aside"
     :settled => "Paid in full: {received}"
-    :short => "Short by {yen(case.due() - case.received())}: {against}"
+    :short => "Short by {yen(case.missing)}: {against}"
     :tied => "Equally good matches: {against}"
     :crowded => "Too many combinations to try: {against}"
     :overpaid => "Over by {yen(case.received() - case.due())}: {against}"
