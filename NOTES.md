@@ -3,11 +3,15 @@
 ## Open questions
 These were decided without the owner.
 
-- **Does a decisions file of no bytes have "no rows"?** It's refused for having no header, as the other
-  two files are. One with only its header changes nothing.
-- **Can a decision name a booking whose id has a `+`?** It can't, since `+` always joins two ids.
-- **What is "same amount" for a part-paid booking whose case is at the front desk?** It's the whole
-  deposit, since none of that case's money is applied.
+- **Does a number count if the name or the date doesn't fit its booking?** It doesn't, by rule 10. So a
+  relative who types the number still needs a decision, and a mistyped number can't pay for a stranger.
+- **Can two companies pay for one booking by its number?** They can't, by rule 10. So unlike a part that
+  the staff applied, a numbered slip counts towards its case's company forms. 1023 ｶ)ﾓﾘ with ﾕ)ﾓﾘ,
+  numbered or not, sends a booking of もり to the front desk.
+- **Can a slip's number be an id that's typed in wide digits?** It can't. Only a slip's digits are made
+  narrow, and ids are compared as they're written.
+- **What if a name begins with digits that are also an id?** The number wins if the rest fits that
+  booking. So 7ｲﾚﾌﾞﾝ goes to booking 7 of いれぶん, if there's one, and otherwise to 7いれぶん.
 
 ## Rules that must always hold
 1. Every yen that came in is applied once, or is listed as unmatched.
@@ -24,6 +28,8 @@ These were decided without the owner.
    to none.
 10. Only the staff can overrule 3, 4, 6 and 7, and only for the payment that they name. A payment with
     no decision obeys every rule on names, dates and ties.
+11. A decision by the staff always outranks a number.
+12. With no numbered slips, the report is what it would be if numbers weren't read.
 
 ## Other rules
 - The files are CSVs with the columns in README.md. A bank's export needs its header renamed, and
@@ -61,18 +67,21 @@ These were decided without the owner.
 - ｶ)ｻｸﾗ and ｻｸﾗ(ｶ are one company, since a reading may put the form on the wrong side.
 - (一社) and (公社) are read as (社), and (一財) and (公財) as (財).
 - A name with no letters matches nothing. A reading in kanji is accepted, but no slip will match it.
-- A name that the bank cut short, or that has a number or a branch added, is only suggested.
+- A name that the bank cut short, or that has a branch or a number that can't be used, is only suggested.
 - In a match, every payment has to fit every booking's name and dates, and there's at most one
   company form among them all. So ｶ)ﾓﾘ and ﾕ)ﾓﾘ can't pay for one booking of もり together.
 - If over 24 payments and bookings under one name still could go together after the single matches,
   no combinations are tried, and the front desk gets them. They do settle if they're one payment for
   all of the bookings, or the reverse.
-- A case for the front desk includes every open booking and payment that its own could go with.
+- A case for the front desk includes every open booking and payment that its own could go with,
+  unless its numbered slips alone sent it there, or gave it a second company.
 - A payment with no booking shows at most three bookings to check, and counts the rest. The
   likeliest come first, and then those that are due soonest.
 - In each section, the soonest check-in comes first, and payments with no booking come last.
 
 ## Rules for the staff's decisions
+- A file of no bytes is refused for having no header. One with only its header changes nothing.
+- A booking whose id has a `+` can't be named, since `+` always joins two ids.
 - A row names one payment by its date, its amount and its payer's exact text. Among payments that are
   alike in all three, the rows take one each, the earliest first.
 - The spaces around a payer or an id that don't count include wide ones.
@@ -84,9 +93,25 @@ These were decided without the owner.
 - One booking that was given too little is matched as if its deposit were what it still owes. Its
   decided payments are in whichever case it ends in, and aren't applied if that's for the front desk.
   They don't count towards a match's six pieces, a crowd's 24 rows or its company forms.
-- For a shortfall, "same amount" is what its case still owes.
+- For a shortfall, "same amount" is what its case still owes. For a part-paid booking whose case is at
+  the front desk, it's the whole deposit.
 - An applied payment that the staff decided is late only for the bookings that they named.
 - Money that's set aside counts as unmatched.
 - The run is refused if no payment is left for a row, its action isn't exactly `aside` or `apply`,
   `aside` has bookings or `apply` has none, an id is unknown, empty or repeated, or the row shares only
   some of an earlier row's bookings or adds to them.
+
+## Rules for numbered slips
+- A slip's number is all of its payer's leading digits, narrow or wide, after any spaces. It's compared
+  with the ids as text, so 01023 isn't 1023. The rest of the payer is the name.
+- A number is used if the payment has no decision, the decisions have left that booking open, and the
+  name and the date fit it. Otherwise the digits stay in the name, for matching and for suggestions.
+- A booking's numbered slips are added to any part that the staff gave it, before the usual matching.
+  Just the deposit settles it, and more is "Over by". Either way it takes no other slip, and is
+  suggested for one that fits it as "already paid in full".
+- For other suggestions, a booking that they overpaid is unsettled, like any at the front desk.
+- With less, the booking is matched by what it still owes. Its numbered slips are in whichever case it
+  ends in, and aren't applied if that's for the front desk. They don't count towards a match's six
+  pieces or a crowd's 24 rows.
+- A numbered slip has to fit only its own booking, and is late only for that one. It has no mark in the
+  report, and a decision gives its payer with the number.
