@@ -1,7 +1,7 @@
 // Decides what becomes of some payments and bookings that belong together. Money is only ever
 // applied here, so these rules hold however the search grouped them.
 import ./names { Name }
-import ./records { Booking, Payment, given_to }
+import ./records { Booking, Payment, given_by_staff, given_to }
 
 // Why the search couldn't choose: it found equally good matches, or there were too many to try.
 pub type Doubt = tie | crowd
@@ -45,7 +45,7 @@ pub type Case {
   claim if @verdict is :settled | :short {
     every payment in @payments {
       if payment.decision is none {
-        every booking in @bookings { may_pay(payment, booking) }
+        every booking in @bookings { may_share_case(payment, booking) }
       }
     }
   }
@@ -69,7 +69,19 @@ pub type Case {
     every payment in @payments, booking in @bookings { payment.named_ids().has(booking.id) }
   } else {
     (every payment in @payments { payment.decision is none or payment.named_ids().size == 1 })
-      and every booking in @bookings { given_to(booking.id, @payments) < booking.deposit }
+      and every booking in @bookings { given_by_staff(booking.id, @payments) < booking.deposit }
+  }
+
+  // A numbered slip is with its booking, and a booking that they've paid for takes nothing else.
+  claim every payment in @payments {
+    if payment.decision is none and payment.number is some(id) {
+      any booking in @bookings { booking.id == id }
+    }
+  }
+  claim if has_loose(@payments) {
+    every booking in @bookings { given_to(booking.id, @payments) < booking.deposit }
+  } else {
+    are_all_decided(@payments) or @bookings.size == 1
   }
 
   // What the staff are told of the other cases is true too.
@@ -84,19 +96,26 @@ pub type Case {
     @payments.sum(payment => payment.amount) > @bookings.sum(booking => booking.deposit)
   }
 
-// A tie takes no money. A crowd only does if it's paid exactly, and has just one payment with no
-// decision or just one booking, so that no other match could be hiding in it.
+// A tie takes no money. A crowd only does if it's paid exactly, and has just one loose payment
+// or just one booking, so that no other match could be hiding in it.
 pub spec fn Case.heeds(self, doubt: Doubt?) -> Bool {
   match doubt {
     none => @verdict is not :tied | :crowded
     some(:tie) => @verdict is not :settled | :short
     some(:crowd) => @verdict is not :settled | :short
-      or (@verdict is :settled and (records.undecided(@payments).size == 1 or @bookings.size == 1))
+      or (@verdict is :settled and (records.loose(@payments).size == 1 or @bookings.size == 1))
   }
 }
 
 pub fn are_all_decided(payments: [Payment]) -> Bool {
   payments.all(payment => payment.decision is not none)
+}
+
+fn has_loose(payments: [Payment]) -> Bool { payments.any(payment => payment.is_loose()) }
+
+// A numbered slip pays for its own booking, and any other payment for all of its case's.
+spec fn may_share_case(payment: Payment, booking: Booking) -> Bool {
+  may_pay(payment, booking) or (payment.number is some(id) and id != booking.id)
 }
 
 spec fn may_pay(payment: Payment, booking: Booking) -> Bool {
@@ -136,10 +155,12 @@ spec fn is_one_company(payments: [Payment], bookings: [Booking]) -> Bool {
 
 fn all_fit(payments: [Payment], bookings: [Booking]) -> Bool {
   claim result == every payment in payments {
-    every booking in bookings { may_pay(payment, booking) }
+    every booking in bookings { may_share_case(payment, booking) }
   }
 
-  payments.all(payment => bookings.all(booking => payment.fits(booking)))
+  payments.all(payment => bookings.all(booking => {
+    (payment.number is some(id) and id != booking.id) or payment.fits(booking)
+  }))
 }
 
 fn has_two_companies(payments: [Payment], bookings: [Booking]) -> Bool {
@@ -151,11 +172,18 @@ fn has_two_companies(payments: [Payment], bookings: [Booking]) -> Bool {
 fn still_owes(booking: Booking, payments: [Payment]) -> Bool {
   claim result == (given_to(booking.id, payments) < booking.deposit)
 
+  payments.sum(payment => if payment.single_id() == booking.id { payment.amount } else { 0 })
+    < booking.deposit
+}
+
+fn is_left_open(booking: Booking, payments: [Payment]) -> Bool {
+  claim result == (given_by_staff(booking.id, payments) < booking.deposit)
+
   payments.sum(payment => if payment.named_ids() == [booking.id] { payment.amount } else { 0 })
     < booking.deposit
 }
 
-// Whether these may be one case, given what the staff decided.
+// Whether these may be one case, given what the staff decided and what the numbers say.
 fn keeps_decisions(payments: [Payment], bookings: [Booking]) -> Bool {
   if payments.any(payment => payment.decision == :aside) {
     return payments.size == 1 and bookings.is_empty()
@@ -166,8 +194,14 @@ fn keeps_decisions(payments: [Payment], bookings: [Booking]) -> Bool {
     return payments.all(payment => payment.named_ids() == ids)
   }
 
-  bookings.all(booking => still_owes(booking, payments)) and payments.all(payment => {
-    payment.decision is none or bookings.any(booking => payment.named_ids() == [booking.id])
+  are_open = if has_loose(payments) {
+    bookings.all(booking => still_owes(booking, payments))
+  } else {
+    bookings is [booking] and is_left_open(booking, payments)
+  }
+
+  are_open and payments.all(payment => {
+    payment.is_loose() or bookings.any(booking => payment.single_id() == booking.id)
   })
 }
 
@@ -187,7 +221,7 @@ fn judge(payments: [Payment], bookings: [Booking], doubt: Doubt?) -> Verdict {
   matched = records.undecided(payments)
 
   // When one payment covers a whole crowd of rooms, or the reverse, no smaller match was missed.
-  is_only_match = received == due and (matched.size == 1 or bookings.size == 1)
+  is_only_match = received == due and (records.loose(payments).size == 1 or bookings.size == 1)
   if doubt == :crowd and not is_only_match { return :crowded }
   if received > due { return :overpaid }
   if not all_fit(matched, bookings) { return :unclear }
@@ -226,6 +260,12 @@ pub fn Case.new(take payments: List<Payment>, take bookings: List<Booking>, doub
       and is_one_company(records.undecided(result.payments), result.bookings) {
     (result.verdict is :short)
       == (result.payments.sum(each => each.amount) < result.bookings[0].deposit)
+  }
+
+  // Only the staff can let a booking keep too much.
+  claim if doubt is none and result.bookings.size > 0 and not are_all_decided(result.payments) {
+    (result.verdict is :overpaid)
+      == (result.payments.sum(each => each.amount) > result.bookings.sum(each => each.deposit))
   }
 
   verdict = judge(payments, bookings, doubt)

@@ -1,4 +1,4 @@
-// Groups what the staff have decided, and leaves the rest to the search.
+// Groups what the staff have decided and the numbered slips, and leaves the rest to the search.
 part proofs/decisions
 
 import ./records { Booking, Payment, given_to, has_distinct_ids }
@@ -10,16 +10,15 @@ pub spec fn is_named_with_others(id: Str, payments: [Payment]) -> Bool {
   }
 }
 
-// Whether a booking can still take a payment with no decision.
+// Whether a booking can still take a loose payment.
 pub spec fn is_open(booking: Booking, payments: [Payment]) -> Bool {
   not is_named_with_others(booking.id, payments)
     and given_to(booking.id, payments) < booking.deposit
 }
 
-// Whether a payment with no decision is just what a booking still owes, on time and under the very
-// same name.
+// Whether a loose payment is just what a booking still owes, on time and under the very same name.
 pub spec fn pays_the_rest(payment: Payment, booking: Booking, payments: [Payment]) -> Bool {
-  payment.decision is none
+  payment.is_loose()
     and not is_named_with_others(booking.id, payments)
     and payment.amount == booking.deposit - given_to(booking.id, payments)
     and search.fits_best(payment, booking)
@@ -37,8 +36,7 @@ pub spec fn is_contested(
       or (any other in payments { other != payment and pays_the_rest(other, booking, payments) }))
 }
 
-// Returns the bookings that can take a payment with no decision, each with what it still owes as
-// its deposit.
+// Returns the bookings that can take a loose payment, each with what it still owes as its deposit.
 fn open_bookings(payments: [Payment], bookings: [Booking]) -> List<Booking> {
   proved require has_distinct_ids(bookings)
   claim lists_open(result, payments, bookings)
@@ -50,11 +48,10 @@ fn open_bookings(payments: [Payment], bookings: [Booking]) -> List<Booking> {
       named_with_others.has(id) == is_named_with_others(id, payments[..at])
     }
 
-    ids = payment.named_ids()
-    if ids is [id] {
+    if payment.single_id() is some(id) {
       given.get_or_insert(id, 0) += payment.amount
     } else {
-      named_with_others.extend(ids)
+      named_with_others.extend(payment.named_ids())
     }
   }
 
@@ -77,7 +74,7 @@ pub fn group(payments: [Payment], bookings: [Booking]) -> Grouping {
   claim result.of_payments.size == payments.size and result.of_bookings.size == bookings.size
 
   // The search's doubts are passed on.
-  claim search.group(records.undecided(payments), open_bookings(payments, bookings)).doubts
+  claim search.group(records.loose(payments), open_bookings(payments, bookings)).doubts
     .is_prefix_of(result.doubts)
 
   // The decisions hide no tie among the rest, and a part payment goes wherever its booking does.
@@ -89,14 +86,14 @@ pub fn group(payments: [Payment], bookings: [Booking]) -> Grouping {
   }
 
   claim every paid, payment in payments, booked, booking in bookings {
-    if is_open(booking, payments) and payment.named_ids() == [booking.id] {
+    if is_open(booking, payments) and payment.single_id() == booking.id {
       result.of_payments[paid] == result.of_bookings[booked]
     }
   }
 
   open = open_bookings(payments, bookings)
-  undecided = records.undecided(payments)
-  found = search.group(undecided, open)
+  loose = records.loose(payments)
+  found = search.group(loose, open)
 
   var doubts = copy found.doubts, of_ids = Map<Text, Int>()
   for at, booking in open {
@@ -108,38 +105,36 @@ pub fn group(payments: [Payment], bookings: [Booking]) -> Grouping {
   var of_payments = List<Int>(), searched = 0
   for at, payment in payments {
     invariant of_payments.size == at and found.doubts.is_prefix_of(doubts)
-    invariant searched == payments[..at].filter(each => each.decision is none).size
+    invariant searched == payments[..at].filter(each => each.is_loose()).size
     invariant every place, booking in open { of_ids.get(booking.id) == found.of_bookings[place] }
     invariant every done in 0..at {
-      if payments[done].decision is none {
-        any place, each in undecided {
+      if payments[done].is_loose() {
+        any place, each in loose {
           each == payments[done] and found.of_payments.get(place) == of_payments[done]
         }
       }
     }
 
     invariant every done in 0..at, place, booking in open {
-      if payments[done].named_ids() == [booking.id] {
-        of_payments[done] == found.of_bookings[place]
-      }
+      if payments[done].single_id() == booking.id { of_payments[done] == found.of_bookings[place] }
     }
 
-    ids = payment.named_ids()
-    if payment.decision is none {
-      proof next_undecided(payments, at)
+    ids = payment.given_ids()
+    if payment.is_loose() {
+      proof next_loose(payments, at)
       of_payments.push(found.of_payments[searched])
       searched += 1
     } else if ids.first() is some(id) and of_ids.get(id) is some(joined) {
       of_payments.push(joined)
     } else {
-      // It's set aside, or is the first payment for bookings that take only what the staff gave.
+      // It's set aside, or is the first payment for bookings that take no loose one.
       for id in ids { of_ids[id] = doubts.size }
       of_payments.push(doubts.size)
       doubts.push(none)
     }
   }
 
-  proof ties_are_searched(payments, bookings, undecided, open)
+  proof ties_are_searched(payments, bookings, loose, open)
   of_bookings = bookings.map(booking => of_ids.get(booking.id) else panic("it's open or named"))
   Grouping { doubts, of_payments, of_bookings }
 }

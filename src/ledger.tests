@@ -1,4 +1,4 @@
-import ./samples { booking, given, payment }
+import ./samples { booking, given, numbered, payment }
 
 // Gives each case as its verdict, its payments' rows and its bookings' ids.
 fn outcome(payments: [Payment], bookings: [Booking]) -> Text {
@@ -214,4 +214,53 @@ test "one payment settles a party of any size, after the staff gave a part to on
   paid = [given(1, "A", 30), payment(2, "ﾓﾘ", 3970)]
   expect reconcile(paid, mori_bookings(List.filled(40, 100))).map(case => case.verdict)
     == [:settled]
+}
+
+test "a booking's numbered slips are added up, whatever another booking would take" {
+  rooms = mori_bookings([300, 200])
+  (amount, expected) = each(
+    (200, "settled 1 2 A, unpaid B"),
+    (100, "short 1 2 A, unpaid B"),
+    (400, "overpaid 1 2 A, unpaid B"),
+  )
+  expect outcome([numbered(1, "A", "ﾓﾘ", 100), numbered(2, "A", "ﾓﾘ", amount)], rooms) == expected
+  expect outcome([given(1, "A", 100), numbered(2, "A", "ﾓﾘ", amount)], rooms) == expected
+}
+
+test "a booking takes another slip only if its numbered ones are too little" {
+  (amount, expected) = each(
+    (200, "settled 1 2 A"),
+    (300, "no_booking 2, settled 1 A"),
+    (301, "no_booking 2, overpaid 1 A"),
+  )
+  expect outcome([numbered(1, "A", "ﾓﾘ", amount), payment(2, "ﾓﾘ", 100)], mori_bookings([300]))
+    == expected
+}
+
+test "a tie for the rest of a booking holds back its numbered slip too" {
+  paid = [numbered(1, "A", "ﾓﾘ", 100), payment(2, "ﾓﾘ", 200)]
+  expect outcome(paid, mori_bookings([300, 200])) == "tied 1 2 A B"
+}
+
+test "a numbered slip needn't fit the other bookings that the rest pays for" {
+  rooms = [booking("A", "もり", 300), booking("B", "もり", 500, booked: 8)]
+  expect outcome([numbered(1, "A", "ﾓﾘ", 100, day: 6), payment(2, "ﾓﾘ", 700)], rooms)
+    == "settled 1 2 A B"
+}
+
+test "numbered slips don't count as pieces or as a crowd" {
+  parts = List.filled_by(30, at => numbered(100 + at, "A", "ﾓﾘ", 1))
+  expect reconcile(parts + mori_payments([60, 40]), mori_bookings([130, 900]))
+      .map(case => case.verdict)
+    == [:settled, :unpaid]
+  expect reconcile(parts + mori_payments([3970]), mori_bookings(List.filled(40, 100)))
+      .map(case => case.verdict)
+    == [:settled]
+}
+
+test "two companies don't share a deposit through its number" {
+  amount = each(200, 150)
+  other = each(numbered(2, "A", "ﾕ)ﾓﾘ", amount), payment(2, "ﾕ)ﾓﾘ", amount))
+  expect outcome([numbered(1, "A", "ｶ)ﾓﾘ", 100), other], mori_bookings([300]))
+    == "two_companies 1 2 A"
 }

@@ -15,6 +15,9 @@ pub data Payment {
   name: Name,
   amount: Yen,
   decision: Decision? = none,
+
+  // The booking's id that the payer begins with, if it can be used. Then `name` is the rest.
+  number: Text? = none,
 }
 
 pub data Booking {
@@ -41,14 +44,37 @@ pub fn Payment.named_ids(self) -> [Text] {
   if @decision is some(:apply(ids)) { ids } else { [] }
 }
 
-pub fn Payment.is_given_to(self, booking: Booking) -> Bool { @named_ids().has(booking.id) }
+// The id of the one booking that the staff gave this payment to, or else that its number gives.
+pub fn Payment.single_id(self) -> Str? {
+  if @decision is none { return @number }
+  if @named_ids() is [id] { id } else { none }
+}
+
+pub fn Payment.given_ids(self) -> List<Text> {
+  if @single_id() is some(id) { [id] } else { @named_ids().list() }
+}
+
+pub fn Payment.is_given_to(self, booking: Booking) -> Bool {
+  @named_ids().has(booking.id) or @single_id() == booking.id
+}
+
+// Whether it's for the search to say where this goes.
+pub fn Payment.is_loose(self) -> Bool { @decision is none and @number is none }
 
 pub fn undecided(payments: [Payment]) -> List<Payment> {
   payments.filter(payment => payment.decision is none)
 }
 
-// The yen that the staff gave to one booking by itself.
+pub fn loose(payments: [Payment]) -> List<Payment> {
+  payments.filter(payment => payment.is_loose())
+}
+
+// The yen that the staff and the numbers gave to one booking by itself.
 pub spec fn given_to(id: Str, payments: [Payment]) -> Int {
+  payments.sum(payment => if payment.single_id() == id { payment.amount } else { 0 })
+}
+
+pub spec fn given_by_staff(id: Str, payments: [Payment]) -> Int {
   payments.sum(payment => if payment.named_ids() is [only] and only == id {
     payment.amount
   } else {

@@ -87,7 +87,7 @@ fn booking_row(booking: Booking) -> List<Text> {
 
 fn payment_row(payment: Payment, case: Case) -> List<Text> {
   is_late = case.verdict.applies_money and case.bookings.any(booking => {
-    payment.is_late_for(booking) and (payment.decision is none or payment.is_given_to(booking))
+    payment.is_late_for(booking) and (payment.is_loose() or payment.is_given_to(booking))
   })
 
   when = "{if is_late { "late" } else { "paid" }} {payment.date}"

@@ -1,6 +1,6 @@
 import ./input
 import ./ledger
-import ./samples { booking, given, payment }
+import ./samples { booking, given, numbered, payment }
 
 test "money that may be for either of two bookings goes to the front desk" {
   rooms = [booking("A", "もり", 1000), booking("B", "もり", 5000)]
@@ -51,6 +51,14 @@ test "a decided payment is late only for a booking that it names, and only once 
   rooms = [booking("A", "もり", 100), booking("B", "もり", 200, due: 12)]
   report = write(ledger.reconcile([given(2, id, 50, day: 13), payment(3, "ﾓﾘ", rest)], rooms))
   expect report.contains("payment row 2  {mark} 2027-01-13")
+}
+
+test "a numbered slip is late only for its own booking" {
+  (id, mark) = each(("1", "paid"), ("2", "late"))
+  rooms = [booking("1", "もり", 100), booking("2", "もり", 200, due: 12)]
+  paid = [numbered(2, id, "ﾓﾘ", 50, day: 13), payment(3, "ﾓﾘ", 250)]
+  expect write(ledger.reconcile(paid, rooms))
+    .contains("payment row 2  {mark} 2027-01-13   ¥50  {id} ﾓﾘ\n")
 }
 
 fn arriving(id: Str, reading: Str, day: Int) -> Booking {

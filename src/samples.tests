@@ -17,6 +17,11 @@ pub fn given(row: Int, ids: Str, amount: Yen, day: Int = 10) -> Payment {
   }
 }
 
+// A payment whose payer begins with a booking's id, which can be used.
+pub fn numbered(row: Int, id: Str, name: Str, amount: Yen, day: Int = 10) -> Payment {
+  Payment { ..payment(row, name, amount, day), payer: "{id} {name}", number: id }
+}
+
 pub fn booking(id: Str, reading: Str, deposit: Yen, booked: Int = 5, due: Int = 15) -> Booking {
   Booking {
     id,

@@ -1,4 +1,4 @@
-// Why a tie among what the staff left open is one that the search sees.
+// Why a tie among what the staff and the numbers left open is one that the search sees.
 part of decisions
 
 // Whether the search is shown a booking as it is, but for its deposit, which is what's still owed.
@@ -23,25 +23,25 @@ spec fn lists_open(open: [Booking], payments: [Payment], bookings: [Booking]) ->
 proof fn ties_are_searched(
   payments: [Payment],
   bookings: [Booking],
-  undecided: [Payment],
+  loose: [Payment],
   open: [Booking],
 ) {
   require has_distinct_ids(bookings), lists_open(open, payments, bookings)
   require every payment in payments {
-    if payment.decision is none { undecided.has(payment) }
+    if payment.is_loose() { loose.has(payment) }
   }
 
-  claim every paid, payment in undecided, place, shown in open, booking in bookings {
+  claim every paid, payment in loose, place, shown in open, booking in bookings {
     if stands_for(shown, booking, payments) and is_contested(payment, booking, payments, bookings) {
-      search.is_contested(paid, place, undecided, open)
+      search.is_contested(paid, place, loose, open)
     }
   }
 }
 
-proof fn next_undecided(payments: [Payment], at: Int) {
-  require 0 <= at < payments.size, payments[at].decision is none
+proof fn next_loose(payments: [Payment], at: Int) {
+  require 0 <= at < payments.size, payments[at].is_loose()
   claim payments
-      .filter(each => each.decision is none)
-      .get(payments[..at].filter(each => each.decision is none).size)
+      .filter(each => each.is_loose())
+      .get(payments[..at].filter(each => each.is_loose()).size)
     == payments[at]
 }

@@ -1,10 +1,10 @@
 // Why a crowd that settles holds no tie.
 part of ledger
 
-// Whether one group has every payment that the staff gave to a booking by itself.
+// Whether one group has every payment that was given to a booking by itself.
 spec fn are_all_in(group: Int, id: Str, payments: [Payment], of_payments: [Int]) -> Bool {
   every at, payment in payments {
-    if payment.named_ids() is [only] and only == id { of_payments.get(at) == group }
+    if payment.single_id() == id { of_payments.get(at) == group }
   }
 }
 
@@ -13,7 +13,7 @@ spec fn owed(booking: Booking, payments: [Payment]) -> Int {
 }
 
 spec fn is_the_rest(payment: Payment, booking: Booking, case: Case) -> Bool {
-  payment.decision is none and payment.amount == owed(booking, case.payments)
+  payment.is_loose() and payment.amount == owed(booking, case.payments)
 }
 
 spec fn leaves_rivals(case: Case) -> Bool {
@@ -27,19 +27,18 @@ spec fn leaves_rivals(case: Case) -> Bool {
     })
 }
 
-spec fn undecided_yen(payments: [Payment]) -> Int {
-  payments.filter(payment => payment.decision is none).sum(payment => payment.amount)
+spec fn loose_yen(payments: [Payment]) -> Int {
+  payments.filter(payment => payment.is_loose()).sum(payment => payment.amount)
 }
 
-// Each decided payment is counted for its booking.
+// Each payment that isn't loose is counted for its booking.
 proof fn parts_cover_whole(bookings: [Booking], payments: [Payment]) {
   require every payment in payments {
-    payment.decision is none
-      or any booking in bookings { payment.named_ids() is [only] and only == booking.id }
+    payment.is_loose() or any booking in bookings { payment.single_id() == booking.id }
   }
 
   claim payments.sum(payment => payment.amount)
-    <= undecided_yen(payments) + bookings.sum(booking => given_to(booking.id, payments))
+    <= loose_yen(payments) + bookings.sum(booking => given_to(booking.id, payments))
 
   if payments.size > 0 {
     before = payments[..payments.size - 1]
@@ -50,19 +49,18 @@ proof fn parts_cover_whole(bookings: [Booking], payments: [Payment]) {
       == bookings.sum(booking => given_to(booking.id, before))
         + bookings.sum(booking => given_to(booking.id, [last]))
     prove every booking in bookings { given_to(booking.id, [last]) >= 0 }
-    prove last.decision is none
-      or bookings.sum(booking => given_to(booking.id, [last])) >= last.amount
+    prove last.is_loose() or bookings.sum(booking => given_to(booking.id, [last])) >= last.amount
   }
 }
 
 proof fn one_payment_is_more(case: Case, payment: Payment, one: Booking, other: Booking) {
-  require case.verdict is :settled, case.payments.filter(each => each.decision is none).size == 1
-  require case.payments.has(payment), payment.decision is none
+  require case.verdict is :settled, case.payments.filter(each => each.is_loose()).size == 1
+  require case.payments.has(payment), payment.is_loose()
   require case.bookings.has(one), case.bookings.has(other), one != other
   claim payment.amount > owed(one, case.payments)
 
   parts_cover_whole(case.bookings, case.payments)
-  prove undecided_yen(case.payments) == payment.amount
+  prove loose_yen(case.payments) == payment.amount
   prove every booking in case.bookings { owed(booking, case.payments) > 0 }
   prove case.bookings.sum(booking => owed(booking, case.payments)) <= payment.amount
   prove case.bookings.sum(booking => owed(booking, case.payments))
@@ -74,7 +72,7 @@ proof fn crowd_leaves_rivals(case: Case) {
   claim leaves_rivals(case)
 
   prove every payment in case.payments, one in case.bookings, other in case.bookings {
-    if case.verdict is :settled and one != other and payment.decision is none {
+    if case.verdict is :settled and one != other and payment.is_loose() {
       payment.amount > owed(one, case.payments)
     }
   } by {
@@ -82,10 +80,7 @@ proof fn crowd_leaves_rivals(case: Case) {
   }
 
   prove every booking in case.bookings, one in case.payments, other in case.payments {
-    if case.verdict is :settled
-        and one != other
-        and one.decision is none
-        and other.decision is none {
+    if case.verdict is :settled and one != other and one.is_loose() and other.is_loose() {
       one.amount < owed(booking, case.payments)
     }
   }
