@@ -37,7 +37,7 @@ pub spec fn is_contested(
 }
 
 // Returns the bookings that can take a loose payment, each with what it still owes as its deposit.
-fn open_bookings(payments: [Payment], bookings: [Booking]) -> List<Booking> {
+pub fn open_bookings(payments: [Payment], bookings: [Booking]) -> List<Booking> {
   proved require has_distinct_ids(bookings)
   claim lists_open(result, payments, bookings)
 

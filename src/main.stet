@@ -5,6 +5,7 @@ import io
 import system
 import ./input
 import ./ledger
+import ./numbers
 import ./report
 
 // Matches bank transfers to an inn's bookings.
@@ -36,14 +37,16 @@ fn run(options: Options) {
   claim if succeeds {
     any input.read_bookings(_) returned all_bookings {
       any input.read_payments(_) returned all_payments {
-        if options.decisions is none {
-          io.printed() == report.write(ledger.reconcile(all_payments, all_bookings)).bytes
-        } else {
-          any input.read_decisions(_, paid, booked) returned decided {
-            paid == all_payments
-              and booked == all_bookings
-              and io.printed() == report.write(ledger.reconcile(decided, all_bookings)).bytes
-          }
+        any numbers.follow(unnumbered, rooms) returned numbered {
+          rooms == all_bookings
+            and io.printed() == report.write(ledger.reconcile(numbered, all_bookings)).bytes
+            and if options.decisions is none {
+              unnumbered == all_payments
+            } else {
+              any input.read_decisions(_, paid, booked) returned decided {
+                paid == all_payments and booked == all_bookings and unnumbered == decided
+              }
+            }
         }
       }
     }
@@ -55,6 +58,7 @@ fn run(options: Options) {
     payments = load(file, text => input.read_decisions(text, payments, bookings))
   }
 
+  payments = numbers.follow(payments, bookings)
   io.write_stdout(report.write(ledger.reconcile(payments, bookings))) catch e {
     fail Failure.write_failed("the report is incomplete: {e}")
   }
