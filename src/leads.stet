@@ -38,9 +38,10 @@ fn clue(payment: Payment, booking: Booking, case: Case) -> Clue? {
     return if not is_settled and payment.name.matches(booking.name) { :outside_dates } else { none }
   }
 
-  // An unsettled booking that fits would be in the payment's own case, if the staff had let it.
+  // A booking that fits would be in the payment's own case, unless all of its money came or the
+  // staff closed it. If numbered slips overpaid it, it's paid in full without being settled.
   if payment.name.matches(booking.name) {
-    return if is_settled { :paid_already } else { :decided }
+    return if case.missing <= 0 { :paid_already } else { :decided }
   }
 
   if is_settled { return none }

@@ -1,5 +1,5 @@
 import ./ledger
-import ./samples { booking, given, payment }
+import ./samples { booking, given, numbered, payment }
 
 // Returns the leads of the last payment.
 fn leads_of(payments: [Payment], bookings: [Booking]) -> Text {
@@ -94,4 +94,15 @@ test "for several bookings that are short, the same amount is what they owe toge
   rooms = [booking("A", "もり", 100), booking("B", "はら", 200)]
   (amount, expected) = each((270, "A amount_only, B amount_only"), (70, ""), (100, ""), (170, ""))
   expect leads_of([given(1, "A+B", 30), payment(2, "ｵﾉ", amount)], rooms) == expected
+}
+
+test "a booking that numbered slips overpaid is paid in full for its guest, and unsettled for others" {
+  (payer, day, expected) = each(
+    ("ﾊﾗ", 10, "A paid_already"),
+    ("ﾊﾗ", 26, "A outside_dates"),
+    ("ﾊﾞﾗ", 10, "A voicing"),
+    ("ｵﾉ", 10, "A amount_only"),
+  )
+  paid = [numbered(1, "A", "ﾊﾗ", 150), payment(2, payer, 100, day)]
+  expect leads_of(paid, [booking("A", "はら", 100)]) == expected
 }

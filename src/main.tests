@@ -992,3 +992,53 @@ test "a decision outranks a number" with scenarios {
     """
   expect_decided(rooms, paid, decided, CommandResult { stdout: expected })
 }
+
+test "too much for a number goes to the front desk, and its booking takes no more" with scenarios {
+  rooms = """
+    id,reading,deposit,booked_on,due_on,check_in
+    1023,さとう たろう,20000,2027-01-03,2027-01-10,2027-02-01
+    1024,さとう たろう,20000,2027-01-03,2027-01-10,2027-02-01
+    1030,あべ まい,10000,2027-01-03,2027-01-10,2027-02-02
+    1040,もり けん,30000,2027-01-03,2027-01-10,2027-02-03
+    """
+  paid = """
+    date,payer,amount
+    2027-01-05,1023 ｻﾄｳ ﾀﾛｳ,40000
+    2027-01-05,1030 ｱﾍﾞ ﾏｲ,10000
+    2027-01-06,1030 ｱﾍﾞ ﾏｲ,10000
+    2027-01-07,ｱﾍﾞ ﾏｲ,10000
+    2027-01-07,ﾓﾘ ｹﾝ,30000
+    2027-01-08,1040 ﾓﾘ ｹﾝ,30000
+    """
+  expected = """
+    == Settled ==
+    Paid in full: ¥30,000
+      booking 1040   due  2027-01-10  ¥30,000  もり けん
+      payment row 7  paid 2027-01-08  ¥30,000  1040 ﾓﾘ ｹﾝ
+
+    == For the front desk ==
+    Over by ¥20,000: ¥40,000 came for ¥20,000
+      booking 1023   due  2027-01-10  ¥20,000  さとう たろう
+      payment row 2  paid 2027-01-05  ¥40,000  1023 ｻﾄｳ ﾀﾛｳ
+    Over by ¥10,000: ¥20,000 came for ¥10,000
+      booking 1030   due  2027-01-10  ¥10,000  あべ まい
+      payment row 3  paid 2027-01-05  ¥10,000  1030 ｱﾍﾞ ﾏｲ
+      payment row 4  paid 2027-01-06  ¥10,000  1030 ｱﾍﾞ ﾏｲ
+    No booking found for ¥10,000
+      payment row 5  paid 2027-01-07  ¥10,000  ｱﾍﾞ ﾏｲ
+      check 1030  ¥10,000  あべ まい (same name, but already paid in full)
+    No booking found for ¥30,000
+      payment row 6  paid 2027-01-07  ¥30,000  ﾓﾘ ｹﾝ
+      check 1040  ¥30,000  もり けん (same name, but already paid in full)
+
+    == No payment found ==
+    Waiting for ¥20,000
+      booking 1024  due  2027-01-10  ¥20,000  さとう たろう
+
+    Received   ¥130,000
+    Applied     ¥30,000
+    Unmatched  ¥100,000
+
+    """
+  expect_matched(rooms, paid, expected)
+}
