@@ -1,6 +1,7 @@
 // Compares the search with a slow model, which weighs every subset against every other.
 import random
 import ./ledger
+import ./numbers
 import ./samples
 
 // `breaks` lists how many letters stand before each of a name's breaks.
@@ -156,7 +157,17 @@ fn given_to(rooms: [Int], decided: Decided) -> List<Int> {
   decided.keys().filter(at => decided[at] == rooms)
 }
 
-fn model(lines: [Line], is_crowd: Bool, decided: Decided) -> List<Text> {
+// The line that a payment's number gives, by its own line. That needn't be a booking's.
+type Numbers = Map<Int, Int>
+
+// Numbered slips count towards the company forms, wherever `leftover_verdict` would weigh those.
+fn verdict_with_slips(lines: [Line], members: [Int], slips: [Int], verdict: Str) -> Str {
+  is_weighed = verdict is "settled" | "short" | "unclear"
+    and pairs(lines, members).all(((paid, room)) => model_fits(paid, room))
+  if is_weighed and has_two_companies(lines, members + slips) { "two_companies" } else { verdict }
+}
+
+fn model(lines: [Line], is_crowd: Bool, decided: Decided, written: Numbers) -> List<Text> {
   var outcome = List<Outcome>(), owing = lines.list()
   var left = List.filled_by(lines.size, at => at).filter(at => not decided.has(at))
   for at, rooms in decided {
@@ -176,12 +187,42 @@ fn model(lines: [Line], is_crowd: Bool, decided: Decided) -> List<Text> {
     }
   }
 
+  // No reading here has a digit, so a slip whose number can't be used fits nothing.
+  var used = Decided()
+  for at, room in written {
+    if decided.has(at) { continue }
+    left.retain(each => each != at)
+    if left.has(room) and not lines[room].is_payment and model_fits(lines[at], lines[room]) {
+      used[at] = [room]
+    } else {
+      outcome.push(Outcome { verdict: "no_booking", members: [at] })
+    }
+  }
+
+  for room in left.filter(at => not lines[at].is_payment) {
+    slips = given_to([room], used)
+    excess = balance(owing, slips + [room])
+    if excess < 0 {
+      owing[room].amount = -excess
+    } else {
+      verdict = if excess == 0 { "settled" } else { "overpaid" }
+      outcome.push(Outcome {
+        verdict: verdict_with_slips(lines, [room], slips, verdict),
+        members: given_to([room], decided) + slips + [room],
+      })
+
+      left.retain(each => each != room)
+    }
+  }
+
   for found in match_by_model(left.map(at => owing[at]), is_crowd) {
     members = found.members.map(at => left[at])
-    parts = members.flat_map(at => given_to([at], decided))
+    slips = members.flat_map(at => given_to([at], used))
+    parts = members.flat_map(at => given_to([at], decided)) + slips
     is_part_paid = found.verdict == "unpaid" and not parts.is_empty()
+    verdict = if is_part_paid { "short" } else { found.verdict[..] }
     outcome.push(Outcome {
-      verdict: if is_part_paid { "short" } else { found.verdict },
+      verdict: verdict_with_slips(lines, members, slips, verdict),
       members: members + parts,
     })
   }
@@ -189,12 +230,18 @@ fn model(lines: [Line], is_crowd: Bool, decided: Decided) -> List<Text> {
   outcome.map(each => "{each.verdict} {each.members.sorted()}").sorted()
 }
 
-fn actual(lines: [Line], is_reversed: Bool, decided: Decided = Map()) -> List<Text> {
+fn actual(
+  lines: [Line],
+  is_reversed: Bool,
+  decided: Decided = Map(),
+  written: Numbers = Map(),
+) -> List<Text> {
   var payments = List<Payment>(), bookings = List<Booking>()
   for at, line in lines {
     guest = line.guest()
     if line.is_payment {
-      var payment = samples.payment(at, guest.slip, line.amount, line.day())
+      payer = if written.get(at) is some(room) { "{room} {guest.slip}" } else { "{guest.slip}" }
+      var payment = samples.payment(at, payer, line.amount, line.day())
       if decided.get(at) is some(rooms) {
         payment.decision = if rooms.is_empty() {
           :aside
@@ -214,7 +261,7 @@ fn actual(lines: [Line], is_reversed: Bool, decided: Decided = Map()) -> List<Te
     bookings.reverse()
   }
 
-  ledger.reconcile(payments, bookings)
+  ledger.reconcile(numbers.follow(payments, bookings), bookings)
     .map(case => {
       rooms = case.bookings.map(booking => booking.id.to_int() else panic("ids are numbers here"))
       "{case.verdict.name} {(case.payments.map(payment => payment.row) + rooms).sorted()}"
@@ -222,10 +269,15 @@ fn actual(lines: [Line], is_reversed: Bool, decided: Decided = Map()) -> List<Te
     .sorted()
 }
 
-fn expect_agreement(lines: [Line], is_crowd: Bool = false, decided: Decided = Map()) {
-  expected = model(lines, is_crowd, decided)
-  expect actual(lines, is_reversed: false, decided: decided) == expected
-  expect actual(lines, is_reversed: true, decided: decided) == expected
+fn expect_agreement(
+  lines: [Line],
+  is_crowd: Bool = false,
+  decided: Decided = Map(),
+  written: Numbers = Map(),
+) {
+  expected = model(lines, is_crowd, decided, written)
+  expect actual(lines, is_reversed: false, decided: decided, written: written) == expected
+  expect actual(lines, is_reversed: true, decided: decided, written: written) == expected
 }
 
 type Lines = List<Line> where it.size <= 9
@@ -290,6 +342,29 @@ test "they're the model's when the staff have decided some of the payments" {
     })
 
     expect_agreement(lines, decided: random_decisions(lines, edit rng))
+  }
+}
+
+fn random_numbers(lines: [Line], edit rng: random.Rng) -> Numbers {
+  var written = Numbers()
+  for at, line in lines {
+    if line.is_payment and rng.below(3) > 0 { written[at] = rng.below(lines.size) }
+  }
+
+  written
+}
+
+test "they're the model's when some of the slips are numbered" {
+  var rng = random.new(6)
+  has_partings = each(false, true)
+  has_decisions = each(false, true)
+  for _ in 0..1000 {
+    lines = List.filled_by(3 + rng.below(7), _ => {
+      if has_partings { parted_line(edit rng) } else { random_line(edit rng) }
+    })
+
+    decided = if has_decisions { random_decisions(lines, edit rng) } else { Decided() }
+    expect_agreement(lines, decided: decided, written: random_numbers(lines, edit rng))
   }
 }
 
