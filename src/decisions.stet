@@ -36,10 +36,17 @@ pub spec fn is_contested(
       or (any other in payments { other != payment and pays_the_rest(other, booking, payments) }))
 }
 
+pub spec fn shows_open(shown: Booking, payments: [Payment], bookings: [Booking]) -> Bool {
+  any booking in bookings {
+    is_open(booking, payments) and stands_for(shown, booking, payments)
+  }
+}
+
 // Returns the bookings that can take a loose payment, each with what it still owes as its deposit.
 pub fn open_bookings(payments: [Payment], bookings: [Booking]) -> List<Booking> {
   proved require has_distinct_ids(bookings)
   claim lists_open(result, payments, bookings)
+  claim every shown in result { shows_open(shown, payments, bookings) }
 
   var given = Map<Text, Int>(), named_with_others = Set<Text>()
   for at, payment in payments {
@@ -58,6 +65,7 @@ pub fn open_bookings(payments: [Payment], bookings: [Booking]) -> List<Booking> 
   var open = List<Booking>()
   for at, booking in bookings {
     invariant lists_open(open, payments, bookings[..at])
+    invariant every shown in open { shows_open(shown, payments, bookings) }
 
     owed = booking.deposit - (given.get(booking.id) else 0)
     if owed > 0 and not named_with_others.has(booking.id) {

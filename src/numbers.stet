@@ -17,13 +17,51 @@ fn split(payer: Str) -> (Text, Str)? {
 // A payment, by its place, that begins with the id of an open booking.
 type Slip { at: Int, booking: read Booking, name: Str }
 
+spec fn begins_with_id(payment: Payment, booking: Booking) -> Bool {
+  split(payment.payer) is some((number, _)) and number == booking.id
+}
+
+// Whether a payment has only gained a number that can be used, and the name that goes with it.
+spec fn is_numbered(now: Payment, was: Payment, payments: [Payment], bookings: [Booking]) -> Bool {
+  was.decision is none
+    and now == Payment { ..was, name: now.name, number: now.number }
+    and any booking in bookings {
+      now.number == booking.id
+        and begins_with_id(was, booking)
+        and decisions.is_open(booking, payments)
+        and now.fits(booking)
+    }
+}
+
+spec fn only_numbers(followed: [Payment], payments: [Payment], bookings: [Booking]) -> Bool {
+  followed.size == payments.size and every at, payment in followed {
+    payment == payments[at] or is_numbered(payment, payments[at], payments, bookings)
+  }
+}
+
 // Returns the payments, each with its number if that can be used. The decisions have to come first.
 pub fn follow(payments: [Payment], bookings: [Booking]) -> List<Payment> {
   proved require records.has_distinct_ids(bookings)
+  claim only_numbers(result, payments, bookings)
+
+  // A number never undoes what the staff decided, or changes a run that has no numbered slips.
+  claim every at, payment in payments {
+    if payment.decision is not none
+        or not any booking in bookings { begins_with_id(payment, booking) } {
+      result[at] == payment
+    }
+  }
 
   open = Map.of(decisions.open_bookings(payments, bookings), booking => (booking.id, booking))
   var slips = List<Slip>()
   for at, payment in payments {
+    invariant every slip in slips {
+      payments.get(slip.at) is some(paid)
+        and paid.decision is none
+        and begins_with_id(paid, slip.booking)
+        and decisions.shows_open(slip.booking, payments, bookings)
+    }
+
     if payment.is_loose()
         and split(payment.payer) is some((number, name))
         and open.get(number) is some(booking) {
@@ -34,6 +72,8 @@ pub fn follow(payments: [Payment], bookings: [Booking]) -> List<Payment> {
   guests = names.read_all(slips.map(slip => copy slip.name))
   var followed = payments.list()
   for place, slip in slips {
+    invariant only_numbers(followed, payments, bookings)
+
     numbered = Payment { ..payments[slip.at], name: guests[place], number: slip.booking.id }
 
     // A number that's mistyped may well be another guest's.
