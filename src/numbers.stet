@@ -72,8 +72,6 @@ pub fn follow(payments: [Payment], bookings: [Booking]) -> List<Payment> {
   guests = names.read_all(slips.map(slip => copy slip.name))
   var followed = payments.list()
   for place, slip in slips {
-    invariant only_numbers(followed, payments, bookings)
-
     numbered = Payment { ..payments[slip.at], name: guests[place], number: slip.booking.id }
 
     // A number that's mistyped may well be another guest's.

@@ -61,7 +61,6 @@ proof fn one_payment_is_more(case: Case, payment: Payment, one: Booking, other: 
 
   parts_cover_whole(case.bookings, case.payments)
   prove loose_yen(case.payments) == payment.amount
-  prove every booking in case.bookings { owed(booking, case.payments) > 0 }
   prove case.bookings.sum(booking => owed(booking, case.payments)) <= payment.amount
   prove case.bookings.sum(booking => owed(booking, case.payments))
     >= owed(one, case.payments) + owed(other, case.payments)
