@@ -63,8 +63,25 @@ Money that's set aside counts as unmatched, and a fourth total gives it. The run
 names a payment or a booking that isn't there, so remove a row when they leave the files. It's also
 refused if two rows share a booking but don't name the same ones. An id that has a `+` can't be named.
 
+## Slips with a booking's number
+A guest may type their booking's id before their name, as in `1023 ｻﾄｳ ﾀﾛｳ` or `１０２３ｻﾄｳ ﾀﾛｳ`, if the id
+is all narrow digits. All of the leading digits are read, so neither 10234 nor 01023 is 1023. These
+slips are counted after the decisions and before any other payment, and one booking's are added up:
+
+- **Just what it still owes** settles it.
+- **Too little** leaves it to be matched as usual for the rest. If nothing more comes, it's a shortfall.
+- **Too much** goes to the front desk as "Over by", even if it was meant for several rooms.
+
+A booking that they settle or overpay takes no other slip.
+
+**The name and the date still have to fit that booking,** as below, so a mistyped number can't pay for
+a guest of another name. If they don't, or no booking has the number, or the decisions have closed that
+booking, the digits count as a part of the name, and the slip usually ends under "No booking found". Two
+companies can't share a deposit by its number either. A decision outranks a number, and has to give the
+whole payer, number included.
+
 ## How it matches
-This is for the payments that have no decision.
+This is for the payments that have no decision, and no number that can be used.
 
 - **Names** are normalized by Python's unicodedata. Then hiragana counts as katakana and small
   letters as large ones, サトウ, サトー and サトオ are one name, and so are ｶ), ㈱ and かぶしきがいしゃ.
@@ -94,14 +111,15 @@ Each proof covers the runs that finish without a panic.
 - A settled case's payments equal its deposits, or are more if the staff decided them all. A shortfall's
   are less, and no other case applies money.
 - A payment with no decision is applied only where its payer's name, once evened out, is that of every
-  booking in its case, and the dates allow it. So an amount alone settles nothing.
-- Nor is it applied where its payer and a booking each have a break that the other lacks, unless one of
-  the two has a company's form. Finding a name's breaks and its form is only tested.
+  booking in its case, and the dates allow it. A numbered slip has to fit just its own booking. So an
+  amount or a number alone settles nothing.
+- Nor is it applied where its payer and such a booking each have a break that the other lacks, unless
+  one of the two has a company's form. Finding a name's breaks and its form is only tested.
 - Nor is it applied if its case's bookings and undecided payments have two different company forms,
   even if another of those names has none.
 - Any other case that's in no doubt, and whose names and dates fit, is settled if its sums are equal.
-  With one booking and too little money, it's a shortfall. That the search forms the right cases is only
-  tested.
+  With one booking and too little money, it's a shortfall. With too much, it's "Over by". That the
+  search and the numbers form the right cases is only tested.
 
 **Decisions**
 - Reading the decisions changes nothing of a payment but its decision, and only if a row has its date,
@@ -110,21 +128,30 @@ Each proof covers the runs that finish without a panic.
 - A case with bookings that's in no doubt, and whose payments were all given to them by the staff, is
   settled or is a shortfall, whatever the names and dates are.
 
+**Numbers**
+- Reading the numbers changes nothing of a payment but its number and its name, and nothing at all if it
+  has a decision or its leading digits are no booking's id.
+- A number is used only if the decisions have left that booking open, and the name and the date fit it.
+  Splitting a payer into its digits and its name, and that each number that can be used is, are only
+  tested.
+
 **Voicing marks**
 - After Python's normalizing, a name keeps all of its voicing marks, in order. A company's name loses
   only one listed spelling of its form, such as カブシキガイシャ, and the marks in that. That each mark
   stays on its own letter is only tested.
 
 **Ties**
-- If a payment with no decision is exactly right for two bookings (all that's still owed, on time,
-  under the same name and company form), all three are in one case that applies no money. The same goes
-  for two such payments and one booking. This holds however many namesakes there are, and in any order
-  of the rows. It leaves out bookings that the staff named together, which take no other payment.
+- If a payment with no decision or usable number is exactly right for two bookings (all that's still
+  owed, on time, under the same name and company form), all three are in one case that applies no money.
+  The same goes for two such payments and one booking. This holds however many namesakes there are, and
+  in any order of the rows. It leaves out bookings that the staff named together, which take no other
+  payment.
 - The search goes in rounds, one for each kind of match. Within a round, two matches that want the same
   payment or booking are both put in doubt, and nothing that's in doubt is matched. For ties between
   combinations, late payments or names that lack a form, putting the rounds together is only tested.
 - A case that the search calls a tie applies no money. One with too many combinations applies money
-  only if it's paid exactly, and has just one undecided payment or just one booking.
+  only if it's paid exactly, and has just one booking, or just one payment with no decision or usable
+  number.
 
 **The report**
 - After a successful run, what was printed is the report on all that was read.
@@ -141,19 +168,22 @@ Each proof covers the runs that finish without a panic.
 - That the search finds the best matches and the other ties, in either order of the rows. Up to nine
   rows are compared with a slow model that tries every subset, and crowds of over 24 with one that
   tries every pair. Among up to 60 rows, one of two like rows is never settled without the other.
-- That the decisions make the right cases, which are compared with the slow model up to nine rows, and
-  that each kind of mistake in them is refused.
+- That the decisions and the numbers make the right cases, which are compared with the slow model up to
+  nine rows, and that each kind of mistake in the decisions is refused.
 - Python's normalizing and decoding, telling the two encodings apart, which spellings count as one name
   or as a company's form, which letters only lengthen a vowel, where the breaks are, and which names are
   blank.
 - Splitting a file into rows, noticing rows that stray quotes have joined, and reading their names,
   dates and amounts.
 - The report's headlines, dates, marks, order and layout, and the suggestions to check. Generated reports are
-  read back and added up. A year of 20,000 guests is run through the built program, with decisions and
-  without, and takes a few seconds.
+  read back and added up. A year of 20,000 guests is run through the built program, with decisions, with
+  numbers and with neither, and takes a few seconds.
 
 That Python returns one name for each that it was given, and that the search leaves no row without a
-case, are checked on every run. So is that each case keeps to the decisions:
+case, are checked on every run. So is that each case keeps to the decisions and the numbers:
 - A payment that's set aside is alone, with no booking.
 - One that's given to bookings is in a case with all of them. Any other booking, or a payment with no
-  decision, is there only if it was given to one booking, and that booking still owes money.
+  decision, is there only if it was given to one booking, and the staff gave that booking less than
+  its deposit.
+- A numbered slip is in its booking's case. Another booking, or a payment with no decision or usable
+  number, is there only if that booking still owes money.

@@ -23,7 +23,7 @@ const min_shared_letters = 3
 
 fn unvoiced(sounds: [Char]) -> List<Char> { sounds.filter(c => not kana.is_voicing_mark(c)) }
 
-// A bank cuts a long name short, and a guest may add a booking's number or give only a surname.
+// A bank cuts a long name short, and a guest may add a wrong number or give only a surname.
 fn is_part(part: [Char], whole: [Char]) -> Bool {
   for at in 0..=whole.size - part.size {
     if whole[at..].starts_with(part) { return unvoiced(part).size >= min_shared_letters }
