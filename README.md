@@ -101,7 +101,12 @@ This is for the payments that have no decision, and no number that can be used.
   fits is a shortfall. Anything else goes to the front desk, and its money counts as unmatched.
 
 ## What's proved
-Each proof covers the runs that finish without a panic.
+A case is a group of payments and bookings under one headline of the report. A match is in doubt if it
+has an equally good rival, or there were too many combinations to try.
+
+The proofs cover the runs that finish without a panic. They take each name, date and amount as it was
+read. Reading those is only tested, and that includes finding a name's breaks and its company form, and
+taking a slip's number off its name.
 
 **Money and bookings**
 - Once a file is split into rows, each row gives one payment or booking, or the run is refused. No two
@@ -110,30 +115,30 @@ Each proof covers the runs that finish without a panic.
   unmatched. No case applies more than its deposits.
 - A settled case's payments equal its deposits, or are more if the staff decided them all. A shortfall's
   are less, and no other case applies money.
-- A payment with no decision is applied only where its payer's name, once evened out, is that of every
-  booking in its case, and the dates allow it. A numbered slip has to fit just its own booking. So an
-  amount or a number alone settles nothing.
-- Nor is it applied where its payer and such a booking each have a break that the other lacks, unless
-  one of the two has a company's form. Finding a name's breaks and its form is only tested.
-- Nor is it applied if its case's bookings and undecided payments have two different company forms,
-  even if another of those names has none.
-- Any other case that's in no doubt, and whose names and dates fit, is settled if its sums are equal.
-  With one booking and too little money, it's a shortfall. With too much, it's "Over by". That the
-  search and the numbers form the right cases is only tested.
+- If a case is in no doubt, and its names, forms and dates fit, equal sums settle it. Too little for one
+  booking is a shortfall. Too much is "Over by", unless the staff decided all of it. That the right
+  payments and bookings are put in a case together is only tested.
+
+**Names and dates,** for a payment with no decision
+- It's applied only if its name and date fit every booking in its case, so an amount alone settles
+  nothing. A numbered slip has to fit just its own booking.
+- To fit, two names have to be the same once their spelling is evened out. They don't fit if each has a
+  break that the other lacks, unless one of them has a company's form.
+- It isn't applied if there are two company forms among its case's bookings and undecided payments.
 
 **Decisions**
 - Reading the decisions changes nothing of a payment but its decision, and only if a row has its date,
   payer and amount. It's set aside only if that row says `aside`. That every row takes a payment, which
   of several like ones it takes, and reading its ids are only tested.
-- A case with bookings that's in no doubt, and whose payments were all given to them by the staff, is
-  settled or is a shortfall, whatever the names and dates are.
+- If the staff gave all of a case's payments to its bookings, and it's in no doubt, it's settled or is a
+  shortfall, whatever the names and dates are.
 
 **Numbers**
 - Reading the numbers changes nothing of a payment but its number and its name, and nothing at all if it
   has a decision or its leading digits are no booking's id.
 - A number is used only if the decisions have left that booking open, and the name and the date fit it.
-  Splitting a payer into its digits and its name, and that each number that can be used is, are only
-  tested.
+  That the name compared is really the rest of the slip's payer is only tested. So it isn't wholly proved
+  that a mistyped number can't pay for another guest. That every usable number is used is only tested too.
 
 **Voicing marks**
 - After Python's normalizing, a name keeps all of its voicing marks, in order. A company's name loses
@@ -146,12 +151,12 @@ Each proof covers the runs that finish without a panic.
   The same goes for two such payments and one booking. This holds however many namesakes there are, and
   in any order of the rows. It leaves out bookings that the staff named together, which take no other
   payment.
-- The search goes in rounds, one for each kind of match. Within a round, two matches that want the same
-  payment or booking are both put in doubt, and nothing that's in doubt is matched. For ties between
-  combinations, late payments or names that lack a form, putting the rounds together is only tested.
-- A case that the search calls a tie applies no money. One with too many combinations applies money
-  only if it's paid exactly, and has just one booking, or just one payment with no decision or usable
-  number.
+- Other ties are between combinations, late payments or names that lack a form. Each kind of match is
+  tried in its turn, and within a turn, two matches that want the same payment or booking are both put in
+  doubt, and neither is made. That the turns together catch every such tie is only tested.
+- A case in which a tie was found applies no money, unless it also had too many combinations. One with
+  too many applies money only if it's paid exactly, and has just one booking, or just one payment with no
+  decision or usable number.
 
 **The report**
 - After a successful run, what was printed is the report on all that was read.
@@ -159,10 +164,13 @@ Each proof covers the runs that finish without a panic.
   "Shortfalls". A payment that's set aside is under "Set aside", and any other case that has a payment
   is under "For the front desk".
 - A case has one row for each of its bookings and payments, with its id or row number and its amount.
-- Received is the sum of all the payments, and Applied of the deposits under "Settled" and the payments
-  under "Shortfalls". What's set aside is the payments under "Set aside" and what's over under "Settled",
-  and is shown unless it's 0. Unmatched is that and the payments under "For the front desk".
-- These proofs stop at the cells of the rows and totals. Laying those out as text is only tested.
+- Received is the sum of all the payments.
+- Applied is the deposits under "Settled" plus the payments under "Shortfalls".
+- The total set aside is the payments under "Set aside" plus what's over under "Settled". It's shown
+  unless it's 0.
+- Unmatched is the total set aside plus the payments under "For the front desk".
+- These proofs cover what each row and total holds. That all of them reach the printed text, and how
+  they're laid out, are only tested.
 
 ## What's only tested
 - That the search finds the best matches and the other ties, in either order of the rows. Up to nine
