@@ -427,6 +427,31 @@ test "the decisions need their header, and a missing file exits with 2" with sce
   })
 }
 
+test "--decisions can't be given twice, however it's written" with scenarios {
+  rooms = """
+    id,reading,deposit,booked_on,due_on,check_in
+    B1,さとう たろう,20000,2027-01-04,2027-01-11,2027-02-05
+    """
+  paid = "date,payer,amount\n2027-01-05,ｻﾄｳ ﾀﾛｳ,20000\n2027-01-05,ﾘｿｸ,12\n"
+  refunds = "{decision_header}2027-01-05,ｻﾄｳ ﾀﾛｳ,20000,aside,\n"
+  interest = "{decision_header}2027-01-05,ﾘｿｸ,12,aside,\n"
+  files = [("b", rooms.bytes), ("p", paid.bytes), ("r", refunds.bytes), ("i", interest.bytes)]
+  command = each(
+    "b p --decisions r --decisions i",
+    "b p --decisions=r --decisions=i",
+    "--decisions r b p --decisions=i",
+    "b --decisions=r p --decisions i",
+    "b p --decisions r --decisions r",
+    "b p --decisions missing --decisions i",
+    "b p --decisions r --decisions i --decisions r",
+  )
+  scenarios.run(main, autostart: false, files: files, () => {
+    refused = run_command(command)
+    expect (refused.exit_code, refused.stdout) == (2, "")
+    expect refused.stderr.contains("--decisions was given twice")
+  })
+}
+
 test "names, company forms and dates don't stand in a decision's way" with scenarios {
   rooms = """
     id,reading,deposit,booked_on,due_on,check_in
