@@ -30,6 +30,7 @@ These were decided without the owner.
     no decision obeys every rule on names, dates and ties.
 11. A decision by the staff always outranks a number.
 12. With no numbered slips, the report is what it would be if numbers weren't read.
+13. A run that prints a report has followed every decision that it was given.
 
 ## Other rules
 - The files are CSVs with the columns in README.md. A bank's export needs its header renamed, and

@@ -41,7 +41,7 @@ The time grows with the square of the rows under one name, and with the payments
 times the size of the files. 5,000 of either take a few seconds, and 20,000 can take minutes.
 
 ## Recording what the front desk decided
-Keep a file like this, and pass it with `--decisions`:
+Keep one file like this, and pass it with `--decisions`. Giving that option twice is a wrong command line.
 
     date,payer,amount,action,bookings,note
     2027-01-12,ﾓﾘ ﾊﾅｺ,20000,apply,B1,his mother

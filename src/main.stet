@@ -69,7 +69,11 @@ fn report_error(exit_code: u8, message: Str) -> u8 {
 }
 
 fn main() -> u8 {
-  options = cli.read<Options>("match-deposits") catch e { return cli.report(e) }
+  // Otherwise a second --decisions would silently replace the first.
+  options = cli.read<Options>("match-deposits", reject_repeats: true) catch e {
+    return cli.report(e)
+  }
+
   run(options) catch failure {
     return match failure {
       :bad_input(message) => report_error(1, message)
