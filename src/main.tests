@@ -1067,3 +1067,69 @@ test "too much for a number goes to the front desk, and its booking takes no mor
     """
   expect_matched(rooms, paid, expected)
 }
+
+test "two companies each settle their own booking, though one slip is numbered" with scenarios {
+  rooms = """
+    id,reading,deposit,booked_on,due_on,check_in
+    1023,もり,30000,2027-01-04,2027-01-11,2027-02-05
+    1024,もり,20000,2027-01-04,2027-01-05,2027-02-05
+    """
+  paid = """
+    date,payer,amount
+    2027-01-05,1023 ｶ)ﾓﾘ,10000
+    2027-01-06,ﾕ)ﾓﾘ,20000
+    2027-01-07,ｶ)ﾓﾘ,12000
+    2027-01-08,ｶ)ﾓﾘ,8000
+    """
+  expected = """
+    == Settled ==
+    Paid in full: ¥30,000
+      booking 1023   due  2027-01-11  ¥30,000  もり
+      payment row 2  paid 2027-01-05  ¥10,000  1023 ｶ)ﾓﾘ
+      payment row 4  paid 2027-01-07  ¥12,000  ｶ)ﾓﾘ
+      payment row 5  paid 2027-01-08   ¥8,000  ｶ)ﾓﾘ
+    Paid in full: ¥20,000
+      booking 1024   due  2027-01-05  ¥20,000  もり
+      payment row 3  late 2027-01-06  ¥20,000  ﾕ)ﾓﾘ
+
+    Received   ¥50,000
+    Applied    ¥50,000
+    Unmatched       ¥0
+
+    """
+  expect_matched(rooms, paid, expected)
+}
+
+test "another company's slip doesn't hold back a booking that a numbered slip began"
+    with scenarios {
+  rooms = """
+    id,reading,deposit,booked_on,due_on,check_in
+    1023,もり,30000,2027-01-04,2027-01-11,2027-02-05
+    """
+  paid = """
+    date,payer,amount
+    2027-01-05,1023 ｶ)ﾓﾘ,10000
+    2027-01-06,ﾕ)ﾓﾘ,20000
+    2027-01-07,ｶ)ﾓﾘ,12000
+    2027-01-08,ｶ)ﾓﾘ,8000
+    """
+  expected = """
+    == Settled ==
+    Paid in full: ¥30,000
+      booking 1023   due  2027-01-11  ¥30,000  もり
+      payment row 2  paid 2027-01-05  ¥10,000  1023 ｶ)ﾓﾘ
+      payment row 4  paid 2027-01-07  ¥12,000  ｶ)ﾓﾘ
+      payment row 5  paid 2027-01-08   ¥8,000  ｶ)ﾓﾘ
+
+    == For the front desk ==
+    No booking found for ¥20,000
+      payment row 3  paid 2027-01-06  ¥20,000  ﾕ)ﾓﾘ
+      check 1023  ¥30,000  もり (same name, but already paid in full)
+
+    Received   ¥50,000
+    Applied    ¥30,000
+    Unmatched  ¥20,000
+
+    """
+  expect_matched(rooms, paid, expected)
+}
