@@ -47,8 +47,11 @@ fn model_fits(paid: Line, room: Line) -> Bool {
     and room.booked() <= paid.day() <= 25
 }
 
-fn has_two_companies(lines: [Line], members: [Int]) -> Bool {
-  guests = members.map(at => lines[at].guest())
+// Who sent each booking's numbered slips, by its line.
+type Senders = List<List<Guest>>
+
+fn has_two_companies(lines: [Line], senders: Senders, members: [Int]) -> Bool {
+  guests = members.flat_map(at => senders[at] + [lines[at].guest()])
   guests.has(:stock) and guests.has(:limited)
 }
 
@@ -70,18 +73,18 @@ fn pairs(lines: [Line], members: [Int]) -> List<(Line, Line)> {
 // The lighter a match is, the better.
 type Match { members: List<Int>, weight: (Bool, Int, Bool) }
 
-fn weigh(lines: [Line], members: [Int]) -> Match? {
+fn weigh(lines: [Line], senders: Senders, members: [Int]) -> Match? {
   if members.size > 6 or balance(lines, members) != 0 { return none }
   links = pairs(lines, members)
   if not links.all(((paid, room)) => model_fits(paid, room)) { return none }
-  if has_two_companies(lines, members) { return none }
+  if has_two_companies(lines, senders, members) { return none }
   lacks_form = links.any(((paid, room)) => paid.guest().form != room.guest().form)
   is_late = links.any(((paid, room)) => paid.day() > room.due())
   Match { members, weight: (lacks_form, members.size, is_late) }
 }
 
 // In a crowd, only single matches are sought.
-fn all_matches(lines: [Line], is_crowd: Bool) -> List<Match> {
+fn all_matches(lines: [Line], senders: Senders, is_crowd: Bool) -> List<Match> {
   var subsets = List<List<Int>>()
   if is_crowd {
     for second in 0..lines.size {
@@ -93,7 +96,7 @@ fn all_matches(lines: [Line], is_crowd: Bool) -> List<Match> {
     }
   }
 
-  subsets.filter_map(members => weigh(lines, members)).sorted_by(each => each.weight)
+  subsets.filter_map(members => weigh(lines, senders, members)).sorted_by(each => each.weight)
 }
 
 fn Match.overlaps(self, other: Match) -> Bool { @members.any(at => other.members.has(at)) }
@@ -102,7 +105,13 @@ fn Match.is_unrivaled(self, live: [Match]) -> Bool {
   live.all(other => other == self or other.weight > @weight or not @overlaps(other))
 }
 
-fn leftover_verdict(lines: [Line], members: [Int], is_tied: Bool, is_untried: Bool) -> Str {
+fn leftover_verdict(
+  lines: [Line],
+  senders: Senders,
+  members: [Int],
+  is_tied: Bool,
+  is_untried: Bool,
+) -> Str {
   rooms = members.count(at => not lines[at].is_payment)
   fits = pairs(lines, members).all(((paid, room)) => model_fits(paid, room))
   excess = balance(lines, members)
@@ -111,15 +120,15 @@ fn leftover_verdict(lines: [Line], members: [Int], is_tied: Bool, is_untried: Bo
   if is_untried { return "crowded" }
   if is_tied { return "tied" }
   if excess > 0 { return "overpaid" }
-  if fits and has_two_companies(lines, members) { return "two_companies" }
+  if fits and has_two_companies(lines, senders, members) { return "two_companies" }
   if fits and excess == 0 { return "settled" }
   if fits and rooms == 1 { "short" } else { "unclear" }
 }
 
 type Outcome { verdict: Text, members: List<Int> }
 
-fn match_by_model(lines: [Line], is_crowd: Bool) -> List<Outcome> {
-  var live = all_matches(lines, is_crowd)
+fn match_by_model(lines: [Line], senders: Senders, is_crowd: Bool) -> List<Outcome> {
+  var live = all_matches(lines, senders, is_crowd)
   var left = List.filled_by(lines.size, at => at)
   var outcome = List<Outcome>()
   while live.find_where(each => each.is_unrivaled(live)) is some(best) {
@@ -142,7 +151,7 @@ fn match_by_model(lines: [Line], is_crowd: Bool) -> List<Outcome> {
     // A crowd in which every row is already in a tie has nothing left to try.
     is_untried = is_crowd and members.any(at => not live.any(each => each.members.has(at)))
     outcome.push(Outcome {
-      verdict: leftover_verdict(lines, members, is_tied, is_untried),
+      verdict: leftover_verdict(lines, senders, members, is_tied, is_untried),
       members,
     })
   }
@@ -159,13 +168,6 @@ fn given_to(rooms: [Int], decided: Decided) -> List<Int> {
 
 // The line that a payment's number gives, by its own line. That needn't be a booking's.
 type Numbers = Map<Int, Int>
-
-// Numbered slips count towards the company forms, wherever `leftover_verdict` would weigh those.
-fn verdict_with_slips(lines: [Line], members: [Int], slips: [Int], verdict: Str) -> Str {
-  is_weighed = verdict is "settled" | "short" | "unclear"
-    and pairs(lines, members).all(((paid, room)) => model_fits(paid, room))
-  if is_weighed and has_two_companies(lines, members + slips) { "two_companies" } else { verdict }
-}
 
 fn model(lines: [Line], is_crowd: Bool, decided: Decided, written: Numbers) -> List<Text> {
   var outcome = List<Outcome>(), owing = lines.list()
@@ -199,15 +201,16 @@ fn model(lines: [Line], is_crowd: Bool, decided: Decided, written: Numbers) -> L
     }
   }
 
+  senders = List.filled_by(lines.size, room => given_to([room], used).map(at => lines[at].guest()))
   for room in left.filter(at => not lines[at].is_payment) {
     slips = given_to([room], used)
     excess = balance(owing, slips + [room])
     if excess < 0 {
       owing[room].amount = -excess
     } else {
-      verdict = if excess == 0 { "settled" } else { "overpaid" }
+      if_exact = if has_two_companies(lines, senders, [room]) { "two_companies" } else { "settled" }
       outcome.push(Outcome {
-        verdict: verdict_with_slips(lines, [room], slips, verdict),
+        verdict: if excess == 0 { if_exact } else { "overpaid" },
         members: given_to([room], decided) + slips + [room],
       })
 
@@ -215,14 +218,19 @@ fn model(lines: [Line], is_crowd: Bool, decided: Decided, written: Numbers) -> L
     }
   }
 
-  for found in match_by_model(left.map(at => owing[at]), is_crowd) {
+  for found in match_by_model(left.map(at => owing[at]), left.map(at => senders[at]), is_crowd) {
     members = found.members.map(at => left[at])
     slips = members.flat_map(at => given_to([at], used))
     parts = members.flat_map(at => given_to([at], decided)) + slips
     is_part_paid = found.verdict == "unpaid" and not parts.is_empty()
-    verdict = if is_part_paid { "short" } else { found.verdict[..] }
+    if_part_paid = if has_two_companies(lines, senders, members) {
+      "two_companies"
+    } else {
+      "short"
+    }
+
     outcome.push(Outcome {
-      verdict: verdict_with_slips(lines, members, slips, verdict),
+      verdict: if is_part_paid { if_part_paid } else { found.verdict[..] },
       members: members + parts,
     })
   }
@@ -365,6 +373,29 @@ test "they're the model's when some of the slips are numbered" {
 
     decided = if has_decisions { random_decisions(lines, edit rng) } else { Decided() }
     expect_agreement(lines, decided: decided, written: random_numbers(lines, edit rng))
+  }
+}
+
+// The readings have no form, so only the slips say whose a booking is.
+test "they're the model's when two companies number some of their slips" {
+  var rng = random.new(7)
+  for _ in 0..1000 {
+    rooms = List.filled_by(1 + rng.below(3), _ => {
+      Line { ..random_line(edit rng), is_payment: false, who: :usual }
+    })
+
+    slips = List.filled_by(2 + rng.below(5), _ => {
+      payer = [Guest.stock, :limited, :person][rng.below(3)]
+      amount = 1 + rng.below(3)
+      Line { ..random_line(edit rng), is_payment: true, who: :other(payer), amount }
+    })
+
+    var written = Numbers()
+    for at in 0..slips.size {
+      if rng.below(3) == 0 { written[rooms.size + at] = rng.below(rooms.size) }
+    }
+
+    expect_agreement(rooms + slips, written: written)
   }
 }
 
