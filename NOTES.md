@@ -5,9 +5,6 @@ These were decided without the owner.
 
 - **Does a number count if the name or the date doesn't fit its booking?** It doesn't, by rule 10. So a
   relative who types the number still needs a decision, and a mistyped number can't pay for a stranger.
-- **Can two companies pay for one booking by its number?** They can't, by rule 10. So unlike a part that
-  the staff applied, a numbered slip counts towards its case's company forms. 1023 ｶ)ﾓﾘ with ﾕ)ﾓﾘ,
-  numbered or not, sends a booking of もり to the front desk.
 - **Can a slip's number be an id that's typed in wide digits?** It can't. Only a slip's digits are made
   narrow, and ids are compared as they're written.
 - **What if a name begins with digits that are also an id?** The number wins if the rest fits that
@@ -31,6 +28,8 @@ These were decided without the owner.
 11. A decision by the staff always outranks a number.
 12. With no numbered slips, the report is what it would be if numbers weren't read.
 13. A run that prints a report has followed every decision that it was given.
+14. Slips from two kinds of company are never applied together, with or without a number, unless the
+    staff decided so.
 
 ## Other rules
 - The files are CSVs with the columns in README.md. A bank's export needs its header renamed, and
@@ -75,7 +74,7 @@ These were decided without the owner.
   no combinations are tried, and the front desk gets them. They do settle if they're one payment for
   all of the bookings, or the reverse.
 - A case for the front desk includes every open booking and payment that its own could go with,
-  unless its numbered slips alone sent it there, or gave it a second company.
+  unless its numbered slips alone reached its deposit.
 - A payment with no booking shows at most three bookings to check, and counts the rest. The
   likeliest come first, and then those that are due soonest.
 - In each section, the soonest check-in comes first, and payments with no booking come last.
@@ -108,11 +107,13 @@ These were decided without the owner.
 - A number is used if the payment has no decision, the decisions have left that booking open, and the
   name and the date fit it. Otherwise the digits stay in the name, for matching and for suggestions.
 - A booking's numbered slips are added to any part that the staff gave it, before the usual matching.
-  Just the deposit settles it, and more is "Over by". Either way it takes no other slip, and is
-  suggested for one that fits it as "already paid in full".
+  Just the deposit settles it, unless two companies sent them, and more is "Over by". In each case it
+  takes no other slip, and is suggested for one that fits it as "already paid in full".
 - For other suggestions, a booking that they overpaid is unsettled, like any at the front desk.
 - With less, the booking is matched by what it still owes. Its numbered slips are in whichever case it
   ends in, and aren't applied if that's for the front desk. They don't count towards a match's six
   pieces or a crowd's 24 rows.
+- A numbered slip's form can rule a match out, but never makes one better or worse. Whether a match's
+  forms agree goes by its readings and its other payments.
 - A numbered slip has to fit only its own booking, and is late only for that one. It has no mark in the
   report, and a decision gives its payer with the number.

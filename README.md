@@ -76,17 +76,19 @@ A booking that they settle or overpay takes no other slip.
 
 **The name and the date still have to fit that booking,** as below, so a mistyped number can't pay for
 a guest of another name. If they don't, or no booking has the number, or the decisions have closed that
-booking, the digits count as a part of the name, and the slip usually ends under "No booking found". Two
-companies can't share a deposit by its number either. A decision outranks a number, and has to give the
-whole payer, number included.
+booking, the digits count as a part of the name, and the slip usually ends under "No booking found". A
+decision outranks a number, and has to give the whole payer, number included.
+
+**Two companies can't share a deposit by its number.** After `1023 ｶ)ﾓﾘ`, ﾕ)ﾓﾘ is no match for the rest of
+1023. If neither finds another match, they go to the front desk together.
 
 ## How it matches
 This is for the payments that have no decision, and no number that can be used.
 
 - **Names** are normalized by Python's unicodedata. Then hiragana counts as katakana and small
   letters as large ones, サトウ, サトー and サトオ are one name, and so are ｶ), ㈱ and かぶしきがいしゃ.
-  A company's form may be missing, but no two forms in a match may differ. Voicing marks and the length
-  of a vowel in kana always count.
+  A company's form may be missing, but no two forms in a match may differ, counting its bookings' numbered
+  slips. Voicing marks and the length of a vowel in kana always count.
 - **Breaks**, such as a space or ・, tell two names apart if each has one where the other has none. So
   ﾓﾘ ﾀﾏｷ doesn't pay for もりた まき, which is only suggested, but ｼﾞﾖﾝ ﾎﾟ-ﾙ ｽﾐｽ pays for じょんぽーる すみす.
   This doesn't apply if either name has a company's form.
@@ -150,7 +152,7 @@ taking a slip's number off its name.
   owed, on time, under the same name and company form), all three are in one case that applies no money.
   The same goes for two such payments and one booking. This holds however many namesakes there are, and
   in any order of the rows. It leaves out bookings that the staff named together, which take no other
-  payment.
+  payment, and a booking whose numbered slips would bring a second company into the match.
 - Other ties are between combinations, late payments or names that lack a form. Each kind of match is
   tried in its turn, and within a turn, two matches that want the same payment or booking are both put in
   doubt, and neither is made. That the turns together catch every such tie is only tested.

@@ -1,6 +1,7 @@
 // Groups what the staff have decided and the numbered slips, and leaves the rest to the search.
 part proofs/decisions
 
+import ./company
 import ./records { Booking, Payment, given_to, has_distinct_ids }
 import ./search { Grouping }
 
@@ -16,12 +17,23 @@ pub spec fn is_open(booking: Booking, payments: [Payment]) -> Bool {
     and given_to(booking.id, payments) < booking.deposit
 }
 
-// Whether a loose payment is just what a booking still owes, on time and under the very same name.
+spec fn has_slip_from(form: company.Form, id: Str, payments: [Payment]) -> Bool {
+  any payment in payments { payment.number == id and payment.name.form == form }
+}
+
+// Whether a loose payment is just what a booking still owes, on time and under the very same name,
+// with at most one company among it and the booking's numbered slips.
 pub spec fn pays_the_rest(payment: Payment, booking: Booking, payments: [Payment]) -> Bool {
   payment.is_loose()
     and not is_named_with_others(booking.id, payments)
     and payment.amount == booking.deposit - given_to(booking.id, payments)
     and search.fits_best(payment, booking)
+    and every one: company.Form, other: company.Form {
+      if has_slip_from(one, booking.id, payments)
+          and (has_slip_from(other, booking.id, payments) or payment.name.form == other) {
+        one == other
+      }
+    }
 }
 
 // Whether a payment pays the rest of a booking, and one of them has another such match too.
@@ -42,7 +54,23 @@ pub spec fn shows_open(shown: Booking, payments: [Payment], bookings: [Booking])
   }
 }
 
-// Returns the bookings that can take a loose payment, each with what it still owes as its deposit.
+fn forms_by_number(payments: [Payment]) -> Map<Text, List<company.Form>> {
+  claim lists_forms(result, payments)
+
+  var forms = Map<Text, List<company.Form>>()
+  for at, payment in payments {
+    invariant lists_forms(forms, payments[..at])
+
+    if payment.number is some(id) and payment.name.form is some(form) {
+      forms.get_or_insert(id, []).push_unique(form)
+    }
+  }
+
+  forms
+}
+
+// Returns the bookings that can take a loose payment, each with what it still owes as its deposit,
+// and with the forms of its numbered slips.
 pub fn open_bookings(payments: [Payment], bookings: [Booking]) -> List<Booking> {
   proved require has_distinct_ids(bookings)
   claim lists_open(result, payments, bookings)
@@ -62,6 +90,7 @@ pub fn open_bookings(payments: [Payment], bookings: [Booking]) -> List<Booking> 
     }
   }
 
+  forms = forms_by_number(payments)
   var open = List<Booking>()
   for at, booking in bookings {
     invariant lists_open(open, payments, bookings[..at])
@@ -69,7 +98,7 @@ pub fn open_bookings(payments: [Payment], bookings: [Booking]) -> List<Booking> 
 
     owed = booking.deposit - (given.get(booking.id) else 0)
     if owed > 0 and not named_with_others.has(booking.id) {
-      open.push(Booking { ..booking, deposit: owed })
+      open.push(Booking { ..booking, deposit: owed, slip_forms: forms.get(booking.id) else [] })
     }
   }
 
@@ -143,6 +172,16 @@ pub fn group(payments: [Payment], bookings: [Booking]) -> Grouping {
   }
 
   proof ties_are_searched(payments, bookings, loose, open)
+  prove every paid, payment in payments, booking in bookings {
+    if is_contested(payment, booking, payments, bookings) {
+      of_ids.get(booking.id) == of_payments[paid]
+        and found.doubts.get(of_payments[paid]) is some(some(_))
+    }
+  } by {
+    prove is_open(booking, payments)
+    prove any shown in open { stands_for(shown, booking, payments) }
+  }
+
   of_bookings = bookings.map(booking => of_ids.get(booking.id) else panic("it's open or named"))
   Grouping { doubts, of_payments, of_bookings }
 }

@@ -264,3 +264,16 @@ test "two companies don't share a deposit through its number" {
   expect outcome([numbered(1, "A", "ｶ)ﾓﾘ", 100), other], mori_bookings([300]))
     == "two_companies 1 2 A"
 }
+
+test "another company's slip is no rival for a booking that has a numbered one" {
+  paid = [numbered(1, "A", "ｶ)ﾓﾘ", 100), payment(2, "ﾕ)ﾓﾘ", 200)]
+  expect outcome(paid, mori_bookings([300, 200])) == "settled 2 B, short 1 A"
+  expect outcome(paid + [payment(3, "ｶ)ﾓﾘ", 200)], mori_bookings([300]))
+    == "no_booking 2, settled 1 3 A"
+}
+
+test "a payment with no form doesn't join bookings that two companies numbered" {
+  paid = [numbered(1, "A", "ｶ)ﾓﾘ", 10), numbered(2, "B", "ﾕ)ﾓﾘ", 10), payment(3, "ﾓﾘ", 300)]
+  expect outcome(paid, mori_bookings([110, 210])) == "two_companies 1 2 3 A B"
+  expect outcome(paid, mori_bookings([110, 210, 200])) == "settled 1 3 A C, short 2 B"
+}

@@ -51,6 +51,25 @@ fn Search.form(self, entry: Entry) -> company.Form? {
   if @is_payment(entry) { @payments[entry].name.form } else { @booking(entry).name.form }
 }
 
+// A booking's numbered slips are a part of any match that it's in, so their forms count too.
+fn Search.has_two_companies(self, entries: [Entry]) -> Bool {
+  spec rules = @rules(lowest_standard)
+  claim if rules.is_one_company(entries) { not result }
+
+  var forms = List<company.Form?>()
+  for entry in entries {
+    invariant every each in forms {
+      if each is some(form) { rules.any_has_form(entries, form) }
+    }
+
+    forms.push(@form(entry))
+    if @is_payment(entry) { continue }
+    for form in @booking(entry).slip_forms { forms.push(form) }
+  }
+
+  names.forms_differ(forms)
+}
+
 fn Search.links(self, payment_entry: Entry, booking_entry: Entry, standard: Standard) -> Bool {
   payment = @payments[payment_entry]
   booking = @booking(booking_entry)
@@ -146,7 +165,7 @@ fn Search.all_linked(self, entries: [Entry], standard: Standard) -> Bool {
 
   split = entries.count(entry => @is_payment(entry))
   entries[..split].all(payment => entries[split..].all(each => @links(payment, each, standard)))
-    and not names.forms_differ(entries.map(entry => @form(entry)))
+    and not @has_two_companies(entries)
 }
 
 // Offers each match that's made by adding `count` entries of `rest` to `chosen`.
@@ -396,9 +415,16 @@ pub spec fn fits_best(payment: Payment, booking: Booking) -> Bool {
   highest_standard.accepts(payment, booking)
 }
 
-// Whether this is the best kind of match, which also has the whole deposit.
+// Whether this is the best kind of match, which also has the whole deposit and only one company.
 pub spec fn pays_exactly(payment: Payment, booking: Booking) -> Bool {
-  payment.amount == booking.deposit and fits_best(payment, booking)
+  payment.amount == booking.deposit
+    and fits_best(payment, booking)
+    and every one: company.Form, other: company.Form {
+      if booking.slip_forms.has(one)
+          and (booking.slip_forms.has(other) or payment.name.form == other) {
+        one == other
+      }
+    }
 }
 
 // Whether a payment and a booking match exactly, and one of them has another exact match too.

@@ -1,10 +1,20 @@
 // Why a tie among what the staff and the numbers left open is one that the search sees.
 part of decisions
 
-// Whether the search is shown a booking as it is, but for its deposit, which is what's still owed.
+// Whether the search is shown a booking as it is, but for its deposit, which is what's still owed,
+// and the forms of its numbered slips.
 spec fn stands_for(shown: Booking, booking: Booking, payments: [Payment]) -> Bool {
-  shown == Booking { ..booking, deposit: shown.deposit }
+  shown == Booking { ..booking, deposit: shown.deposit, slip_forms: shown.slip_forms }
     and shown.deposit == booking.deposit - given_to(booking.id, payments)
+    and every form: company.Form {
+      shown.slip_forms.has(form) == has_slip_from(form, booking.id, payments)
+    }
+}
+
+spec fn lists_forms(forms: Map<Text, List<company.Form>>, payments: [Payment]) -> Bool {
+  every id: Text, form: company.Form {
+    (forms.get(id) is some(listed) and listed.has(form)) == has_slip_from(form, id, payments)
+  }
 }
 
 spec fn lists_open(open: [Booking], payments: [Payment], bookings: [Booking]) -> Bool {

@@ -34,21 +34,26 @@ spec fn Rules.joins(self, payment: Entry, booking: Entry) -> Bool {
     and @standard.accepts(@payments[payment], @bookings[booking - @payments.size])
 }
 
-spec fn Rules.form(self, entry: Entry) -> company.Form? {
-  if not @has(entry) { return none }
-  if entry < @payments.size {
-    @payments[entry].name.form
-  } else {
-    @bookings[entry - @payments.size].name.form
+spec fn Rules.has_form(self, entry: Entry, form: company.Form) -> Bool {
+  if not @has(entry) { return false }
+  if entry < @payments.size { return @payments[entry].name.form == form }
+  booking = @bookings[entry - @payments.size]
+  booking.name.form == form or booking.slip_forms.has(form)
+}
+
+spec fn Rules.any_has_form(self, entries: [Entry], form: company.Form) -> Bool {
+  any entry in entries { @has_form(entry, form) }
+}
+
+spec fn Rules.is_one_company(self, entries: [Entry]) -> Bool {
+  every one: company.Form, other: company.Form {
+    if @any_has_form(entries, one) and @any_has_form(entries, other) { one == other }
   }
 }
 
 spec fn Rules.all_join(self, entries: [Entry]) -> Bool {
-  every one in entries {
-    every other in entries {
-      (not @is_pair(one, other) or @joins(one, other))
-        and (@form(one) is none or @form(other) is none or @form(one) == @form(other))
-    }
+  @is_one_company(entries) and every one in entries {
+    every other in entries { not @is_pair(one, other) or @joins(one, other) }
   }
 }
 
