@@ -1133,3 +1133,52 @@ test "another company's slip doesn't hold back a booking that a numbered slip be
     """
   expect_matched(rooms, paid, expected)
 }
+
+test "digits that begin a booking's name aren't a number, if its dates fit" with scenarios {
+  rooms = """
+    id,reading,deposit,booked_on,due_on,check_in
+    7,いれぶん,30000,2027-01-04,2027-01-11,2027-02-01
+    8,7いれぶん,20000,2027-01-04,2027-01-11,2027-02-02
+    21,せいき,15000,2027-01-04,2027-01-11,2027-02-03
+    22,21せいき,15000,2027-01-04,2027-01-11,2027-02-04
+    3,まるく,10000,2027-01-04,2027-01-11,2027-02-05
+    4,3まるく,10000,2027-01-08,2027-01-11,2027-02-06
+    5,55ぷらざ,12000,2027-01-04,2027-01-11,2027-02-07
+    """
+  paid = """
+    date,payer,amount
+    2027-01-05,7ｲﾚﾌﾞﾝ,20000
+    2027-01-05,21ｾｲｷ,15000
+    2027-01-05,3ﾏﾙｸ,10000
+    2027-01-05,5 55ﾌﾟﾗｻﾞ,12000
+    """
+  expected = """
+    == Settled ==
+    Paid in full: ¥20,000
+      booking 8      due  2027-01-11  ¥20,000  7いれぶん
+      payment row 2  paid 2027-01-05  ¥20,000  7ｲﾚﾌﾞﾝ
+    Paid in full: ¥15,000
+      booking 22     due  2027-01-11  ¥15,000  21せいき
+      payment row 3  paid 2027-01-05  ¥15,000  21ｾｲｷ
+    Paid in full: ¥10,000
+      booking 3      due  2027-01-11  ¥10,000  まるく
+      payment row 4  paid 2027-01-05  ¥10,000  3ﾏﾙｸ
+    Paid in full: ¥12,000
+      booking 5      due  2027-01-11  ¥12,000  55ぷらざ
+      payment row 5  paid 2027-01-05  ¥12,000  5 55ﾌﾟﾗｻﾞ
+
+    == No payment found ==
+    Waiting for ¥30,000
+      booking 7  due  2027-01-11  ¥30,000  いれぶん
+    Waiting for ¥15,000
+      booking 21  due  2027-01-11  ¥15,000  せいき
+    Waiting for ¥10,000
+      booking 4  due  2027-01-11  ¥10,000  3まるく
+
+    Received   ¥57,000
+    Applied    ¥57,000
+    Unmatched       ¥0
+
+    """
+  expect_matched(rooms, paid, expected)
+}
