@@ -52,6 +52,11 @@ pub fn follow(payments: [Payment], bookings: [Booking]) -> List<Payment> {
     }
   }
 
+  // Nor does it take a payment away from any booking that the whole payer fits.
+  claim every at, payment in payments, booking in bookings {
+    if payment.fits(booking) { result[at] == payment }
+  }
+
   open = Map.of(decisions.open_bookings(payments, bookings), booking => (booking.id, booking))
   var slips = List<Slip>()
   for at, payment in payments {
