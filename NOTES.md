@@ -7,8 +7,6 @@ These were decided without the owner.
   relative who types the number still needs a decision, and a mistyped number can't pay for a stranger.
 - **Can a slip's number be an id that's typed in wide digits?** It can't. Only a slip's digits are made
   narrow, and ids are compared as they're written.
-- **What if a name begins with digits that are also an id?** The number wins if the rest fits that
-  booking. So 7ｲﾚﾌﾞﾝ goes to booking 7 of いれぶん, if there's one, and otherwise to 7いれぶん.
 
 ## Rules that must always hold
 1. Every yen that came in is applied once, or is listed as unmatched.
@@ -104,8 +102,9 @@ These were decided without the owner.
 ## Rules for numbered slips
 - A slip's number is all of its payer's leading digits, narrow or wide, after any spaces. It's compared
   with the ids as text, so 01023 isn't 1023. The rest of the payer is the name.
-- A number is used if the payment has no decision, the decisions have left that booking open, and the
-  name and the date fit it. Otherwise the digits stay in the name, for matching and for suggestions.
+- A number is used if the payment has no decision, the decisions have left that booking open, the name
+  and the date fit it, and the whole payer and the date fit no booking, even a closed one. Otherwise the
+  digits stay in the name, for matching and for suggestions.
 - A booking's numbered slips are added to any part that the staff gave it, before the usual matching.
   Just the deposit settles it, unless two companies sent them, and more is "Over by". In each case it
   takes no other slip, and is suggested for one that fits it as "already paid in full".

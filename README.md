@@ -79,6 +79,11 @@ a guest of another name. If they don't, or no booking has the number, or the dec
 booking, the digits count as a part of the name, and the slip usually ends under "No booking found". A
 decision outranks a number, and has to give the whole payer, number included.
 
+**A slip can't always show whether its digits are a number.** If the whole payer, digits included, fits
+any booking's name and dates, they're a part of the name, whatever the amounts are, and even if that
+booking is already paid. So while there's a booking of 7いれぶん, neither `7ｲﾚﾌﾞﾝ` nor `7 ｲﾚﾌﾞﾝ` pays for
+booking 7 of いれぶん. If that guest did mean the number, it takes a decision.
+
 **Two companies can't share a deposit by its number.** After `1023 ｶ)ﾓﾘ`, ﾕ)ﾓﾘ is no match for the rest of
 1023. If neither finds another match, they go to the front desk together.
 
@@ -137,7 +142,7 @@ taking a slip's number off its name.
 
 **Numbers**
 - Reading the numbers changes nothing of a payment but its number and its name, and nothing at all if it
-  has a decision or its leading digits are no booking's id.
+  has a decision, its leading digits are no booking's id, or its whole payer and date fit any booking.
 - A number is used only if the decisions have left that booking open, and the name and the date fit it.
   That the name compared is really the rest of the slip's payer is only tested. So it isn't wholly proved
   that a mistyped number can't pay for another guest. That every usable number is used is only tested too.

@@ -58,6 +58,7 @@ pub fn follow(payments: [Payment], bookings: [Booking]) -> List<Payment> {
   }
 
   open = Map.of(decisions.open_bookings(payments, bookings), booking => (booking.id, booking))
+  by_name = bookings.group_by(booking => booking.name.sounds)
   var slips = List<Slip>()
   for at, payment in payments {
     invariant every slip in slips {
@@ -65,12 +66,16 @@ pub fn follow(payments: [Payment], bookings: [Booking]) -> List<Payment> {
         and paid.decision is none
         and begins_with_id(paid, slip.booking)
         and decisions.shows_open(slip.booking, payments, bookings)
+        and every booking in bookings { not paid.fits(booking) }
     }
 
     if payment.is_loose()
         and split(payment.payer) is some((number, name))
         and open.get(number) is some(booking) {
-      slips.push(Slip { at, booking, name })
+      // The digits may begin a guest's own name, as in 7ｲﾚﾌﾞﾝ.
+      is_a_name = by_name.get(payment.name.sounds) is some(namesakes)
+        and namesakes.any(namesake => payment.fits(namesake))
+      if not is_a_name { slips.push(Slip { at, booking, name }) }
     }
   }
 

@@ -77,3 +77,21 @@ test "a payment that the staff decided has no number" {
   rooms = [booking("7", "もり", 100), booking("8", "はら", 100)]
   expect number_of([Payment { ..payment(2, "7 ﾓﾘ", 10), decision }], rooms) is none
 }
+
+test "digits aren't a number if the whole payer fits a booking, whatever is paid or owed" {
+  rooms = [booking("7", "いれぶん", 300), booking("8", "7いれぶん", 200), booking("9", "はら", 100)]
+  earlier =
+    each(payment(2, "ﾊﾗ", 100), payment(2, "7ｲﾚﾌﾞﾝ", 200), given(2, "8", 200), given(2, "8+9", 1))
+  slip = payment(3, each("7ｲﾚﾌﾞﾝ", "7 ｲﾚﾌﾞﾝ", "７イレブン", "7ｲﾚﾌﾞﾝ(ｶ"), each(200, 300))
+  expect number_of([earlier, slip], rooms) is none
+}
+
+test "they're still a number if that booking's name or dates don't fit" {
+  other = each(
+    booking("8", "7いれぶん", 200, booked: 11),
+    booking("8", "7いれふん", 200),
+    booking("8", "7いれ ぶん", 200),
+    booking("8", "77いれぶん", 200),
+  )
+  expect number_of([payment(2, "7 ｲﾚﾌﾞﾝ", 200)], [booking("7", "いれぶん", 300), other]) == "7"
+}
