@@ -1182,3 +1182,62 @@ test "digits that begin a booking's name aren't a number, if its dates fit" with
     """
   expect_matched(rooms, paid, expected)
 }
+
+// An agent has paid for B1 to B24 exactly. `rest` is what the report has after those are settled.
+fn expect_after_agent(rooms: [(Str, Int)], paid: [Int], rest: Str) {
+  deposits = List.filled_by(24, at => 21_000 + 1000 * at)
+  var settled = "== Settled ==\n"
+  for at, deposit in deposits {
+    yen = "¥{deposit.with_commas()}"
+    row = "payment row {at + 2}"
+    room = "booking B{at + 1}".pad_end(row.size)
+    settled.add("Paid in full: {yen}\n")
+    settled.add("  {room}  due  2027-01-11  {yen}  さくらとらべる\n")
+    settled.add("  {row}  paid 2027-01-05  {yen}  ｶ)ｻｸﾗﾄﾗﾍﾞﾙ\n")
+  }
+
+  exact: List<(Str, Int)> = deposits.map(deposit => ("さくらとらべる", deposit))
+  slips: List<(Str, Int)> = (deposits + paid).map(amount => ("ｶ)ｻｸﾗﾄﾗﾍﾞﾙ", amount))
+  expect_report(exact + rooms, slips, settled + rest)
+}
+
+test "one unpaid booking with a company's form doesn't hold back 24 exact payments" with scenarios {
+  rest = """
+
+    == No payment found ==
+    Waiting for ¥7,000
+      booking B25  due  2027-01-11  ¥7,000  ㈱さくらとらべる
+
+    Received   ¥780,000
+    Applied    ¥780,000
+    Unmatched        ¥0
+
+    """
+  expect_after_agent([("㈱さくらとらべる", 7000)], [], rest)
+}
+
+test "after a crowd's single matches, a combination settles and a tie goes to the front desk"
+    with scenarios {
+  rest = """
+    Paid in full: ¥7,000
+      booking B25     due  2027-01-11  ¥7,000  ㈱さくらとらべる
+      payment row 26  paid 2027-01-05  ¥3,000  ｶ)ｻｸﾗﾄﾗﾍﾞﾙ
+      payment row 27  paid 2027-01-05  ¥4,000  ｶ)ｻｸﾗﾄﾗﾍﾞﾙ
+
+    == For the front desk ==
+    Equally good matches: ¥50,500 came for ¥101,000
+      booking B26     due  2027-01-11  ¥50,500  さくらとらべる
+      booking B27     due  2027-01-11  ¥50,500  さくらとらべる
+      payment row 28  paid 2027-01-05  ¥50,500  ｶ)ｻｸﾗﾄﾗﾍﾞﾙ
+
+    Received   ¥837,500
+    Applied    ¥787,000
+    Unmatched   ¥50,500
+
+    """
+  expect_after_agent(
+    [("㈱さくらとらべる", 7000), ("さくらとらべる", 50_500), ("さくらとらべる", 50_500)],
+    [3000, 4000, 50_500],
+    rest,
+  )
+}
