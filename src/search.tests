@@ -70,23 +70,42 @@ fn pairs(lines: [Line], members: [Int]) -> List<(Line, Line)> {
   all
 }
 
-// The lighter a match is, the better.
-type Match { members: List<Int>, weight: (Bool, Int, Bool) }
+type Crowd =
+  | absent
+  | lasting  // Over 24 rows are left after the single matches.
+  | passing  // Until those are made, the rows with ㈱ are a crowd, and so are those with no form.
 
-fn weigh(lines: [Line], senders: Senders, members: [Int]) -> Match? {
+// The lighter a match is, the better.
+type Match { members: List<Int>, weight: (Int, Int, Bool) }
+
+fn weigh(lines: [Line], senders: Senders, members: [Int], crowd: Crowd) -> Match? {
   if members.size > 6 or balance(lines, members) != 0 { return none }
   links = pairs(lines, members)
   if not links.all(((paid, room)) => model_fits(paid, room)) { return none }
   if has_two_companies(lines, senders, members) { return none }
   lacks_form = links.any(((paid, room)) => paid.guest().form != room.guest().form)
   is_late = links.any(((paid, room)) => paid.day() > room.due())
-  Match { members, weight: (lacks_form, members.size, is_late) }
+  is_in_crowd = crowd is :passing and lines[members[0]].guest().form is "stock" | ""
+  is_single = members.size == 2
+
+  // In a crowd, a combination whose forms agree comes after a single match that lacks one.
+  rank = if lacks_form and is_single {
+    1
+  } else if lacks_form {
+    3
+  } else if is_in_crowd and not is_single {
+    2
+  } else {
+    0
+  }
+
+  Match { members, weight: (rank, members.size, is_late) }
 }
 
-// In a crowd, only single matches are sought.
-fn all_matches(lines: [Line], senders: Senders, is_crowd: Bool) -> List<Match> {
+// In a lasting crowd, only single matches are sought.
+fn all_matches(lines: [Line], senders: Senders, crowd: Crowd) -> List<Match> {
   var subsets = List<List<Int>>()
-  if is_crowd {
+  if crowd is :lasting {
     for second in 0..lines.size {
       for first in 0..second { subsets.push([first, second]) }
     }
@@ -96,7 +115,9 @@ fn all_matches(lines: [Line], senders: Senders, is_crowd: Bool) -> List<Match> {
     }
   }
 
-  subsets.filter_map(members => weigh(lines, senders, members)).sorted_by(each => each.weight)
+  subsets
+    .filter_map(members => weigh(lines, senders, members, crowd))
+    .sorted_by(each => each.weight)
 }
 
 fn Match.overlaps(self, other: Match) -> Bool { @members.any(at => other.members.has(at)) }
@@ -127,8 +148,8 @@ fn leftover_verdict(
 
 type Outcome { verdict: Text, members: List<Int> }
 
-fn match_by_model(lines: [Line], senders: Senders, is_crowd: Bool) -> List<Outcome> {
-  var live = all_matches(lines, senders, is_crowd)
+fn match_by_model(lines: [Line], senders: Senders, crowd: Crowd) -> List<Outcome> {
+  var live = all_matches(lines, senders, crowd)
   var left = List.filled_by(lines.size, at => at)
   var outcome = List<Outcome>()
   while live.find_where(each => each.is_unrivaled(live)) is some(best) {
@@ -149,7 +170,7 @@ fn match_by_model(lines: [Line], senders: Senders, is_crowd: Bool) -> List<Outco
     is_tied = live.any(each => members.has(each.members[0]))
 
     // A crowd in which every row is already in a tie has nothing left to try.
-    is_untried = is_crowd and members.any(at => not live.any(each => each.members.has(at)))
+    is_untried = crowd is :lasting and members.any(at => not live.any(each => each.members.has(at)))
     outcome.push(Outcome {
       verdict: leftover_verdict(lines, senders, members, is_tied, is_untried),
       members,
@@ -169,7 +190,7 @@ fn given_to(rooms: [Int], decided: Decided) -> List<Int> {
 // The line that a payment's number gives, by its own line. That needn't be a booking's.
 type Numbers = Map<Int, Int>
 
-fn model(lines: [Line], is_crowd: Bool, decided: Decided, written: Numbers) -> List<Text> {
+fn model(lines: [Line], crowd: Crowd, decided: Decided, written: Numbers) -> List<Text> {
   var outcome = List<Outcome>(), owing = lines.list()
   var left = List.filled_by(lines.size, at => at).filter(at => not decided.has(at))
   for at, rooms in decided {
@@ -218,7 +239,7 @@ fn model(lines: [Line], is_crowd: Bool, decided: Decided, written: Numbers) -> L
     }
   }
 
-  for found in match_by_model(left.map(at => owing[at]), left.map(at => senders[at]), is_crowd) {
+  for found in match_by_model(left.map(at => owing[at]), left.map(at => senders[at]), crowd) {
     members = found.members.map(at => left[at])
     slips = members.flat_map(at => given_to([at], used))
     parts = members.flat_map(at => given_to([at], decided)) + slips
@@ -238,11 +259,18 @@ fn model(lines: [Line], is_crowd: Bool, decided: Decided, written: Numbers) -> L
   outcome.map(each => "{each.verdict} {each.members.sorted()}").sorted()
 }
 
+// A payer and a guest who fit, with an amount that's too large for any other match. Their rows are
+// numbered from 100.
+type Single = (Guest, Guest)
+
+fn settled_single(at: Int) -> Text { "settled [{100 + 2 * at}, {101 + 2 * at}]" }
+
 fn actual(
   lines: [Line],
   is_reversed: Bool,
   decided: Decided = Map(),
   written: Numbers = Map(),
+  singles: [Single] = [],
 ) -> List<Text> {
   var payments = List<Payment>(), bookings = List<Booking>()
   for at, line in lines {
@@ -264,6 +292,11 @@ fn actual(
     }
   }
 
+  for at, (payer, guest) in singles {
+    payments.push(samples.payment(100 + 2 * at, payer.slip, 1000 + at))
+    bookings.push(samples.booking("{101 + 2 * at}", guest.reading, 1000 + at))
+  }
+
   if is_reversed {
     payments.reverse()
     bookings.reverse()
@@ -279,13 +312,16 @@ fn actual(
 
 fn expect_agreement(
   lines: [Line],
-  is_crowd: Bool = false,
+  crowd: Crowd = :absent,
   decided: Decided = Map(),
   written: Numbers = Map(),
+  singles: [Single] = [],
 ) {
-  expected = model(lines, is_crowd, decided, written)
-  expect actual(lines, is_reversed: false, decided: decided, written: written) == expected
-  expect actual(lines, is_reversed: true, decided: decided, written: written) == expected
+  settled = List.filled_by(singles.size, at => settled_single(at))
+  expected = (model(lines, crowd, decided, written) + settled).sorted()
+  for is_reversed in [false, true] {
+    expect actual(lines, is_reversed, decided, written, singles) == expected
+  }
 }
 
 type Lines = List<Line> where it.size <= 9
@@ -416,7 +452,35 @@ test "they're the model's among more than 24 namesakes" {
 
     lines.grow_by(25 + rng.below(8), like)
     rng.shuffle(edit lines)
-    expect_agreement(lines, is_crowd: true)
+    expect_agreement(lines, crowd: :lasting)
+  }
+}
+
+// With 15 single matches, at most 24 rows have forms that agree, so there's no crowd.
+test "they're the model's among many single matches that lack a form" {
+  var rng = random.new(8)
+  single: Single = each((Guest.stock, Guest.person), (Guest.person, Guest.stock))
+  (count, crowd) = each((24, Crowd.passing), (15, Crowd.absent))
+  for _ in 0..100 {
+    lines = List.filled_by(4 + rng.below(6), _ => {
+      Line { ..random_line(edit rng), who: :other(Guest.all[rng.below(3)]) }
+    })
+
+    expect_agreement(lines, crowd, singles: List.filled(count, single))
+  }
+}
+
+test "an exact payment that nothing else could use settles, among any number of namesakes" {
+  var rng = random.new(9)
+  single: Single = (each(Guest.person, :stock), each(Guest.person, :stock))
+  for _ in 0..30 {
+    common = Guest.all[rng.below(3)]
+    lines = List.filled_by(rng.below(60), _ => {
+      line = parted_line(edit rng)
+      if rng.below(4) > 0 { Line { ..line, who: :other(common) } } else { line }
+    })
+
+    expect actual(lines, is_reversed: false, singles: [single]).has(settled_single(0))
   }
 }
 
