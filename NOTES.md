@@ -3,6 +3,12 @@
 ## Open questions
 These were decided without the owner.
 
+- **Do the rows of a tie count towards a crowd's limit of 24?** They do, since they're still unsettled.
+  A combination's equally good rival may use one of them, so leaving them out would break rule 5. But an
+  agent's 13 like rooms and 13 like payments then send a split deposit to the front desk with them.
+- **Is it a crowd if there are over 24 rows only when a form may be missing?** Not for combinations whose
+  forms agree, which are few enough to try, and so come first. With 23 exact slips from ｶ)ﾓﾘ for bookings
+  of もり, two that add up to a booking of ㈱もり settle that one. With 24, each settles its own.
 - **Does a number count if the name or the date doesn't fit its booking?** It doesn't, by rule 10. So a
   relative who types the number still needs a decision, and a mistyped number can't pay for a stranger.
 - **Can a slip's number be an id that's typed in wide digits?** It can't. Only a slip's digits are made
@@ -14,7 +20,8 @@ These were decided without the owner.
    all of that came.
 3. Nobody's money goes to a booking under another name, however well the amount fits.
 4. Voicing marks are never discarded: Yamasaki doesn't pay for Yamazaki.
-5. When two matches are equally good, the staff choose, and the order of the rows never does.
+5. When two matches are equally good, the staff choose, in a crowd too, and the order of the rows
+   never does.
 6. No payment goes to a booking that wasn't made yet, or whose guest had already arrived.
 7. No money goes to a booking whose name is parted differently from its payer's, however well the
    amount fits. That's when neither has a company's form, and each has a break where the other has none.
@@ -71,6 +78,8 @@ These were decided without the owner.
 - If over 24 payments and bookings under one name still could go together after the single matches,
   no combinations are tried, and the front desk gets them. They do settle if they're one payment for
   all of the bookings, or the reverse.
+- Whether rows whose forms agree are a crowd is decided after their own single matches, and late
+  payments count. Namesakes outside it, such as another company's, keep the usual order of matches.
 - A case for the front desk includes every open booking and payment that its own could go with,
   unless its numbered slips alone reached its deposit.
 - A payment with no booking shows at most three bookings to check, and counts the rest. The

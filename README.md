@@ -104,6 +104,13 @@ This is for the payments that have no decision, and no number that can be used.
 - **The better match wins.** That's the one whose company forms agree, then the one with fewer pieces,
   and then the one that's on time. Equally good rivals go to the front desk, and no worse match takes
   any part of them.
+- **A crowd** is over 24 payments and bookings that could go together, which is too many to try
+  combinations. Its single matches, of one payment with one booking, are made first, including those that
+  lack a form, and their ties go to the front desk. If at most 24 rows are still unsettled, counting the
+  tied ones, combinations are tried as usual. Otherwise it's "Too many combinations to try".
+- **So in a crowd, and only there, a single match that lacks a form beats a combination whose forms
+  agree.** For this, the rows whose forms agree have to be a crowd by themselves, as 24 slips from ｶ)ﾓﾘ and
+  a booking of ㈱もり are.
 - **What's left** under a name settles if it adds up exactly. Too little for the only booking that it
   fits is a shortfall. Anything else goes to the front desk, and its money counts as unmatched.
 
@@ -182,7 +189,9 @@ taking a slip's number off its name.
 ## What's only tested
 - That the search finds the best matches and the other ties, in either order of the rows. Up to nine
   rows are compared with a slow model that tries every subset, and crowds of over 24 with one that
-  tries every pair. Among up to 60 rows, one of two like rows is never settled without the other.
+  tries every pair. The nine are also tried in a crowd of single matches that lack a form. Among up to 60
+  rows, one of two like rows is never settled without the other, and an exact payment with no rival
+  settles.
 - That the decisions and the numbers make the right cases, which are compared with the slow model up to
   nine rows, and that each kind of mistake in the decisions is refused.
 - Python's normalizing and decoding, telling the two encodings apart, which spellings count as one name

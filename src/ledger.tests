@@ -277,3 +277,42 @@ test "a payment with no form doesn't join bookings that two companies numbered" 
   expect outcome(paid, mori_bookings([110, 210])) == "two_companies 1 2 3 A B"
   expect outcome(paid, mori_bookings([110, 210, 200])) == "settled 1 3 A C, short 2 B"
 }
+
+// These are ｶ)ﾓﾘ's, and their rows are numbered from 1. Each has its own amount, from 1,000 up.
+fn firm_payments(count: Int) -> List<Payment> {
+  List.filled_by(count, at => payment(at + 1, "ｶ)ﾓﾘ", 1000 + at))
+}
+
+fn formless_bookings(payments: [Payment]) -> List<Booking> {
+  payments.map(paid => booking("R{paid.row}", "もり", paid.amount))
+}
+
+test "a single match that lacks a form beats a combination whose forms agree only in a crowd" {
+  (count, expected) = each((23, "settled 1 2 X"), (24, "unpaid X"))
+  paid = firm_payments(count)
+  rooms = formless_bookings(paid) + [booking("X", "㈱もり", 2001, due: each(15, 9))]
+  expect outcome(paid, rooms).contains(expected)
+}
+
+test "a crowd's combinations are tried if the single matches leave at most 24 rows" {
+  (left, expected) = each((24, "settled 1 2 X"), (25, "crowded 1 2 3"))
+  paid = firm_payments(40)
+  rooms = formless_bookings(paid[left - 1..]) + [booking("X", "㈱もり", 2001)]
+  expect outcome(paid, rooms).contains(expected)
+  expect outcome(paid, rooms).contains("settled 40 R40")
+}
+
+test "rows in a tie count towards a crowd, since a combination's rival may be among them" {
+  (rivals, expected) = each((19, cases.Verdict.tied), (20, :crowded))
+  expect verdicts([30, 40, 20, 50], [70] + List.filled(rivals, 50)) == [expected]
+}
+
+test "a crowd doesn't change the order of matches for namesakes on other dates" {
+  crowd = firm_payments(30)
+  later = formless_bookings(crowd) + [booking("X", "㈱もり", 7)]
+  earlier = [booking("A", "㈱もり", 300, due: 7), booking("B", "もり", 100, due: 7)]
+  rooms = later.map(room => Booking { ..room, booked_on: samples.january(8) })
+    + earlier.map(room => Booking { ..room, check_in: samples.january(7) })
+  paid = crowd + [payment(31, "ｶ)ﾓﾘ", 100, day: 6), payment(32, "ｶ)ﾓﾘ", 200, day: 6)]
+  expect outcome(paid, rooms).contains("settled 31 32 A")
+}

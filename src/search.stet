@@ -317,23 +317,76 @@ fn Search.play_round(edit self, open: [Entry], pieces: Int, standard: Standard) 
 
 type Round { pieces: Int, standard: Standard }
 
-// The name counts most, then how simply the amounts add up, and then the date. A round also
-// finds the ties of the stricter rounds again, which changes nothing.
-fn list_rounds() -> List<Round> {
+// Fewer pieces come first, and then the date. A round also finds the ties of the stricter rounds
+// again, which changes nothing.
+fn list_rounds(fewest: Int, most: Int, allows_missing_form: Bool) -> List<Round> {
   var all = List<Round>()
-  for allows_missing_form in [false, true] {
-    for pieces in 2..=max_pieces {
-      for allows_late in [false, true] {
-        all.push(Round { pieces, standard: Standard { allows_missing_form, allows_late } })
-      }
+  for pieces in fewest..=most {
+    for allows_late in [false, true] {
+      all.push(Round { pieces, standard: Standard { allows_missing_form, allows_late } })
     }
   }
 
   all
 }
 
-const rounds: List<Round> = list_rounds()
-const starts_with_the_best: Bool = rounds.first() == Round { pieces: 2, standard: highest_standard }
+const agreeing_singles: List<Round> = list_rounds(2, 2, allows_missing_form: false)
+const agreeing_combinations: List<Round> = list_rounds(3, max_pieces, allows_missing_form: false)
+const other_singles: List<Round> = list_rounds(2, 2, allows_missing_form: true)
+const other_combinations: List<Round> = list_rounds(3, max_pieces, allows_missing_form: true)
+
+const best_round = Round { pieces: 2, standard: highest_standard }
+const starts_with_the_best: Bool = agreeing_singles.first() == best_round
+
+fn Search.still_open(self, entries: [Entry]) -> List<Entry> {
+  entries.filter(entry => @groups[entry] is none)
+}
+
+fn Search.play_rounds(edit self, entries: [Entry], rounds: [Round]) {
+  claim @follows(old self, entries)
+  claim if rounds.first() == best_round and (every entry in entries { (old self).is_open(entry) }) {
+    @holds_ties(old self, entries, 2, highest_standard)
+  }
+
+  for at, round in rounds {
+    invariant @follows(old self, entries)
+    invariant if at == 0 { identical(self, old self) }
+    invariant if at > 0
+        and rounds[0] == best_round
+        and (every entry in entries { (old self).is_open(entry) }) {
+      @holds_ties(old self, entries, 2, highest_standard)
+    }
+
+    @play_round(@still_open(entries), round.pieces, round.standard)
+  }
+}
+
+// Returns the open entries that are too many to try combinations of, even with forms that agree.
+fn Search.find_crowds(self, entries: [Entry]) -> Set<Entry> {
+  var crowded = Set<Entry>()
+  for pool in @pools(@still_open(entries), Standard { ..highest_standard, allows_late: true }) {
+    if pool.size > max_pool { crowded.extend(pool) }
+  }
+
+  crowded
+}
+
+fn Search.make_matches(edit self, namesakes: [Entry]) {
+  proved require every entry in namesakes { @is_open(entry) }
+  claim @follows(old self, namesakes)
+  claim @holds_ties(old self, namesakes, 2, highest_standard)
+
+  prove starts_with_the_best
+  @play_rounds(namesakes, agreeing_singles)
+
+  // Matches whose forms agree come first. But a crowd's combinations wait for all of the single
+  // matches, which may leave few enough to try.
+  crowded = @find_crowds(namesakes)
+  @play_rounds(namesakes.filter(entry => not crowded.has(entry)), agreeing_combinations)
+  @play_rounds(namesakes, other_singles)
+  @play_rounds(namesakes.filter(entry => crowded.has(entry)), agreeing_combinations)
+  @play_rounds(namesakes, other_combinations)
+}
 
 fn Search.close_leftovers(edit self, open: [Entry]) {
   claim @leaves_others(old self, open)
@@ -369,26 +422,28 @@ fn Search.group_namesakes(edit self, namesakes: [Entry]) {
 
   claim @leaves_best_ties((old self).rules(highest_standard), namesakes)
 
-  var open = namesakes.list()
-  prove starts_with_the_best
-  for at, round in rounds {
-    invariant @follows(old self, namesakes)
-    invariant every entry in open { namesakes.has(entry) and @is_open(entry) }
-    invariant every entry in namesakes {
-      if @is_open(entry) { open.has(entry) }
-    }
+  @make_matches(namesakes)
+  open = @still_open(namesakes)
+  prove every entry in open { namesakes.has(entry) and @is_open(entry) }
+  prove every entry in namesakes {
+    if @is_open(entry) { open.has(entry) }
+  }
 
-    invariant if at == 0 {
-      open == namesakes and identical(self, old self)
-    } else {
-      @holds_ties(old self, namesakes, 2, highest_standard)
-    }
-
-    @play_round(open, round.pieces, round.standard)
-    open.retain(entry => @groups[entry] is none)
+  spec best = (old self).rules(highest_standard)
+  prove @keeps_links(open)
+  prove every payment in namesakes, booking in namesakes {
+    if best.is_tied_pair(payment, booking, namesakes) { open.has(payment) and open.has(booking) }
   }
 
   @close_leftovers(open)
+  prove @keeps_links(open)
+  prove every payment in namesakes, booking in namesakes {
+    if best.is_tied_pair(payment, booking, namesakes) {
+      @groups.get(payment) == @groups.get(booking)
+    }
+  } by {
+    link_is_kept(self, best, open, payment, booking)
+  }
 }
 
 fn sort_by_name(payments: [Payment], bookings: [Booking]) -> Map<List<Char>, List<Entry>> {

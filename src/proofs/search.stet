@@ -318,6 +318,14 @@ proof fn tie_is_in_one_pool(rules: Rules, pool: [Entry], open: [Entry], pieces: 
   }
 }
 
+// A link that any round accepts is also one by the lowest standard.
+proof fn link_is_kept(search: Search, rules: Rules, open: [Entry], payment: Entry, booking: Entry) {
+  require identical(search.payments, rules.payments), identical(search.bookings, rules.bookings)
+  require search.keeps_links(open), open.has(payment), open.has(booking)
+  require rules.joins(payment, booking)
+  claim search.groups.get(payment) == search.groups.get(booking)
+}
+
 spec fn is_listed_match(
   rules: Rules,
   by_name: Map<List<Char>, List<Entry>>,
