@@ -1241,3 +1241,71 @@ test "after a crowd's single matches, a combination settles and a tie goes to th
     rest,
   )
 }
+
+test "a guest who's named after a break on a slip is suggested" with scenarios {
+  rooms = """
+    id,reading,deposit,booked_on,due_on,check_in
+    B1,うえだ たろう,30000,2027-01-04,2027-01-11,2027-02-05
+    B2,すずき たろう,30000,2027-01-04,2027-01-11,2027-02-05
+    B3,いとう けん,20000,2027-01-04,2027-01-11,2027-02-05
+    """
+  paid = """
+    date,payer,amount
+    2027-01-05,ｶ)ﾔﾏﾀﾞｺｳｷﾞﾖｳ ｳｴﾀﾞ ﾀﾛｳ,29560
+    2027-01-05,ｶ)ﾔﾏﾀﾞｺｳｷﾞﾖｳ ｽｽﾞｷ ﾀﾛｳ,29560
+    2027-01-05,ﾀﾅｶ ﾕｷｴ ｲﾄｳ ｹﾝ,19560
+    """
+  expected = """
+    == For the front desk ==
+    No booking found for ¥29,560
+      payment row 2  paid 2027-01-05  ¥29,560  ｶ)ﾔﾏﾀﾞｺｳｷﾞﾖｳ ｳｴﾀﾞ ﾀﾛｳ
+      check B1  ¥30,000  うえだ たろう (one name is part of the other)
+    No booking found for ¥29,560
+      payment row 3  paid 2027-01-05  ¥29,560  ｶ)ﾔﾏﾀﾞｺｳｷﾞﾖｳ ｽｽﾞｷ ﾀﾛｳ
+      check B2  ¥30,000  すずき たろう (one name is part of the other)
+    No booking found for ¥19,560
+      payment row 4  paid 2027-01-05  ¥19,560  ﾀﾅｶ ﾕｷｴ ｲﾄｳ ｹﾝ
+      check B3  ¥20,000  いとう けん (one name is part of the other)
+
+    == No payment found ==
+    Waiting for ¥30,000
+      booking B1  due  2027-01-11  ¥30,000  うえだ たろう
+    Waiting for ¥30,000
+      booking B2  due  2027-01-11  ¥30,000  すずき たろう
+    Waiting for ¥20,000
+      booking B3  due  2027-01-11  ¥20,000  いとう けん
+
+    Received   ¥78,680
+    Applied         ¥0
+    Unmatched  ¥78,680
+
+    """
+  expect_matched(rooms, paid, expected)
+}
+
+test "a payer who's named after a break in a reading gets that suggestion" with scenarios {
+  rooms = """
+    id,reading,deposit,booked_on,due_on,check_in
+    B1,やまだこうぎょう うえだ たろう,30000,2027-01-04,2027-01-11,2027-02-05
+    """
+  paid = """
+    date,payer,amount
+    2027-01-05,ｳｴﾀﾞ ﾀﾛｳ,30000
+    """
+  expected = """
+    == For the front desk ==
+    No booking found for ¥30,000
+      payment row 2  paid 2027-01-05  ¥30,000  ｳｴﾀﾞ ﾀﾛｳ
+      check B1  ¥30,000  やまだこうぎょう うえだ たろう (one name is part of the other)
+
+    == No payment found ==
+    Waiting for ¥30,000
+      booking B1  due  2027-01-11  ¥30,000  やまだこうぎょう うえだ たろう
+
+    Received   ¥30,000
+    Applied         ¥0
+    Unmatched  ¥30,000
+
+    """
+  expect_matched(rooms, paid, expected)
+}
