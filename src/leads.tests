@@ -106,3 +106,42 @@ test "a booking that numbered slips overpaid is paid in full for its guest, and 
   paid = [numbered(1, "A", "ﾊﾗ", 150), payment(2, payer, 100, day)]
   expect leads_of(paid, [booking("A", "はら", 100)]) == expected
 }
+
+const every_letter = "ｱｲｳｴｵｶｷｸｹｺｻｼｽｾｿﾀﾁﾂﾃﾄﾅﾆﾇﾈﾉﾊﾋﾌﾍﾎﾏﾐﾑﾒﾓﾔﾕﾖﾗﾘﾙﾚﾛﾜｦﾝA7"
+
+fn expect_part_of_name(part: Str, whole: Str) {
+  expect leads_of([payment(1, whole, 70)], [booking("A", part, 100)]) == "A part_of_name"
+  expect leads_of([payment(1, part, 70)], [booking("A", whole, 100)]) == "A part_of_name"
+}
+
+test "a name after a break is a part of the longer one, whichever letters meet there" {
+  before = each("ｶ", "ｷ", "ｸ", "ｹ", "ｺ", "ｺｳ", "ｹｲ", "ｺ-", "ｺﾞ", "ﾍﾟ", "コヽ", "ﾝ", "A", "7")
+  for first in every_letter.chars {
+    expect_part_of_name("{first}ﾀﾞ ﾐｷ", "ﾔﾏ{before} {first}ﾀﾞ ﾐｷ")
+  }
+}
+
+test "it is after any kind of break, and however its own vowels run on" {
+  before = each("ﾔﾏｺ", "ﾔﾏｹ")
+  gap = each(" ", "\u{3000}", "・", "/", "(", "(ｶ)")
+  (part, written) = each(
+    ("いいだ", "ｲ-ﾀﾞ"),
+    ("ウーロン", "ｳｳﾛﾝ ｻﾏ"),
+    ("いとー けん", "ｲﾄｳｹﾝ"),
+    ("うえのうた", "ｳｴﾉ ｳﾀ"),
+    ("い いんほ", "ｲ ｲﾝﾎ"),
+    ("ヴィクトル", "ｳﾞｲｸﾄﾙ"),
+  )
+  expect_part_of_name(part, "{before}{gap}{written}")
+}
+
+test "a part may also run across a break, and needs its three letters and its voicing marks" {
+  (reading, expected) = each(
+    ("やまこーえだ", "A part_of_name"),
+    ("おえだ", "A part_of_name"),
+    ("うえ", ""),
+    ("うえだ のう", ""),
+    ("うえた のう゛ぁ", ""),
+  )
+  expect leads_of([payment(1, "ﾔﾏｺ ｳｴﾀﾞ ﾉｳﾞｱ", 70)], [booking("A", reading, 100)]) == expected
+}
