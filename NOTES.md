@@ -73,7 +73,9 @@ These were decided without the owner.
 - (一社) and (公社) are read as (社), and (一財) and (公財) as (財).
 - A name with no letters matches nothing. A reading in kanji is accepted, but no slip will match it.
 - A name that the bank cut short, or that has a branch or a number that can't be used, is only suggested.
-- In a match, every payment has to fit every booking's name and dates, and there's at most one
+- "One name is part of the other" needs three letters, whichever name is the longer. A part that follows
+  a break is found whatever comes before it. One may also run across a break, long vowels included.
+ to fit every booking's name and dates, and there's at most one
   company form among them all. So ｶ)ﾓﾘ and ﾕ)ﾓﾘ can't pay for one booking of もり together.
 - If over 24 payments and bookings under one name still could go together after the single matches,
   no combinations are tried, and the front desk gets them. They do settle if they're one payment for

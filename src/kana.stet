@@ -154,6 +154,12 @@ pub fn spelling(letters: [Char]) -> List<Letter> {
   spelled
 }
 
+// Whether a spelling has these sounds first, if it's read without whatever came before it.
+pub fn starts_with_sounds(letters: [Letter], first: [Char]) -> Bool {
+  // The next letter is read too, since it may be the voicing mark of ヴ.
+  sounds(letters.first_items(first.size + 1).map(letter => letter.written)).starts_with(first)
+}
+
 // Whether two spellings differ only in how they write long vowels.
 pub fn are_alike(one: [Letter], other: [Letter]) -> Bool {
   one.size == other.size and every at, letter in one {

@@ -1,6 +1,7 @@
 // Suggests bookings for a payment that matched none. A lead is advice, and never moves money.
 import ./cases { Case }
 import ./kana
+import ./names { Name }
 import ./records { Booking, Payment }
 
 // The strongest come first.
@@ -23,10 +24,20 @@ const min_shared_letters = 3
 
 fn unvoiced(sounds: [Char]) -> List<Char> { sounds.filter(c => not kana.is_voicing_mark(c)) }
 
+fn stands_at(part: Name, whole: Name, at: Int) -> Bool {
+  if whole.sounds[at..].starts_with(part.sounds) { return true }
+
+  // A name's sounds run across its breaks, so those of コウギョウ ウエダ end in オエダ.
+  letter = whole.spelling[at]
+  letter.starts_word
+    and letter.written != whole.sounds[at]
+    and kana.starts_with_sounds(whole.spelling[at..], part.sounds)
+}
+
 // A bank cuts a long name short, and a guest may add a wrong number or give only a surname.
-fn is_part(part: [Char], whole: [Char]) -> Bool {
-  for at in 0..=whole.size - part.size {
-    if whole[at..].starts_with(part) { return unvoiced(part).size >= min_shared_letters }
+fn is_part(part: Name, whole: Name) -> Bool {
+  for at in 0..=whole.sounds.size - part.sounds.size {
+    if stands_at(part, whole, at) { return unvoiced(part.sounds).size >= min_shared_letters }
   }
 
   false
@@ -55,7 +66,9 @@ fn clue(payment: Payment, booking: Booking, case: Case) -> Clue? {
     }
 
     if unvoiced(payer) == unvoiced(guest) { return :voicing }
-    if is_part(payer, guest) or is_part(guest, payer) { return :part_of_name }
+    if is_part(payment.name, booking.name) or is_part(booking.name, payment.name) {
+      return :part_of_name
+    }
   }
 
   // An unsettled case that isn't short has applied nothing.
