@@ -8,6 +8,7 @@ import re
 import subprocess
 
 GUESTS = 20_000
+ROOMS = 5_000
 SYLLABLES = list(zip(
     "か が き ぎょ さ ざ しゅ た だ っと な は ば ぱ み ゆー りょう ん".split(),
     "ｶ ｶﾞ ｷ ｷﾞﾖ ｻ ｻﾞ ｼﾕ ﾀ ﾀﾞ ﾂﾄ ﾅ ﾊ ﾊﾞ ﾊﾟ ﾐ ﾕｳ ﾘﾖ- ﾝ".split(),
@@ -40,6 +41,15 @@ for number in rng.sample(range(len(SYLLABLES) ** 5), GUESTS):
     headings[heading] += 1
     received += sum(amounts)
     applied += taken
+
+# An agent pays for each room exactly, except the only one that's typed with its company's form.
+for deposit in range(10_000, 10_000 + ROOMS):
+    bookings.append(f"B{len(bookings)},たび,{deposit},2027-01-04,2027-01-11,2027-02-05\n")
+    payments.append(f"2027/01/05,ｶ)ﾀﾋﾞ,{deposit}\r\n")
+    received += deposit
+    applied += deposit
+bookings.append(f"B{len(bookings)},㈱たび,7000,2027-01-04,2027-01-11,2027-02-05\n")
+headings.update({"Paid in full": ROOMS, "Waiting for": 1})
 
 rng.shuffle(payments)
 with open("bookings.csv", "w", encoding="utf-8") as file:
