@@ -9,10 +9,6 @@ These were decided without the owner.
 - **Is it a crowd if there are over 24 rows only when a form may be missing?** Not for combinations whose
   forms agree, which are few enough to try, and so come first. With 23 exact slips from ｶ)ﾓﾘ for bookings
   of もり, two that add up to a booking of ㈱もり settle that one. With 24, each settles its own.
-- **Does a number count if the name or the date doesn't fit its booking?** It doesn't, by rule 10. So a
-  relative who types the number still needs a decision, and a mistyped number can't pay for a stranger.
-- **Can a slip's number be an id that's typed in wide digits?** It can't. Only a slip's digits are made
-  narrow, and ids are compared as they're written.
 
 ## Rules that must always hold
 1. Every yen that came in is applied once, or is listed as unmatched.
@@ -74,7 +70,8 @@ These were decided without the owner.
 - A name with no letters matches nothing. A reading in kanji is accepted, but no slip will match it.
 - A name that the bank cut short, or that has a branch or a number that can't be used, is only suggested.
 - "One name is part of the other" needs three letters, whichever name is the longer. A part that follows
-  a break is found whatever comes before it. One may also run across a break, long vowels included.
+  a break is found whatever comes before it. One may also run across a break, long vowels included. It
+  may stop just before a voicing mark, with no warning, as ﾀｶﾀ does in たかだ たろう.
  to fit every booking's name and dates, and there's at most one
   company form among them all. So ｶ)ﾓﾘ and ﾕ)ﾓﾘ can't pay for one booking of もり together.
 - If over 24 payments and bookings under one name still could go together after the single matches,
@@ -112,10 +109,12 @@ These were decided without the owner.
 
 ## Rules for numbered slips
 - A slip's number is all of its payer's leading digits, narrow or wide, after any spaces. It's compared
-  with the ids as text, so 01023 isn't 1023. The rest of the payer is the name.
+  with the ids as text, so 01023 isn't 1023, and an id in wide digits is never a slip's number. The rest
+  of the payer is the name.
 - A number is used if the payment has no decision, the decisions have left that booking open, the name
   and the date fit it, and the whole payer and the date fit no booking, even a closed one. Otherwise the
-  digits stay in the name, for matching and for suggestions.
+  digits stay in the name, for matching and for suggestions. So a relative who types the number still
+  needs a decision.
 - A booking's numbered slips are added to any part that the staff gave it, before the usual matching.
   Just the deposit settles it, unless two companies sent them, and more is "Over by". In each case it
   takes no other slip, and is suggested for one that fits it as "already paid in full".

@@ -34,6 +34,13 @@ runs, so give it all of those bookings' payments and decisions each time.
 happens to `2027-01-05,ﾓﾘ,30,000` under the header `date,payer,amount,memo`, where `000` is taken for
 the memo.
 
+**A payment's row that's pasted twice counts twice,** as when statements overlap. So one transfer of
+¥15,000 can settle a deposit of ¥30,000.
+
+**A file that's cut short, or has stray quotes, can lose money unnoticed.** A cut drops the rows after it,
+and can turn ¥100 into ¥10. Two stray quotes can hide the rows between them. Only some such files are
+refused, so compare Received with the bank's own total.
+
 It exits with 0 after a report, 1 for a mistake in a file, 2 for a wrong command line or a file that
 can't be read, and 3 if the report couldn't be written.
 
@@ -62,6 +69,9 @@ of that payer's other payments. The report marks a decided payment "(by staff)".
 Money that's set aside counts as unmatched, and a fourth total gives it. The run is refused if a row
 names a payment or a booking that isn't there, so remove a row when they leave the files. It's also
 refused if two rows share a booking but don't name the same ones. An id that has a `+` can't be named.
+
+**Join ids with `+`, and never a comma.** In a row that ends `apply,B2,B3`, B3 can be taken for the note.
+Then all of the money is given to B2, with no error.
 
 ## Slips with a booking's number
 A guest may type their booking's id before their name, as in `1023 ｻﾄｳ ﾀﾛｳ` or `１０２３ｻﾄｳ ﾀﾛｳ`, if the id

@@ -1,4 +1,6 @@
 # Reviews
+The bugs that the reviews at dca8307 and fabf6f6 found are fixed, and the owner has answered their
+questions. README.md and NOTES.md say what holds today.
 
 ## 2027-01-07, at dca8307
 One bug was found. It needs two companies of one name, so it should be rare.
