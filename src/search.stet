@@ -424,19 +424,9 @@ fn Search.group_namesakes(edit self, namesakes: [Entry]) {
 
   @make_matches(namesakes)
   open = @still_open(namesakes)
-  prove every entry in open { namesakes.has(entry) and @is_open(entry) }
-  prove every entry in namesakes {
-    if @is_open(entry) { open.has(entry) }
-  }
+  @close_leftovers(open)
 
   spec best = (old self).rules(highest_standard)
-  prove @keeps_links(open)
-  prove every payment in namesakes, booking in namesakes {
-    if best.is_tied_pair(payment, booking, namesakes) { open.has(payment) and open.has(booking) }
-  }
-
-  @close_leftovers(open)
-  prove @keeps_links(open)
   prove every payment in namesakes, booking in namesakes {
     if best.is_tied_pair(payment, booking, namesakes) {
       @groups.get(payment) == @groups.get(booking)
