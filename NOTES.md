@@ -72,7 +72,7 @@ These were decided without the owner.
 - "One name is part of the other" needs three letters, whichever name is the longer. A part that follows
   a break is found whatever comes before it. One may also run across a break, long vowels included. It
   may stop just before a voicing mark, with no warning, as ﾀｶﾀ does in たかだ たろう.
- to fit every booking's name and dates, and there's at most one
+- In a match, every payment has to fit every booking's name and dates, and there's at most one
   company form among them all. So ｶ)ﾓﾘ and ﾕ)ﾓﾘ can't pay for one booking of もり together.
 - If over 24 payments and bookings under one name still could go together after the single matches,
   no combinations are tried, and the front desk gets them. They do settle if they're one payment for

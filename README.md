@@ -203,7 +203,7 @@ taking a slip's number off its name.
   rows, one of two like rows is never settled without the other, and an exact payment with no rival
   settles.
 - That the decisions and the numbers make the right cases, which are compared with the slow model up to
-  nine rows, and that each kind of mistake in the decisions is refused.
+  nine rows, and that each kind of mistake in the decisions is refused, as is a second `--decisions`.
 - Python's normalizing and decoding, telling the two encodings apart, which spellings count as one name
   or as a company's form, which letters only lengthen a vowel, where the breaks are, and which names are
   blank.
