@@ -1,36 +1,19 @@
 # Notes
 
-## Open questions
-These were decided without the owner.
-
-- **Do the rows of a tie count towards a crowd's limit of 24?** They do, since they're still unsettled.
-  A combination's equally good rival may use one of them, so leaving them out would break rule 5. But an
-  agent's 13 like rooms and 13 like payments then send a split deposit to the front desk with them.
-- **Is it a crowd if there are over 24 rows only when a form may be missing?** Not for combinations whose
-  forms agree, which are few enough to try, and so come first. With 23 exact slips from ｶ)ﾓﾘ for bookings
-  of もり, two that add up to a booking of ㈱もり settle that one. With 24, each settles its own.
-
 ## Rules that must always hold
 1. Every yen that came in is applied once, or is listed as unmatched.
 2. Every booking is in the report once, takes no more than its deposit, and is called settled only if
    all of that came.
-3. Nobody's money goes to a booking under another name, however well the amount fits.
-4. Voicing marks are never discarded: Yamasaki doesn't pay for Yamazaki.
-5. When two matches are equally good, the staff choose, in a crowd too, and the order of the rows
+3. Nobody's money goes to a booking under another name, however well the amount fits. Voicing marks are
+   never discarded, so Yamasaki doesn't pay for Yamazaki. Two names also differ if neither has a
+   company's form, and each has a break where the other has none.
+4. No payment goes to a booking that wasn't made yet, or whose guest had already arrived.
+5. Slips from two kinds of company are never applied together, with or without a number.
+6. When two matches are equally good, the staff choose, in a crowd too, and the order of the rows
    never does.
-6. No payment goes to a booking that wasn't made yet, or whose guest had already arrived.
-7. No money goes to a booking whose name is parted differently from its payer's, however well the
-   amount fits. That's when neither has a company's form, and each has a break where the other has none.
-8. Two names that match go on matching, unless rule 7 or a newly known form tells them apart.
-9. A decided payment never goes to a booking that the staff didn't name, and one that's set aside goes
-   to none.
-10. Only the staff can overrule 3, 4, 6 and 7, and only for the payment that they name. A payment with
-    no decision obeys every rule on names, dates and ties.
-11. A decision by the staff always outranks a number.
-12. With no numbered slips, the report is what it would be if numbers weren't read.
-13. A run that prints a report has followed every decision that it was given.
-14. Slips from two kinds of company are never applied together, with or without a number, unless the
-    staff decided so.
+7. A run that prints a report has followed every decision that it was given. A decided payment goes to
+   no booking that the staff didn't name, whatever number it has, and one that's set aside goes to none.
+   Only a decision can overrule 3, 4 and 5, and only for the payment that it names.
 
 ## Other rules
 - The files are CSVs with the columns in README.md. A bank's export needs its header renamed, and
