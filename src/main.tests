@@ -1,6 +1,34 @@
-import server/scenarios { CommandResult, run_command, start_command }
+import server/scenarios { CommandResult, run_command, start_command, write_file }
 
-const bookings = """
+pub const decision_header = "date,payer,amount,action,bookings\n"
+
+// Runs a scene on a machine whose files are named b, p and d.
+fn with_files(bookings: [u8], payments: [u8], decisions: [u8]? = none, scene: fn()) {
+  scenarios.run(main, autostart: false, files: [("b", bookings), ("p", payments)], () => {
+    if decisions is some(contents) { write_file("d", contents) }
+    scene()
+  })
+}
+
+// Runs the command on files with these contents. Its messages call them b, p and d.
+pub fn run_on(bookings: [u8], payments: [u8], decisions: [u8]? = none) -> CommandResult {
+  var outcome = CommandResult {}
+  with_files(bookings, payments, decisions, () => {
+    outcome = run_command(if decisions is none { "b p" } else { "b p --decisions d" })
+  })
+
+  outcome
+}
+
+// How a run ends if it prints this report.
+pub fn printed(text: Str) -> CommandResult { CommandResult { stdout: text } }
+
+// How a run ends if a file has a mistake.
+pub fn refused(message: Str) -> CommandResult {
+  CommandResult { exit_code: 1, stderr: "match-deposits: {message}\n" }
+}
+
+pub const usual_bookings = """
   id,reading,deposit,booked_on,due_on,check_in
   B2,さとう ゆうこ,20000,2027-01-04,2027-01-11,2027-02-06
   B1,やまだ たろう,30000,2027-01-04,2027-01-11,2027-02-05
@@ -11,7 +39,7 @@ const bookings = """
   B7,いとう まい,9000,2027-01-04,2027-01-11,2027-02-09
   """
 
-const payments = """
+pub const usual_payments = """
   date,payer,amount
   2027-01-05,ﾀﾅｶ ﾘｴ,500
   2027-01-05,ﾔﾏﾀﾞ ﾀﾛｳ,30000
@@ -20,10 +48,6 @@ const payments = """
   2027-01-06,ｽｽﾞｷ ｱｲ,10000
   2027-01-06,ﾓﾘ ｼﾞﾕﾝ,8100
   """
-
-fn with_payments(contents: [u8], scene: fn()) {
-  scenarios.run(main, autostart: false, files: [("b", bookings.bytes), ("p", contents)], scene)
-}
 
 test "the report has each section, and totals that add up" with scenarios {
   expected = """
@@ -60,20 +84,18 @@ test "the report has each section, and totals that add up" with scenarios {
     Unmatched  ¥18,600
 
     """
-  with_payments(payments, () => {
-    expect run_command("b p") == CommandResult { stdout: expected }
-  })
+  expect run_on(usual_bookings, usual_payments) == printed(expected)
 }
 
 test "a bad row refuses the run, and is named" with scenarios {
-  with_payments("date,payer,amount\n2027-01-05,ﾓﾘ,8000\n2027-01-05,ﾓﾘ,-1\n", () => {
-    problem = "amount has to be a whole number of yen above 0, such as 30000"
-    expect run_command("b p")
-      == CommandResult { exit_code: 1, stderr: "match-deposits: p: row 3: {problem}\n" }
-    expect run_command("p b") == CommandResult {
-      exit_code: 1,
-      stderr: "match-deposits: p: row 1: there's no column named id\n",
-    }
+  paid = "date,payer,amount\n2027-01-05,ﾓﾘ,8000\n2027-01-05,ﾓﾘ,-1\n"
+  expect run_on(usual_bookings, paid)
+    == refused("p: row 3: amount has to be a whole number of yen above 0, such as 30000")
+}
+
+test "files that are swapped are refused" with scenarios {
+  with_files(usual_bookings, usual_payments, scene: () => {
+    expect run_command("p b") == refused("p: row 1: there's no column named id")
   })
 }
 
@@ -82,14 +104,12 @@ test "a file that was cut off is refused, and no report is printed" with scenari
     ("2027-01-05,ﾓﾘ", "a row has a different number of cells than the header"),
     ("2027-01-05,ﾓﾘ,\"8,0", "a quote isn't closed"),
   )
-  with_payments("date,payer,amount\n2027-01-05,ﾓﾘ,8000\n{last_row}", () => {
-    expect run_command("b p")
-      == CommandResult { exit_code: 1, stderr: "match-deposits: p: {problem}, on line 3\n" }
-  })
+  paid = "date,payer,amount\n2027-01-05,ﾓﾘ,8000\n{last_row}"
+  expect run_on(usual_bookings, paid) == refused("p: {problem}, on line 3")
 }
 
 test "a missing file or operand exits with 2" with scenarios {
-  with_payments(payments, () => {
+  with_files(usual_bookings, usual_payments, scene: () => {
     expect run_command("b x")
       == CommandResult { exit_code: 2, stderr: "match-deposits: \"x\": no such file or folder\n" }
     expect run_command("b").exit_code == 2
@@ -97,7 +117,7 @@ test "a missing file or operand exits with 2" with scenarios {
 }
 
 test "a report that can't be written exits with 3" with scenarios {
-  with_payments(payments, () => {
+  with_files(usual_bookings, usual_payments, scene: () => {
     process = start_command("b p")
     process.close_output()
     expect process.wait_for_exit(1m) == 3
@@ -105,66 +125,49 @@ test "a report that can't be written exits with 3" with scenarios {
 }
 
 test "a payer's name can't add a line to the report, or control the terminal" with scenarios {
-  with_payments("date,payer,amount\n2027-01-05,\"ｱ\n== Settled ==\u{1b}[2J\",1\n", () => {
-    expect run_command("b p").stdout.contains("ｱ\u{fffd}== Settled ==\u{fffd}[2J\n")
-  })
+  paid = "date,payer,amount\n2027-01-05,\"ｱ\n== Settled ==\u{1b}[2J\",1\n"
+  expect run_on(usual_bookings, paid).stdout.contains("ｱ\u{fffd}== Settled ==\u{fffd}[2J\n")
 }
 
 test "a payment with no booking is shown with its first three leads" with scenarios {
-  with_payments("date,payer,amount\n2027-01-05,ｵｵﾉ ｹﾞﾝ,10000\n2027-01-05,ｽｽﾞｷ,20000\n", () => {
-    expected = """
-      == For the front desk ==
-      No booking found for ¥10,000
-        payment row 2  paid 2027-01-05  ¥10,000  ｵｵﾉ ｹﾞﾝ
-        check B3  ¥20,000  おおの けん (differs in voicing marks, so may be someone else)
-        check B4  ¥10,000  すずき あい (same amount, but another name)
-        check B5  ¥10,000  スズキ アイ (same amount, but another name)
-      No booking found for ¥20,000
-        payment row 3  paid 2027-01-05  ¥20,000  ｽｽﾞｷ
-        check B4  ¥10,000  すずき あい (one name is part of the other)
-        check B5  ¥10,000  スズキ アイ (one name is part of the other)
-        check B2  ¥20,000  さとう ゆうこ (same amount, but another name)
-        and 1 more
+  paid = "date,payer,amount\n2027-01-05,ｵｵﾉ ｹﾞﾝ,10000\n2027-01-05,ｽｽﾞｷ,20000\n"
+  expected = """
+    == For the front desk ==
+    No booking found for ¥10,000
+      payment row 2  paid 2027-01-05  ¥10,000  ｵｵﾉ ｹﾞﾝ
+      check B3  ¥20,000  おおの けん (differs in voicing marks, so may be someone else)
+      check B4  ¥10,000  すずき あい (same amount, but another name)
+      check B5  ¥10,000  スズキ アイ (same amount, but another name)
+    No booking found for ¥20,000
+      payment row 3  paid 2027-01-05  ¥20,000  ｽｽﾞｷ
+      check B4  ¥10,000  すずき あい (one name is part of the other)
+      check B5  ¥10,000  スズキ アイ (one name is part of the other)
+      check B2  ¥20,000  さとう ゆうこ (same amount, but another name)
+      and 1 more
 
-      """
-    expect run_command("b p").stdout.starts_with(expected)
-  })
+    """
+  expect run_on(usual_bookings, paid).stdout.starts_with(expected)
 }
 
 test "a bank's file in Shift_JIS settles a booking in UTF-8" with scenarios {
   mori_jun: List<u8> = [0xd3, 0xd8, 0x20, 0xbc, 0xde, 0xd5, 0xdd]
-  with_payments(concat(["date,payer,amount\r\n2027/1/5,", mori_jun, ",8000\r\n"]), () => {
-    expect run_command("b p").stdout.starts_with("== Settled ==\nPaid in full: ¥8,000\n")
-  })
+  paid = concat(["date,payer,amount\r\n2027/1/5,", mori_jun, ",8000\r\n"])
+  expect run_on(usual_bookings, paid).stdout.starts_with("== Settled ==\nPaid in full: ¥8,000\n")
 }
 
 test "a file in neither encoding is refused" with scenarios {
-  with_payments([0x82], () => {
-    expect run_command("b p")
-      == CommandResult { exit_code: 1, stderr: "match-deposits: p: it isn't UTF-8 or Shift_JIS\n" }
-  })
-}
-
-// The bookings are B1, B2 and so on, with check-ins a day apart, and all payments are on time.
-fn expect_report(rooms: [(Str, Int)], paid: [(Str, Int)], expected: Str) {
-  var booked = "id,reading,deposit,booked_on,due_on,check_in\n", statement = "date,payer,amount\n"
-  for at, (reading, deposit) in rooms {
-    booked.add("B{at + 1},{reading},{deposit},2027-01-04,2027-01-11,2027/2/{at + 1}\n")
-  }
-
-  for (payer, amount) in paid { statement.add("2027-01-05,{payer},{amount}\n") }
-
-  scenarios.run(
-    main,
-    autostart: false,
-    files: [("b", booked.bytes), ("p", statement.bytes)],
-    () => {
-      expect run_command("b p") == CommandResult { stdout: expected }
-    },
-  )
+  expect run_on(usual_bookings, [0x82]) == refused("p: it isn't UTF-8 or Shift_JIS")
 }
 
 test "a booking that's parted in another place is suggested, and still waits" with scenarios {
+  rooms = """
+    id,reading,deposit,booked_on,due_on,check_in
+    B1,もりた まき,20000,2027-01-04,2027-01-11,2027-02-01
+    """
+  paid = """
+    date,payer,amount
+    2027-01-05,ﾓﾘ ﾀﾏｷ,20000
+    """
   expected = """
     == For the front desk ==
     No booking found for ¥20,000
@@ -180,10 +183,19 @@ test "a booking that's parted in another place is suggested, and still waits" wi
     Unmatched  ¥20,000
 
     """
-  expect_report([("もりた まき", 20_000)], [("ﾓﾘ ﾀﾏｷ", 20_000)], expected)
+  expect run_on(rooms, paid) == printed(expected)
 }
 
 test "the break chooses between two bookings" with scenarios {
+  rooms = """
+    id,reading,deposit,booked_on,due_on,check_in
+    B1,もり たまき,20000,2027-01-04,2027-01-11,2027-02-01
+    B2,もりた　まき,20000,2027-01-04,2027-01-11,2027-02-02
+    """
+  paid = """
+    date,payer,amount
+    2027-01-05,ﾓﾘﾀ ﾏｷ,20000
+    """
   expected = """
     == Settled ==
     Paid in full: ¥20,000
@@ -199,10 +211,20 @@ test "the break chooses between two bookings" with scenarios {
     Unmatched       ¥0
 
     """
-  expect_report([("もり たまき", 20_000), ("もりた　まき", 20_000)], [("ﾓﾘﾀ ﾏｷ", 20_000)], expected)
+  expect run_on(rooms, paid) == printed(expected)
 }
 
 test "a parting is suggested after voicing marks, and before a part of a name" with scenarios {
+  rooms = """
+    id,reading,deposit,booked_on,due_on,check_in
+    B1,ハラダ・イキ,20000,2027-01-04,2027-01-11,2027-02-01
+    B2,はら たいき,30000,2027-01-04,2027-01-11,2027-02-02
+    B3,はら だいきち,30000,2027-01-04,2027-01-11,2027-02-03
+    """
+  paid = """
+    date,payer,amount
+    2027-01-05,ﾊﾗ ﾀﾞｲｷ,19560
+    """
   expected = """
     == For the front desk ==
     No booking found for ¥19,560
@@ -224,14 +246,26 @@ test "a parting is suggested after voicing marks, and before a part of a name" w
     Unmatched  ¥19,560
 
     """
-  expect_report(
-    [("ハラダ・イキ", 20_000), ("はら たいき", 30_000), ("はら だいきち", 30_000)],
-    [("ﾊﾗ ﾀﾞｲｷ", 19_560)],
-    expected,
-  )
+  expect run_on(rooms, paid) == printed(expected)
 }
 
 test "a name with fewer breaks or none still matches, and so does a company" with scenarios {
+  rooms = """
+    id,reading,deposit,booked_on,due_on,check_in
+    B1,もりたまき,20000,2027-01-04,2027-01-11,2027-02-01
+    B2,おおの けん,20000,2027-01-04,2027-01-11,2027-02-02
+    B3,じょんぽーる すみす,20000,2027-01-04,2027-01-11,2027-02-03
+    B4,にほんでんき こうぎょう,20000,2027-01-04,2027-01-11,2027-02-04
+    B5,さとう\u{3000}\u{3000}たろう,20000,2027-01-04,2027-01-11,2027-02-05
+    """
+  paid = """
+    date,payer,amount
+    2027-01-05,ﾓﾘ ﾀﾏｷ,20000
+    2027-01-05,ｵｵﾉｹﾝ,20000
+    2027-01-05,ｼﾞﾖﾝ ﾎﾟ-ﾙ ｽﾐｽ,20000
+    2027-01-05,ｶ)ﾆﾎﾝ ﾃﾞﾝｷｺｳｷﾞﾖｳ,20000
+    2027-01-05,ｻﾄ- ﾀﾛｳ,20000
+    """
   expected = """
     == Settled ==
     Paid in full: ¥20,000
@@ -255,26 +289,19 @@ test "a name with fewer breaks or none still matches, and so does a company" wit
     Unmatched        ¥0
 
     """
-  expect_report(
-    [
-      ("もりたまき", 20_000),
-      ("おおの けん", 20_000),
-      ("じょんぽーる すみす", 20_000),
-      ("にほんでんき こうぎょう", 20_000),
-      ("さとう\u{3000}\u{3000}たろう", 20_000),
-    ],
-    [
-      ("ﾓﾘ ﾀﾏｷ", 20_000),
-      ("ｵｵﾉｹﾝ", 20_000),
-      ("ｼﾞﾖﾝ ﾎﾟ-ﾙ ｽﾐｽ", 20_000),
-      ("ｶ)ﾆﾎﾝ ﾃﾞﾝｷｺｳｷﾞﾖｳ", 20_000),
-      ("ｻﾄ- ﾀﾛｳ", 20_000),
-    ],
-    expected,
-  )
+  expect run_on(rooms, paid) == printed(expected)
 }
 
 test "a payer with no spaces fits both guests, so the staff choose" with scenarios {
+  rooms = """
+    id,reading,deposit,booked_on,due_on,check_in
+    B1,もり たまき,20000,2027-01-04,2027-01-11,2027-02-01
+    B2,もりた まき,20000,2027-01-04,2027-01-11,2027-02-02
+    """
+  paid = """
+    date,payer,amount
+    2027-01-05,ﾓﾘﾀﾏｷ,20000
+    """
   expected = """
     == For the front desk ==
     Equally good matches: ¥20,000 came for ¥40,000
@@ -287,10 +314,18 @@ test "a payer with no spaces fits both guests, so the staff choose" with scenari
     Unmatched  ¥20,000
 
     """
-  expect_report([("もり たまき", 20_000), ("もりた まき", 20_000)], [("ﾓﾘﾀﾏｷ", 20_000)], expected)
+  expect run_on(rooms, paid) == printed(expected)
 }
 
 test "a tax firm doesn't pay for a law firm of the same name" with scenarios {
+  rooms = """
+    id,reading,deposit,booked_on,due_on,check_in
+    B1,べんごしほうじん あおば,20000,2027-01-04,2027-01-11,2027-02-01
+    """
+  paid = """
+    date,payer,amount
+    2027-01-05,ｾﾞｲ)ｱｵﾊﾞ,20000
+    """
   expected = """
     == For the front desk ==
     No booking found for ¥20,000
@@ -306,10 +341,28 @@ test "a tax firm doesn't pay for a law firm of the same name" with scenarios {
     Unmatched  ¥20,000
 
     """
-  expect_report([("べんごしほうじん あおば", 20_000)], [("ｾﾞｲ)ｱｵﾊﾞ", 20_000)], expected)
+  expect run_on(rooms, paid) == printed(expected)
 }
 
 test "firms, agencies, universities, associations and foundations settle" with scenarios {
+  rooms = """
+    id,reading,deposit,booked_on,due_on,check_in
+    B1,ぜいりしほうじん あおば,20000,2027-01-04,2027-01-11,2027-02-01
+    B2,みどり ベンゴシホージン,20000,2027-01-04,2027-01-11,2027-02-02
+    B3,独立行政法人 うみ,20000,2027-01-04,2027-01-11,2027-02-03
+    B4,こくりつだいがくほうじん やまのて,20000,2027-01-04,2027-01-11,2027-02-04
+    B5,（一社）さくらかい,20000,2027-01-04,2027-01-11,2027-02-05
+    B6,(公財)もみじ,20000,2027-01-04,2027-01-11,2027-02-06
+    """
+  paid = """
+    date,payer,amount
+    2027-01-05,ｾﾞｲ)ｱｵﾊﾞ,20000
+    2027-01-05,ﾐﾄﾞﾘ(ﾍﾞﾝ,20000
+    2027-01-05,ﾄﾞｸ)ｳﾐ,20000
+    2027-01-05,ﾀﾞｲ)ﾔﾏﾉﾃ,20000
+    2027-01-05,ｼﾔ)ｻｸﾗｶｲ,20000
+    2027-01-05,ｻﾞｲ)ﾓﾐｼﾞ,20000
+    """
   expected = """
     == Settled ==
     Paid in full: ¥20,000
@@ -336,45 +389,13 @@ test "firms, agencies, universities, associations and foundations settle" with s
     Unmatched        ¥0
 
     """
-  expect_report(
-    [
-      ("ぜいりしほうじん あおば", 20_000),
-      ("みどり ベンゴシホージン", 20_000),
-      ("独立行政法人 うみ", 20_000),
-      ("こくりつだいがくほうじん やまのて", 20_000),
-      ("（一社）さくらかい", 20_000),
-      ("(公財)もみじ", 20_000),
-    ],
-    [
-      ("ｾﾞｲ)ｱｵﾊﾞ", 20_000),
-      ("ﾐﾄﾞﾘ(ﾍﾞﾝ", 20_000),
-      ("ﾄﾞｸ)ｳﾐ", 20_000),
-      ("ﾀﾞｲ)ﾔﾏﾉﾃ", 20_000),
-      ("ｼﾔ)ｻｸﾗｶｲ", 20_000),
-      ("ｻﾞｲ)ﾓﾐｼﾞ", 20_000),
-    ],
-    expected,
-  )
+  expect run_on(rooms, paid) == printed(expected)
 }
-
-fn expect_decided(rooms: Str, paid: Str, decided: Str, expected: CommandResult) {
-  files = [("b", rooms.bytes), ("p", paid.bytes), ("d", decided.bytes)]
-  scenarios.run(main, autostart: false, files: files, () => {
-    expect run_command("b p --decisions d") == expected
-  })
-}
-
-fn refusal(message: Str) -> CommandResult {
-  CommandResult { exit_code: 1, stderr: "match-deposits: d: {message}\n" }
-}
-
-const decision_header = "date,payer,amount,action,bookings\n"
 
 test "decisions with no rows change nothing" with scenarios {
   decided = decision_header + each("", ",,,,\n")
-  files = [("b", bookings.bytes), ("p", payments.bytes), ("d", decided.bytes)]
-  scenarios.run(main, autostart: false, files: files, () => {
-    expect run_command("b p --decisions d") == CommandResult { stdout: run_command("b p").stdout }
+  with_files(usual_bookings, usual_payments, decided, () => {
+    expect run_command("b p --decisions d") == printed(run_command("b p").stdout)
   })
 }
 
@@ -399,7 +420,7 @@ test "a payment that's set aside matches nothing, and has no leads" with scenari
     Of that, set aside  ¥912
 
     """
-  expect_decided(rooms, paid, decided, CommandResult { stdout: expected })
+  expect run_on(rooms, paid, decided) == printed(expected)
 }
 
 test "a mistake in the decisions refuses the run, and is named" with scenarios {
@@ -413,17 +434,15 @@ test "a mistake in the decisions refuses the run, and is named" with scenarios {
     ("2027-01-05,ﾀﾅｶ ﾘｴ,500,aside,B1", "bookings has to be empty for aside"),
     (",ﾀﾅｶ ﾘｴ,500,aside,", "date has to be a date, such as 2027-01-05 or 2027/1/5"),
   )
-  expect_decided(bookings, payments, "{decision_header}\n{row}", refusal("row 3: {problem}"))
+  decided = "{decision_header}\n{row}"
+  expect run_on(usual_bookings, usual_payments, decided) == refused("d: row 3: {problem}")
 }
 
 test "the decisions need their header, and a missing file exits with 2" with scenarios {
-  with_payments(payments, () => {
+  with_files(usual_bookings, usual_payments, scene: () => {
     expect run_command("b p --decisions x")
       == CommandResult { exit_code: 2, stderr: "match-deposits: \"x\": no such file or folder\n" }
-    expect run_command("b p --decisions p") == CommandResult {
-      exit_code: 1,
-      stderr: "match-deposits: p: row 1: there's no column named action\n",
-    }
+    expect run_command("b p --decisions p") == refused("p: row 1: there's no column named action")
   })
 }
 
@@ -435,20 +454,20 @@ test "--decisions can't be given twice, however it's written" with scenarios {
   paid = "date,payer,amount\n2027-01-05,ｻﾄｳ ﾀﾛｳ,20000\n2027-01-05,ﾘｿｸ,12\n"
   refunds = "{decision_header}2027-01-05,ｻﾄｳ ﾀﾛｳ,20000,aside,\n"
   interest = "{decision_header}2027-01-05,ﾘｿｸ,12,aside,\n"
-  files = [("b", rooms.bytes), ("p", paid.bytes), ("r", refunds.bytes), ("i", interest.bytes)]
   command = each(
-    "b p --decisions r --decisions i",
-    "b p --decisions=r --decisions=i",
-    "--decisions r b p --decisions=i",
-    "b --decisions=r p --decisions i",
-    "b p --decisions r --decisions r",
+    "b p --decisions d --decisions i",
+    "b p --decisions=d --decisions=i",
+    "--decisions d b p --decisions=i",
+    "b --decisions=d p --decisions i",
+    "b p --decisions d --decisions d",
     "b p --decisions missing --decisions i",
-    "b p --decisions r --decisions i --decisions r",
+    "b p --decisions d --decisions i --decisions d",
   )
-  scenarios.run(main, autostart: false, files: files, () => {
-    refused = run_command(command)
-    expect (refused.exit_code, refused.stdout) == (2, "")
-    expect refused.stderr.contains("--decisions was given twice")
+  with_files(rooms, paid, refunds, () => {
+    write_file("i", interest)
+    outcome = run_command(command)
+    expect (outcome.exit_code, outcome.stdout) == (2, "")
+    expect outcome.stderr.contains("--decisions was given twice")
   })
 }
 
@@ -495,7 +514,7 @@ test "names, company forms and dates don't stand in a decision's way" with scena
     Unmatched       ¥0
 
     """
-  expect_decided(rooms, paid, decided, CommandResult { stdout: expected })
+  expect run_on(rooms, paid, decided) == printed(expected)
 }
 
 test "deciding half of a tie settles the other half, and a wrong match can be undone"
@@ -539,7 +558,7 @@ test "deciding half of a tie settles the other half, and a wrong match can be un
     Unmatched       ¥0
 
     """
-  expect_decided(rooms, paid, decided, CommandResult { stdout: expected })
+  expect run_on(rooms, paid, decided) == printed(expected)
 }
 
 test "what's over the deposits is set aside too" with scenarios {
@@ -593,7 +612,7 @@ test "what's over the deposits is set aside too" with scenarios {
     Of that, set aside  ¥15,012
 
     """
-  expect_decided(rooms, paid, decided, CommandResult { stdout: expected })
+  expect run_on(rooms, paid, decided) == printed(expected)
 }
 
 test "a payment can't be decided twice" with scenarios {
@@ -611,12 +630,8 @@ test "a payment can't be decided twice" with scenarios {
     2027-01-05,ﾓﾘ ﾊﾅｺ,20000,apply,B1
     2027-01-05,ﾓﾘ ﾊﾅｺ,20000,apply,B2
     """
-  expect_decided(
-    rooms,
-    paid,
-    decided,
-    refusal("row 3: no payment with this date, payer and amount is left to decide"),
-  )
+  expect run_on(rooms, paid, decided)
+    == refused("d: row 3: no payment with this date, payer and amount is left to decide")
 }
 
 test "a booking can't be named both with another and alone" with scenarios {
@@ -635,12 +650,8 @@ test "a booking can't be named both with another and alone" with scenarios {
     2027-01-05,ｶ)ｻｸﾗ,30000,apply,B1+B2
     2027-01-06,ﾊﾗ ｼﾞﾛｳ,10000,apply,B2
     """
-  expect_decided(
-    rooms,
-    paid,
-    decided,
-    refusal("row 3: an earlier row names B2 too, but not the same bookings"),
-  )
+  expect run_on(rooms, paid, decided)
+    == refused("d: row 3: an earlier row names B2 too, but not the same bookings")
 }
 
 test "several bookings that were given too little take no other payment" with scenarios {
@@ -679,7 +690,7 @@ test "several bookings that were given too little take no other payment" with sc
     Unmatched     ¥440
 
     """
-  expect_decided(rooms, paid, decided, CommandResult { stdout: expected })
+  expect run_on(rooms, paid, decided) == printed(expected)
 }
 
 test "a booking that was given a part takes the rest as usual" with scenarios {
@@ -732,7 +743,7 @@ test "a booking that was given a part takes the rest as usual" with scenarios {
     Unmatched   ¥8,000
 
     """
-  expect_decided(rooms, paid, decided, CommandResult { stdout: expected })
+  expect run_on(rooms, paid, decided) == printed(expected)
 }
 
 test "a part that the staff gave isn't applied if its case is for the front desk" with scenarios {
@@ -771,13 +782,7 @@ test "a part that the staff gave isn't applied if its case is for the front desk
     Unmatched  ¥55,000
 
     """
-  expect_decided(rooms, paid, decided, CommandResult { stdout: expected })
-}
-
-fn expect_matched(rooms: Str, paid: Str, expected: Str) {
-  scenarios.run(main, autostart: false, files: [("b", rooms.bytes), ("p", paid.bytes)], () => {
-    expect run_command("b p") == CommandResult { stdout: expected }
-  })
+  expect run_on(rooms, paid, decided) == printed(expected)
 }
 
 test "a slip that begins with its booking's number settles it" with scenarios {
@@ -820,7 +825,7 @@ test "a slip that begins with its booking's number settles it" with scenarios {
     Unmatched        ¥0
 
     """
-  expect_matched(rooms, paid, expected)
+  expect run_on(rooms, paid) == printed(expected)
 }
 
 test "a number chooses the booking, even if another fits as well or better" with scenarios {
@@ -868,7 +873,7 @@ test "a number chooses the booking, even if another fits as well or better" with
     Unmatched       ¥0
 
     """
-  expect_matched(rooms, paid, expected)
+  expect run_on(rooms, paid) == printed(expected)
 }
 
 test "numbered slips are added up, and the rest is matched as usual" with scenarios {
@@ -912,7 +917,7 @@ test "numbered slips are added up, and the rest is matched as usual" with scenar
     Unmatched       ¥0
 
     """
-  expect_matched(rooms, paid, expected)
+  expect run_on(rooms, paid) == printed(expected)
 }
 
 test "a number that's no booking's, or isn't first, is only a part of the name" with scenarios {
@@ -954,7 +959,7 @@ test "a number that's no booking's, or isn't first, is only a part of the name" 
     Unmatched  ¥70,000
 
     """
-  expect_matched(rooms, paid, expected)
+  expect run_on(rooms, paid) == printed(expected)
 }
 
 test "a decision outranks a number" with scenarios {
@@ -1015,7 +1020,7 @@ test "a decision outranks a number" with scenarios {
     Of that, set aside  ¥10,000
 
     """
-  expect_decided(rooms, paid, decided, CommandResult { stdout: expected })
+  expect run_on(rooms, paid, decided) == printed(expected)
 }
 
 test "too much for a number goes to the front desk, and its booking takes no more" with scenarios {
@@ -1065,7 +1070,7 @@ test "too much for a number goes to the front desk, and its booking takes no mor
     Unmatched  ¥100,000
 
     """
-  expect_matched(rooms, paid, expected)
+  expect run_on(rooms, paid) == printed(expected)
 }
 
 test "two companies each settle their own booking, though one slip is numbered" with scenarios {
@@ -1097,7 +1102,7 @@ test "two companies each settle their own booking, though one slip is numbered" 
     Unmatched       ¥0
 
     """
-  expect_matched(rooms, paid, expected)
+  expect run_on(rooms, paid) == printed(expected)
 }
 
 test "another company's slip doesn't hold back a booking that a numbered slip began"
@@ -1131,7 +1136,7 @@ test "another company's slip doesn't hold back a booking that a numbered slip be
     Unmatched  ¥20,000
 
     """
-  expect_matched(rooms, paid, expected)
+  expect run_on(rooms, paid) == printed(expected)
 }
 
 test "digits that begin a booking's name aren't a number, if its dates fit" with scenarios {
@@ -1180,28 +1185,32 @@ test "digits that begin a booking's name aren't a number, if its dates fit" with
     Unmatched       ¥0
 
     """
-  expect_matched(rooms, paid, expected)
+  expect run_on(rooms, paid) == printed(expected)
 }
 
-// An agent has paid for B1 to B24 exactly. `rest` is what the report has after those are settled.
-fn expect_after_agent(rooms: [(Str, Int)], paid: [Int], rest: Str) {
-  deposits = List.filled_by(24, at => 21_000 + 1000 * at)
+// Returns the bookings B1 to B24, an agent's exact payments for them, and the report of those.
+fn agents_rooms() -> (Text, Text, Text) {
+  var rooms = "id,reading,deposit,booked_on,due_on,check_in\n", paid = "date,payer,amount\n"
   var settled = "== Settled ==\n"
-  for at, deposit in deposits {
+  for number in 1..=24 {
+    deposit = 20_000 + 1000 * number
+    rooms.add("B{number},さくらとらべる,{deposit},2027-01-04,2027-01-11,2027/2/{number}\n")
+    paid.add("2027-01-05,ｶ)ｻｸﾗﾄﾗﾍﾞﾙ,{deposit}\n")
+
     yen = "¥{deposit.with_commas()}"
-    row = "payment row {at + 2}"
-    room = "booking B{at + 1}".pad_end(row.size)
+    row = "payment row {number + 1}"
+    room = "booking B{number}".pad_end(row.size)
     settled.add("Paid in full: {yen}\n")
     settled.add("  {room}  due  2027-01-11  {yen}  さくらとらべる\n")
     settled.add("  {row}  paid 2027-01-05  {yen}  ｶ)ｻｸﾗﾄﾗﾍﾞﾙ\n")
   }
 
-  exact: List<(Str, Int)> = deposits.map(deposit => ("さくらとらべる", deposit))
-  slips: List<(Str, Int)> = (deposits + paid).map(amount => ("ｶ)ｻｸﾗﾄﾗﾍﾞﾙ", amount))
-  expect_report(exact + rooms, slips, settled + rest)
+  (rooms, paid, settled)
 }
 
 test "one unpaid booking with a company's form doesn't hold back 24 exact payments" with scenarios {
+  (rooms, paid, settled) = agents_rooms()
+  other_room = "B25,㈱さくらとらべる,7000,2027-01-04,2027-01-11,2027/2/25"
   rest = """
 
     == No payment found ==
@@ -1213,11 +1222,22 @@ test "one unpaid booking with a company's form doesn't hold back 24 exact paymen
     Unmatched        ¥0
 
     """
-  expect_after_agent([("㈱さくらとらべる", 7000)], [], rest)
+  expect run_on(rooms + other_room, paid) == printed(settled + rest)
 }
 
 test "after a crowd's single matches, a combination settles and a tie goes to the front desk"
     with scenarios {
+  (rooms, paid, settled) = agents_rooms()
+  other_rooms = """
+    B25,㈱さくらとらべる,7000,2027-01-04,2027-01-11,2027/2/25
+    B26,さくらとらべる,50500,2027-01-04,2027-01-11,2027/2/26
+    B27,さくらとらべる,50500,2027-01-04,2027-01-11,2027/2/27
+    """
+  also_paid = """
+    2027-01-05,ｶ)ｻｸﾗﾄﾗﾍﾞﾙ,3000
+    2027-01-05,ｶ)ｻｸﾗﾄﾗﾍﾞﾙ,4000
+    2027-01-05,ｶ)ｻｸﾗﾄﾗﾍﾞﾙ,50500
+    """
   rest = """
     Paid in full: ¥7,000
       booking B25     due  2027-01-11  ¥7,000  ㈱さくらとらべる
@@ -1235,11 +1255,7 @@ test "after a crowd's single matches, a combination settles and a tie goes to th
     Unmatched   ¥50,500
 
     """
-  expect_after_agent(
-    [("㈱さくらとらべる", 7000), ("さくらとらべる", 50_500), ("さくらとらべる", 50_500)],
-    [3000, 4000, 50_500],
-    rest,
-  )
+  expect run_on(rooms + other_rooms, paid + also_paid) == printed(settled + rest)
 }
 
 test "a guest who's named after a break on a slip is suggested" with scenarios {
@@ -1280,7 +1296,7 @@ test "a guest who's named after a break on a slip is suggested" with scenarios {
     Unmatched  ¥78,680
 
     """
-  expect_matched(rooms, paid, expected)
+  expect run_on(rooms, paid) == printed(expected)
 }
 
 test "a payer who's named after a break in a reading gets that suggestion" with scenarios {
@@ -1307,5 +1323,5 @@ test "a payer who's named after a break in a reading gets that suggestion" with 
     Unmatched  ¥30,000
 
     """
-  expect_matched(rooms, paid, expected)
+  expect run_on(rooms, paid) == printed(expected)
 }
