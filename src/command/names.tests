@@ -1,4 +1,4 @@
-// Runs the command on names with breaks and company forms.
+// Runs the command on namesakes, and on names with breaks and company forms.
 import server/scenarios
 import ../main { printed, run_on }
 
@@ -168,6 +168,50 @@ test "a tax firm doesn't pay for a law firm of the same name" with scenarios {
     Received   ¥20,000
     Applied         ¥0
     Unmatched  ¥20,000
+
+    """
+  expect run_on(rooms, paid) == printed(expected)
+}
+
+test "one payment settles seven rooms, and too little for two namesakes is unclear" with scenarios {
+  rooms = """
+    id,reading,deposit,booked_on,due_on,check_in
+    B1,はっとり きょうこ,10000,2027-01-04,2027-01-11,2027-02-05
+    B2,はっとり きょうこ,10000,2027-01-04,2027-01-11,2027-02-05
+    B3,はっとり きょうこ,10000,2027-01-04,2027-01-11,2027-02-05
+    B4,はっとり きょうこ,10000,2027-01-04,2027-01-11,2027-02-05
+    B5,はっとり きょうこ,10000,2027-01-04,2027-01-11,2027-02-05
+    B6,はっとり きょうこ,10000,2027-01-04,2027-01-11,2027-02-05
+    B7,はっとり きょうこ,10000,2027-01-04,2027-01-11,2027-02-05
+    B8,おおの けん,20000,2027-01-04,2027-01-11,2027-02-06
+    B9,オーノ ケン,30000,2027-01-04,2027-01-11,2027-02-07
+    """
+  paid = """
+    date,payer,amount
+    2027-01-12,ﾊﾂﾄﾘ ｷﾖｳｺ,70000
+    2027-01-05,ｵｵﾉ ｹﾝ,19560
+    """
+  expected = """
+    == Settled ==
+    Paid in full: ¥70,000
+      booking B1     due  2027-01-11  ¥10,000  はっとり きょうこ
+      booking B2     due  2027-01-11  ¥10,000  はっとり きょうこ
+      booking B3     due  2027-01-11  ¥10,000  はっとり きょうこ
+      booking B4     due  2027-01-11  ¥10,000  はっとり きょうこ
+      booking B5     due  2027-01-11  ¥10,000  はっとり きょうこ
+      booking B6     due  2027-01-11  ¥10,000  はっとり きょうこ
+      booking B7     due  2027-01-11  ¥10,000  はっとり きょうこ
+      payment row 2  late 2027-01-12  ¥70,000  ﾊﾂﾄﾘ ｷﾖｳｺ
+
+    == For the front desk ==
+    Can't tell which booking is paid: ¥19,560 came for ¥50,000
+      booking B8     due  2027-01-11  ¥20,000  おおの けん
+      booking B9     due  2027-01-11  ¥30,000  オーノ ケン
+      payment row 3  paid 2027-01-05  ¥19,560  ｵｵﾉ ｹﾝ
+
+    Received   ¥89,560
+    Applied    ¥70,000
+    Unmatched  ¥19,560
 
     """
   expect run_on(rooms, paid) == printed(expected)

@@ -339,6 +339,47 @@ test "a decision outranks a number" with scenarios {
   expect run_on(rooms, paid, decided) == printed(expected)
 }
 
+test "a decision, a number and a match can share a deposit, but two companies can't"
+    with scenarios {
+  rooms = """
+    id,reading,deposit,booked_on,due_on,check_in
+    1023,さとう たろう,30000,2027-01-04,2027-01-11,2027-02-05
+    1024,もり,20000,2027-01-04,2027-01-11,2027-02-06
+    """
+  paid = """
+    date,payer,amount
+    2027-01-05,ｻﾄｳ ﾊﾅｺ,5000
+    2027-01-06,1023 ｻﾄｳ ﾀﾛｳ,10000
+    2027-01-12,ｻﾄｳ ﾀﾛｳ,15000
+    2027-01-05,1024 ｶ)ﾓﾘ,12000
+    2027-01-05,1024 ﾕ)ﾓﾘ,8000
+    """
+  decided = """
+    date,payer,amount,action,bookings
+    2027-01-05,ｻﾄｳ ﾊﾅｺ,5000,apply,1023
+    """
+  expected = """
+    == Settled ==
+    Paid in full: ¥30,000
+      booking 1023   due  2027-01-11  ¥30,000  さとう たろう
+      payment row 2  paid 2027-01-05   ¥5,000  ｻﾄｳ ﾊﾅｺ (by staff)
+      payment row 3  paid 2027-01-06  ¥10,000  1023 ｻﾄｳ ﾀﾛｳ
+      payment row 4  late 2027-01-12  ¥15,000  ｻﾄｳ ﾀﾛｳ
+
+    == For the front desk ==
+    More than one company has this name: ¥20,000 came for ¥20,000
+      booking 1024   due  2027-01-11  ¥20,000  もり
+      payment row 5  paid 2027-01-05  ¥12,000  1024 ｶ)ﾓﾘ
+      payment row 6  paid 2027-01-05   ¥8,000  1024 ﾕ)ﾓﾘ
+
+    Received   ¥50,000
+    Applied    ¥30,000
+    Unmatched  ¥20,000
+
+    """
+  expect run_on(rooms, paid, decided) == printed(expected)
+}
+
 test "two companies each settle their own booking, though one slip is numbered" with scenarios {
   rooms = """
     id,reading,deposit,booked_on,due_on,check_in

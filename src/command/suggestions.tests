@@ -22,6 +22,53 @@ test "a payment with no booking is shown with its first three leads" with scenar
   expect run_on(usual_bookings, paid).stdout.starts_with(expected)
 }
 
+test "a vowel and the dates are clues, and a likely relative comes before a stranger"
+    with scenarios {
+  rooms = """
+    id,reading,deposit,booked_on,due_on,check_in
+    B1,あべ えつこ,30000,2027-01-04,2027-01-11,2027-02-05
+    B2,もり まい,20000,2027-01-04,2027-01-10,2027-02-05
+    B3,くの じん,20000,2027-01-04,2027-01-09,2027-02-05
+    B4,あべ けん,20000,2027-01-04,2027-01-11,2027-02-05
+    B5,はら ゆみ,15000,2027-01-04,2027-01-06,2027-01-08
+    """
+  paid = """
+    date,payer,amount
+    2027-01-05,ｱﾍﾞ ｲﾂｺ,20000
+    2027-01-09,ﾊﾗ ﾕﾐ,15000
+    """
+  expected = """
+    == For the front desk ==
+    No booking found for ¥20,000
+      payment row 2  paid 2027-01-05  ¥20,000  ｱﾍﾞ ｲﾂｺ
+      check B1  ¥30,000  あべ えつこ (differs in a vowel, so may be someone else)
+      check B4  ¥20,000  あべ けん (same amount, but another name)
+      check B3  ¥20,000  くの じん (same amount, but another name)
+      and 1 more
+    No booking found for ¥15,000
+      payment row 3  paid 2027-01-09  ¥15,000  ﾊﾗ ﾕﾐ
+      check B5  ¥15,000  はら ゆみ (same name, but paid before the booking or after check-in)
+
+    == No payment found ==
+    Waiting for ¥15,000
+      booking B5  due  2027-01-06  ¥15,000  はら ゆみ
+    Waiting for ¥30,000
+      booking B1  due  2027-01-11  ¥30,000  あべ えつこ
+    Waiting for ¥20,000
+      booking B2  due  2027-01-10  ¥20,000  もり まい
+    Waiting for ¥20,000
+      booking B3  due  2027-01-09  ¥20,000  くの じん
+    Waiting for ¥20,000
+      booking B4  due  2027-01-11  ¥20,000  あべ けん
+
+    Received   ¥35,000
+    Applied         ¥0
+    Unmatched  ¥35,000
+
+    """
+  expect run_on(rooms, paid) == printed(expected)
+}
+
 test "a booking that's parted in another place is suggested, and still waits" with scenarios {
   rooms = """
     id,reading,deposit,booked_on,due_on,check_in
