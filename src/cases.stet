@@ -44,7 +44,7 @@ pub type Case {
 
   claim if @verdict is :settled | :short {
     every payment in @payments {
-      if payment.decision is none {
+      if not payment.is_decided() {
         every booking in @bookings { may_share_case(payment, booking) }
       }
     }
@@ -56,25 +56,30 @@ pub type Case {
   }
 
   // A payment that's set aside is with no booking, and any other that's decided is with its own.
-  claim every payment in @payments { (payment.decision == :aside) == (@verdict is :set_aside) }
+  claim every payment in @payments { (payment.destination is :aside) == (@verdict is :set_aside) }
   claim if @verdict is :set_aside { @payments.size == 1 and @bookings.is_empty() }
   claim every payment in @payments {
-    every id in payment.named_ids() {
-      any booking in @bookings { booking.id == id }
+    if payment.destination is :assigned(ids) {
+      every id in ids {
+        any booking in @bookings { booking.id == id }
+      }
     }
   }
 
   // It's with other rows only as a part of one deposit, so none of it is left for another booking.
   claim if are_all_decided(@payments) {
-    every payment in @payments, booking in @bookings { payment.named_ids().has(booking.id) }
+    every payment in @payments, booking in @bookings {
+      payment.destination is :assigned(ids) and ids.has(booking.id)
+    }
   } else {
-    (every payment in @payments { payment.decision is none or payment.named_ids().size == 1 })
-      and every booking in @bookings { given_by_staff(booking.id, @payments) < booking.deposit }
+    (every payment in @payments {
+      not payment.is_decided() or payment.destination is :assigned([_])
+    }) and every booking in @bookings { given_by_staff(booking.id, @payments) < booking.deposit }
   }
 
   // A numbered slip is with its booking, and a booking that they've paid for takes nothing else.
   claim every payment in @payments {
-    if payment.decision is none and payment.number is some(id) {
+    if payment.destination is :numbered(id) {
       any booking in @bookings { booking.id == id }
     }
   }
@@ -108,14 +113,14 @@ pub spec fn Case.heeds(self, doubt: Doubt?) -> Bool {
 }
 
 pub fn are_all_decided(payments: [Payment]) -> Bool {
-  payments.all(payment => payment.decision is not none)
+  payments.all(payment => payment.is_decided())
 }
 
-fn has_loose(payments: [Payment]) -> Bool { payments.any(payment => payment.is_loose()) }
+fn has_loose(payments: [Payment]) -> Bool { payments.any(payment => payment.destination is :loose) }
 
 // A numbered slip pays for its own booking, and any other payment for all of its case's.
 spec fn may_share_case(payment: Payment, booking: Booking) -> Bool {
-  may_pay(payment, booking) or (payment.number is some(id) and id != booking.id)
+  may_pay(payment, booking) or (payment.destination is :numbered(id) and id != booking.id)
 }
 
 spec fn may_pay(payment: Payment, booking: Booking) -> Bool {
@@ -159,7 +164,7 @@ fn all_fit(payments: [Payment], bookings: [Booking]) -> Bool {
   }
 
   payments.all(payment => bookings.all(booking => {
-    (payment.number is some(id) and id != booking.id) or payment.fits(booking)
+    (payment.destination is :numbered(id) and id != booking.id) or payment.fits(booking)
   }))
 }
 
@@ -172,26 +177,30 @@ fn has_two_companies(payments: [Payment], bookings: [Booking]) -> Bool {
 fn still_owes(booking: Booking, payments: [Payment]) -> Bool {
   claim result == (given_to(booking.id, payments) < booking.deposit)
 
-  payments.sum(payment => if payment.single_id() == booking.id { payment.amount } else { 0 })
+  payments.sum(payment => if payment.sole_id() == booking.id { payment.amount } else { 0 })
     < booking.deposit
 }
 
 fn is_left_open(booking: Booking, payments: [Payment]) -> Bool {
   claim result == (given_by_staff(booking.id, payments) < booking.deposit)
 
-  payments.sum(payment => if payment.named_ids() == [booking.id] { payment.amount } else { 0 })
-    < booking.deposit
+  assigned = payments.sum(payment => match payment.destination {
+    :assigned([id]) if id == booking.id => payment.amount
+    else => 0
+  })
+
+  assigned < booking.deposit
 }
 
 // Whether these may be one case, given what the staff decided and what the numbers say.
 fn keeps_decisions(payments: [Payment], bookings: [Booking]) -> Bool {
-  if payments.any(payment => payment.decision == :aside) {
+  if payments.any(payment => payment.destination is :aside) {
     return payments.size == 1 and bookings.is_empty()
   }
 
   if are_all_decided(payments) {
     ids = bookings.map(booking => booking.id).sorted()
-    return payments.all(payment => payment.named_ids() == ids)
+    return payments.all(payment => payment.destination is :assigned(named) and named == ids)
   }
 
   are_open = if has_loose(payments) {
@@ -201,13 +210,13 @@ fn keeps_decisions(payments: [Payment], bookings: [Booking]) -> Bool {
   }
 
   are_open and payments.all(payment => {
-    payment.is_loose() or bookings.any(booking => payment.single_id() == booking.id)
+    payment.destination is :loose or bookings.any(booking => payment.sole_id() == booking.id)
   })
 }
 
 fn judge(payments: [Payment], bookings: [Booking], doubt: Doubt?) -> Verdict {
   if payments.is_empty() { return :unpaid }
-  if payments[0].decision == :aside { return :set_aside }
+  if payments[0].destination is :aside { return :set_aside }
   if bookings.is_empty() { return :no_booking }
   if doubt == :tie { return :tied }
 

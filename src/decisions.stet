@@ -7,7 +7,7 @@ import ./search { Grouping }
 
 pub spec fn is_named_with_others(id: Str, payments: [Payment]) -> Bool {
   any payment in payments {
-    payment.named_ids().size != 1 and payment.named_ids().has(id)
+    payment.destination is :assigned(ids) and ids.size != 1 and ids.has(id)
   }
 }
 
@@ -18,13 +18,15 @@ pub spec fn is_open(booking: Booking, payments: [Payment]) -> Bool {
 }
 
 spec fn has_slip_from(form: company.Form, id: Str, payments: [Payment]) -> Bool {
-  any payment in payments { payment.number == id and payment.name.form == form }
+  any payment in payments {
+    payment.destination is :numbered(number) and number == id and payment.name.form == form
+  }
 }
 
 // Whether a loose payment is just what a booking still owes, on time and under the very same name,
 // with at most one company among it and the booking's numbered slips.
 pub spec fn pays_the_rest(payment: Payment, booking: Booking, payments: [Payment]) -> Bool {
-  payment.is_loose()
+  payment.destination is :loose
     and not is_named_with_others(booking.id, payments)
     and payment.amount == booking.deposit - given_to(booking.id, payments)
     and search.fits_best(payment, booking)
@@ -61,7 +63,7 @@ fn forms_by_number(payments: [Payment]) -> Map<Text, List<company.Form>> {
   for at, payment in payments {
     invariant lists_forms(forms, payments[..at])
 
-    if payment.number is some(id) and payment.name.form is some(form) {
+    if payment.destination is :numbered(id) and payment.name.form is some(form) {
       forms.get_or_insert(id, []).push_unique(form)
     }
   }
@@ -83,10 +85,10 @@ pub fn open_bookings(payments: [Payment], bookings: [Booking]) -> List<Booking> 
       named_with_others.has(id) == is_named_with_others(id, payments[..at])
     }
 
-    if payment.single_id() is some(id) {
+    if payment.sole_id() is some(id) {
       given.get_or_insert(id, 0) += payment.amount
-    } else {
-      named_with_others.extend(payment.named_ids())
+    } else if payment.destination is :assigned(ids) {
+      named_with_others.extend(ids)
     }
   }
 
@@ -103,6 +105,14 @@ pub fn open_bookings(payments: [Payment], bookings: [Booking]) -> List<Booking> 
   }
 
   open
+}
+
+fn earmarked_ids(payment: Payment) -> List<Text> {
+  match payment.destination {
+    :numbered(id) => [id]
+    :assigned(ids) => ids
+    :loose | :aside => []
+  }
 }
 
 pub fn group(payments: [Payment], bookings: [Booking]) -> Grouping {
@@ -123,7 +133,7 @@ pub fn group(payments: [Payment], bookings: [Booking]) -> Grouping {
   }
 
   claim every paid, payment in payments, booked, booking in bookings {
-    if is_open(booking, payments) and payment.single_id() == booking.id {
+    if is_open(booking, payments) and payment.sole_id() == booking.id {
       result.of_payments[paid] == result.of_bookings[booked]
     }
   }
@@ -142,10 +152,10 @@ pub fn group(payments: [Payment], bookings: [Booking]) -> Grouping {
   var of_payments = List<Int>(), searched = 0
   for at, payment in payments {
     invariant of_payments.size == at and found.doubts.is_prefix_of(doubts)
-    invariant searched == payments[..at].filter(each => each.is_loose()).size
+    invariant searched == payments[..at].filter(each => each.destination is :loose).size
     invariant every place, booking in open { of_ids.get(booking.id) == found.of_bookings[place] }
     invariant every done in 0..at {
-      if payments[done].is_loose() {
+      if payments[done].destination is :loose {
         any place, each in loose {
           each == payments[done] and found.of_payments.get(place) == of_payments[done]
         }
@@ -153,11 +163,11 @@ pub fn group(payments: [Payment], bookings: [Booking]) -> Grouping {
     }
 
     invariant every done in 0..at, place, booking in open {
-      if payments[done].single_id() == booking.id { of_payments[done] == found.of_bookings[place] }
+      if payments[done].sole_id() == booking.id { of_payments[done] == found.of_bookings[place] }
     }
 
-    ids = payment.given_ids()
-    if payment.is_loose() {
+    ids = earmarked_ids(payment)
+    if payment.destination is :loose {
       proof next_loose(payments, at)
       of_payments.push(found.of_payments[searched])
       searched += 1

@@ -4,7 +4,7 @@ import time { Date }
 import unicode
 import ./names
 import ./python_text { PythonText }
-import ./records { Booking, Decision, Payment, Yen }
+import ./records { Booking, Destination, Payment, Yen }
 
 // Rows are numbered as a spreadsheet shows them, so the header is row 1.
 pub data BadRow { row: Int, problem: Text }
@@ -240,29 +240,30 @@ fn Row.booking_ids(self, known: Set<Text>) -> List<Text> {
   ids.keys().sorted()
 }
 
-fn Row.decision(self, known: Set<Text>) -> Decision {
+fn Row.destination(self, known: Set<Text>) -> Destination {
   has_bookings = not unicode.trim(@text("bookings")).is_empty()
   match @text("action") {
     "aside" if has_bookings => fail @refusal("bookings has to be empty for aside")
     "aside" => :aside
-    "apply" if has_bookings => :apply(@booking_ids(known))
+    "apply" if has_bookings => :assigned(@booking_ids(known))
     "apply" => fail @refusal("bookings can't be empty for apply")
     else => fail @refusal("action has to be apply or aside")
   }
 }
 
 spec fn is_decided_by(payment: Payment, row: Row) -> Bool {
-  parse_date(row.text("date")) == payment.date
+  payment.is_decided()
+    and parse_date(row.text("date")) == payment.date
     and parse_yen(row.text("amount")) == payment.amount
     and unicode.trim(row.text("payer")) == unicode.trim(payment.payer)
-    and row.text("action") == if payment.decision == :aside { "aside" } else { "apply" }
+    and row.text("action") == if payment.destination is :aside { "aside" } else { "apply" }
 }
 
 // Whether all that's changed is the decisions of payments that the rows name.
 spec fn follows_rows(decided: [Payment], payments: [Payment], rows: [Row]) -> Bool {
   decided.size == payments.size and every at, payment in decided {
     payment == payments[at]
-      or (payment == Payment { ..payments[at], decision: payment.decision }
+      or (payment == Payment { ..payments[at], destination: payment.destination }
         and any row in rows { is_decided_by(payment, row) })
   }
 }
@@ -283,8 +284,8 @@ pub fn read_decisions(text: Str, payments: [Payment], bookings: [Booking]) -> Li
     invariant is_index(unnamed, payments) and follows_rows(decided, payments, rows)
 
     slip = Slip(row.date("date"), row.text("payer"), row.yen("amount", edit total))
-    decision = row.decision(known)
-    if decision is :apply(ids) and not named_together.has(ids) {
+    destination = row.destination(known)
+    if destination is :assigned(ids) and not named_together.has(ids) {
       if ids.first_where(id => named_ids.has(id)) is some(id) {
         fail row.refusal("an earlier row names {id} too, but not the same bookings")
       }
@@ -295,7 +296,7 @@ pub fn read_decisions(text: Str, payments: [Payment], bookings: [Booking]) -> Li
 
     at = unnamed.get_or_insert(slip, []).pop()
       else fail row.refusal("no payment with this date, payer and amount is left to decide")
-    decided[at].decision = decision
+    decided[at].destination = destination
   }
 
   decided

@@ -199,7 +199,7 @@ const decision_header = "date,payer,amount,action,bookings\n"
 // Returns the rows of the payments that are decided.
 fn decided_rows(rows: Str, payments: [Payment]) -> List<Int> {
   read_decisions("{decision_header}{rows}", payments, [])
-    .filter(payment => payment.decision is not none)
+    .filter(payment => payment.is_decided())
     .map(payment => payment.row)
 }
 
@@ -230,7 +230,7 @@ fn applied_to(cells: [Str]) -> List<Text> {
   rooms = ["A", "B", "C", "A B", "C\u{3000}"].map(id => samples.booking(id, "はら", 100))
   rows = cells.map(cell => "2027-01-10,ﾓﾘ,100,apply,{cell}\n").join("")
   read_decisions(decision_header + rows, cells.map(_ => samples.payment(2, "ﾓﾘ", 100)), rooms)
-    .map(payment => payment.named_ids().join("|"))
+    .map(payment => if payment.destination is :assigned(ids) { ids.join("|") } else { "" })
 }
 
 test "ids are joined by +, in any order and with any spaces around them" {

@@ -23,10 +23,10 @@ spec fn begins_with_id(payment: Payment, booking: Booking) -> Bool {
 
 // Whether a payment has only gained a number that can be used, and the name that goes with it.
 spec fn is_numbered(now: Payment, was: Payment, payments: [Payment], bookings: [Booking]) -> Bool {
-  was.decision is none
-    and now == Payment { ..was, name: now.name, number: now.number }
+  was.destination is :loose
+    and now == Payment { ..was, name: now.name, destination: now.destination }
     and any booking in bookings {
-      now.number == booking.id
+      now.destination == :numbered(booking.id)
         and begins_with_id(was, booking)
         and decisions.is_open(booking, payments)
         and now.fits(booking)
@@ -46,8 +46,7 @@ pub fn follow(payments: [Payment], bookings: [Booking]) -> List<Payment> {
 
   // A number never undoes what the staff decided, or changes a run that has no numbered slips.
   claim every at, payment in payments {
-    if payment.decision is not none
-        or not any booking in bookings { begins_with_id(payment, booking) } {
+    if payment.is_decided() or not any booking in bookings { begins_with_id(payment, booking) } {
       result[at] == payment
     }
   }
@@ -63,13 +62,13 @@ pub fn follow(payments: [Payment], bookings: [Booking]) -> List<Payment> {
   for at, payment in payments {
     invariant every slip in slips {
       payments.get(slip.at) is some(paid)
-        and paid.decision is none
+        and paid.destination is :loose
         and begins_with_id(paid, slip.booking)
         and decisions.shows_open(slip.booking, payments, bookings)
         and every booking in bookings { not paid.fits(booking) }
     }
 
-    if payment.is_loose()
+    if payment.destination is :loose
         and split(payment.payer) is some((number, name))
         and open.get(number) is some(booking) {
       // The digits may begin a guest's own name, as in 7ｲﾚﾌﾞﾝ.
@@ -82,7 +81,11 @@ pub fn follow(payments: [Payment], bookings: [Booking]) -> List<Payment> {
   guests = names.read_all(slips.map(slip => copy slip.name))
   var followed = payments.list()
   for place, slip in slips {
-    numbered = Payment { ..payments[slip.at], name: guests[place], number: slip.booking.id }
+    numbered = Payment {
+      ..payments[slip.at],
+      name: guests[place],
+      destination: :numbered(slip.booking.id),
+    }
 
     // A number that's mistyped may well be another guest's.
     if numbered.fits(slip.booking) { followed[slip.at] = numbered }

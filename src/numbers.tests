@@ -4,8 +4,9 @@ import ./samples { booking, given, payment }
 fn number_of(payments: [Payment], bookings: [Booking]) -> Text? {
   last = payments.size - 1
   followed = follow(payments, bookings)[last]
-  if followed.number is none { expect followed == payments[last] }
-  followed.number
+  if followed.destination is :numbered(id) { return id }
+  expect followed == payments[last]
+  none
 }
 
 test "a number comes first, in digits of either width, with or without a space" {
@@ -73,9 +74,9 @@ test "a number isn't used for a booking that the staff have closed" {
 }
 
 test "a payment that the staff decided has no number" {
-  decision = each(records.Decision.aside, :apply(["7"]), :apply(["8"]))
+  destination = each(records.Destination.aside, :assigned(["7"]), :assigned(["8"]))
   rooms = [booking("7", "もり", 100), booking("8", "はら", 100)]
-  expect number_of([Payment { ..payment(2, "7 ﾓﾘ", 10), decision }], rooms) is none
+  expect number_of([Payment { ..payment(2, "7 ﾓﾘ", 10), destination }], rooms) is none
 }
 
 test "digits aren't a number if the whole payer fits a booking, whatever is paid or owed" {

@@ -5,8 +5,13 @@ import ./names { Name }
 
 pub type Yen = Int where it > 0
 
-// What the staff said of a payment. The bookings' ids are sorted, so that like rows are equal.
-pub type Decision = aside | apply(List<Text>)
+// Where a payment has to go, as far as that's known before the search. A payment is *earmarked* for
+// the bookings that its number or the staff name.
+pub type Destination =
+  | loose                 // It's for the search to say.
+  | numbered(Text)        // Its payer begins with this booking's id, and its `name` is the rest.
+  | assigned(List<Text>)  // The staff chose these ids. They're sorted, so like rows are equal.
+  | aside                 // The staff said that it's no deposit.
 
 // A bank's statement has no ids, so a payment is known by its row in the file.
 pub data Payment {
@@ -15,10 +20,7 @@ pub data Payment {
   payer: Text,
   name: Name,
   amount: Yen,
-  decision: Decision? = none,
-
-  // The booking's id that the payer begins with, if it can be used. Then `name` is the rest.
-  number: Text? = none,
+  destination: Destination = :loose,
 }
 
 pub data Booking {
@@ -43,43 +45,33 @@ pub fn Payment.fits(self, booking: Booking) -> Bool {
   booking.is_open_on(@date) and @name.matches(booking.name)
 }
 
-// The ids of the bookings that the staff gave this payment to.
-pub fn Payment.named_ids(self) -> [Text] {
-  if @decision is some(:apply(ids)) { ids } else { [] }
-}
+pub fn Payment.is_decided(self) -> Bool { @destination is :assigned(_) | :aside }
 
-// The id of the one booking that the staff gave this payment to, or else that its number gives.
-pub fn Payment.single_id(self) -> Str? {
-  if @decision is none { return @number }
-  if @named_ids() is [id] { id } else { none }
+// Returns the id of the booking that this is earmarked for, if there's just one.
+pub fn Payment.sole_id(self) -> Str? {
+  match @destination {
+    :numbered(id) => id
+    :assigned([id]) => id
+    :assigned(_) | :loose | :aside => none
+  }
 }
-
-pub fn Payment.given_ids(self) -> List<Text> {
-  if @single_id() is some(id) { [id] } else { @named_ids().list() }
-}
-
-pub fn Payment.is_given_to(self, booking: Booking) -> Bool {
-  @named_ids().has(booking.id) or @single_id() == booking.id
-}
-
-// Whether it's for the search to say where this goes.
-pub fn Payment.is_loose(self) -> Bool { @decision is none and @number is none }
 
 pub fn undecided(payments: [Payment]) -> List<Payment> {
-  payments.filter(payment => payment.decision is none)
+  payments.filter(payment => not payment.is_decided())
 }
 
 pub fn loose(payments: [Payment]) -> List<Payment> {
-  payments.filter(payment => payment.is_loose())
+  payments.filter(payment => payment.destination is :loose)
 }
 
-// The yen that the staff and the numbers gave to one booking by itself.
+// The yen that the staff and the numbers earmarked for one booking by itself.
 pub spec fn given_to(id: Str, payments: [Payment]) -> Int {
-  payments.sum(payment => if payment.single_id() == id { payment.amount } else { 0 })
+  payments.sum(payment => if payment.sole_id() == id { payment.amount } else { 0 })
 }
 
+// The part of that which the staff assigned.
 pub spec fn given_by_staff(id: Str, payments: [Payment]) -> Int {
-  payments.sum(payment => if payment.named_ids() is [only] and only == id {
+  payments.sum(payment => if payment.destination is :assigned([only]) and only == id {
     payment.amount
   } else {
     0

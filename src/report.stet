@@ -27,7 +27,7 @@ table section_of(verdict: Verdict) -> Section {
 spec fn title_for(case: Case) -> Str {
   if case.verdict is :settled { return "Settled" }
   if case.verdict is :short { return "Shortfalls" }
-  if case.payments.any(payment => payment.decision == :aside) { return "Set aside" }
+  if case.payments.any(payment => payment.destination is :aside) { return "Set aside" }
   if case.payments.is_empty() { "No payment found" } else { "For the front desk" }
 }
 
@@ -85,13 +85,24 @@ fn booking_row(booking: Booking) -> List<Text> {
   ["booking {booking.id}", "due  {booking.due_on}", yen(booking.deposit), booking.reading]
 }
 
+// Whether an applied payment goes towards this booking of its case.
+fn goes_towards(payment: Payment, booking: Booking) -> Bool {
+  match payment.destination {
+    :loose => true
+    :numbered(id) => id == booking.id
+    :assigned(ids) => ids.has(booking.id)
+    :aside => false
+  }
+}
+
 fn payment_row(payment: Payment, case: Case) -> List<Text> {
-  is_late = case.verdict.applies_money and case.bookings.any(booking => {
-    payment.is_late_for(booking) and (payment.is_loose() or payment.is_given_to(booking))
-  })
+  is_late = case.verdict.applies_money
+    and case.bookings.any(
+      booking => payment.is_late_for(booking) and goes_towards(payment, booking)
+    )
 
   when = "{if is_late { "late" } else { "paid" }} {payment.date}"
-  mark = if payment.decision is none { "" } else { " (by staff)" }
+  mark = if payment.is_decided() { " (by staff)" } else { "" }
   ["payment row {payment.row}", when, yen(payment.amount), "{payment.payer}{mark}"]
 }
 

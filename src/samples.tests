@@ -13,13 +13,13 @@ pub fn payment(row: Int, payer: Str, amount: Yen, day: Int = 10) -> Payment {
 pub fn given(row: Int, ids: Str, amount: Yen, day: Int = 10) -> Payment {
   Payment {
     ..payment(row, "ｶ)ｻｸﾗ", amount, day),
-    decision: :apply(ids.split('+').map(id => copy id)),
+    destination: :assigned(ids.split('+').map(id => copy id)),
   }
 }
 
 // A payment whose payer begins with a booking's id, which can be used.
 pub fn numbered(row: Int, id: Str, name: Str, amount: Yen, day: Int = 10) -> Payment {
-  Payment { ..payment(row, name, amount, day), payer: "{id} {name}", number: id }
+  Payment { ..payment(row, name, amount, day), payer: "{id} {name}", destination: :numbered(id) }
 }
 
 pub fn booking(id: Str, reading: Str, deposit: Yen, booked: Int = 5, due: Int = 15) -> Booking {

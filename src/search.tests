@@ -279,10 +279,10 @@ fn actual(
       payer = if written.get(at) is some(room) { "{room} {guest.slip}" } else { "{guest.slip}" }
       var payment = samples.payment(at, payer, line.amount, line.day())
       if decided.get(at) is some(rooms) {
-        payment.decision = if rooms.is_empty() {
+        payment.destination = if rooms.is_empty() {
           :aside
         } else {
-          :apply(rooms.map(room => "{room}").sorted())
+          :assigned(rooms.map(room => "{room}").sorted())
         }
       }
 

@@ -38,7 +38,7 @@ proof fn ties_are_searched(
 ) {
   require has_distinct_ids(bookings), lists_open(open, payments, bookings)
   require every payment in payments {
-    if payment.is_loose() { loose.has(payment) }
+    if payment.destination is :loose { loose.has(payment) }
   }
 
   claim every paid, payment in loose, place, shown in open, booking in bookings {
@@ -49,9 +49,9 @@ proof fn ties_are_searched(
 }
 
 proof fn next_loose(payments: [Payment], at: Int) {
-  require 0 <= at < payments.size, payments[at].is_loose()
+  require 0 <= at < payments.size, payments[at].destination is :loose
   claim payments
-      .filter(each => each.is_loose())
-      .get(payments[..at].filter(each => each.is_loose()).size)
+      .filter(each => each.destination is :loose)
+      .get(payments[..at].filter(each => each.destination is :loose).size)
     == payments[at]
 }

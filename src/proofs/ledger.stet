@@ -4,7 +4,7 @@ part of ledger
 // Whether one group has every payment that was given to a booking by itself.
 spec fn are_all_in(group: Int, id: Str, payments: [Payment], of_payments: [Int]) -> Bool {
   every at, payment in payments {
-    if payment.single_id() == id { of_payments.get(at) == group }
+    if payment.sole_id() == id { of_payments.get(at) == group }
   }
 }
 
@@ -13,7 +13,7 @@ spec fn owed(booking: Booking, payments: [Payment]) -> Int {
 }
 
 spec fn is_the_rest(payment: Payment, booking: Booking, case: Case) -> Bool {
-  payment.is_loose() and payment.amount == owed(booking, case.payments)
+  payment.destination is :loose and payment.amount == owed(booking, case.payments)
 }
 
 spec fn leaves_rivals(case: Case) -> Bool {
@@ -28,13 +28,13 @@ spec fn leaves_rivals(case: Case) -> Bool {
 }
 
 spec fn loose_yen(payments: [Payment]) -> Int {
-  payments.filter(payment => payment.is_loose()).sum(payment => payment.amount)
+  payments.filter(payment => payment.destination is :loose).sum(payment => payment.amount)
 }
 
 // Each payment that isn't loose is counted for its booking.
 proof fn parts_cover_whole(bookings: [Booking], payments: [Payment]) {
   require every payment in payments {
-    payment.is_loose() or any booking in bookings { payment.single_id() == booking.id }
+    payment.destination is :loose or any booking in bookings { payment.sole_id() == booking.id }
   }
 
   claim payments.sum(payment => payment.amount)
@@ -49,13 +49,15 @@ proof fn parts_cover_whole(bookings: [Booking], payments: [Payment]) {
       == bookings.sum(booking => given_to(booking.id, before))
         + bookings.sum(booking => given_to(booking.id, [last]))
     prove every booking in bookings { given_to(booking.id, [last]) >= 0 }
-    prove last.is_loose() or bookings.sum(booking => given_to(booking.id, [last])) >= last.amount
+    prove last.destination is :loose
+      or bookings.sum(booking => given_to(booking.id, [last])) >= last.amount
   }
 }
 
 proof fn one_payment_is_more(case: Case, payment: Payment, one: Booking, other: Booking) {
-  require case.verdict is :settled, case.payments.filter(each => each.is_loose()).size == 1
-  require case.payments.has(payment), payment.is_loose()
+  require case.verdict is :settled,
+    case.payments.filter(each => each.destination is :loose).size == 1
+  require case.payments.has(payment), payment.destination is :loose
   require case.bookings.has(one), case.bookings.has(other), one != other
   claim payment.amount > owed(one, case.payments)
 
@@ -71,7 +73,7 @@ proof fn crowd_leaves_rivals(case: Case) {
   claim leaves_rivals(case)
 
   prove every payment in case.payments, one in case.bookings, other in case.bookings {
-    if case.verdict is :settled and one != other and payment.is_loose() {
+    if case.verdict is :settled and one != other and payment.destination is :loose {
       payment.amount > owed(one, case.payments)
     }
   } by {
@@ -79,7 +81,10 @@ proof fn crowd_leaves_rivals(case: Case) {
   }
 
   prove every booking in case.bookings, one in case.payments, other in case.payments {
-    if case.verdict is :settled and one != other and one.is_loose() and other.is_loose() {
+    if case.verdict is :settled
+        and one != other
+        and one.destination is :loose
+        and other.destination is :loose {
       one.amount < owed(booking, case.payments)
     }
   }
