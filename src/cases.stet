@@ -1,7 +1,7 @@
 // Decides what becomes of some payments and bookings that belong together. Money is only ever
 // applied here, so these rules hold however the search grouped them.
 import ./names { Name }
-import ./records { Booking, Payment, given_by_staff, given_to }
+import ./records { Booking, Payment, assigned_to, earmarked_for }
 
 // Why the search couldn't choose: it found equally good matches, or there were too many to try.
 pub type Doubt = tie | crowd
@@ -74,7 +74,7 @@ pub type Case {
   } else {
     (every payment in @payments {
       not payment.is_decided() or payment.destination is :assigned([_])
-    }) and every booking in @bookings { given_by_staff(booking.id, @payments) < booking.deposit }
+    }) and every booking in @bookings { assigned_to(booking.id, @payments) < booking.deposit }
   }
 
   // A numbered slip is with its booking, and a booking that they've paid for takes nothing else.
@@ -84,7 +84,7 @@ pub type Case {
     }
   }
   claim if has_loose(@payments) {
-    every booking in @bookings { given_to(booking.id, @payments) < booking.deposit }
+    every booking in @bookings { earmarked_for(booking.id, @payments) < booking.deposit }
   } else {
     are_all_decided(@payments) or @bookings.size == 1
   }
@@ -174,15 +174,15 @@ fn has_two_companies(payments: [Payment], bookings: [Booking]) -> Bool {
   names.forms_differ(payments.map(each => each.name.form) + bookings.map(each => each.name.form))
 }
 
-fn still_owes(booking: Booking, payments: [Payment]) -> Bool {
-  claim result == (given_to(booking.id, payments) < booking.deposit)
+fn owes_after_earmarks(booking: Booking, payments: [Payment]) -> Bool {
+  claim result == (earmarked_for(booking.id, payments) < booking.deposit)
 
   payments.sum(payment => if payment.sole_id() == booking.id { payment.amount } else { 0 })
     < booking.deposit
 }
 
-fn is_left_open(booking: Booking, payments: [Payment]) -> Bool {
-  claim result == (given_by_staff(booking.id, payments) < booking.deposit)
+fn owes_after_decisions(booking: Booking, payments: [Payment]) -> Bool {
+  claim result == (assigned_to(booking.id, payments) < booking.deposit)
 
   assigned = payments.sum(payment => match payment.destination {
     :assigned([id]) if id == booking.id => payment.amount
@@ -193,7 +193,7 @@ fn is_left_open(booking: Booking, payments: [Payment]) -> Bool {
 }
 
 // Whether these may be one case, given what the staff decided and what the numbers say.
-fn keeps_decisions(payments: [Payment], bookings: [Booking]) -> Bool {
+fn keeps_destinations(payments: [Payment], bookings: [Booking]) -> Bool {
   if payments.any(payment => payment.destination is :aside) {
     return payments.size == 1 and bookings.is_empty()
   }
@@ -203,13 +203,13 @@ fn keeps_decisions(payments: [Payment], bookings: [Booking]) -> Bool {
     return payments.all(payment => payment.destination is :assigned(named) and named == ids)
   }
 
-  are_open = if has_loose(payments) {
-    bookings.all(booking => still_owes(booking, payments))
+  are_owing = if has_loose(payments) {
+    bookings.all(booking => owes_after_earmarks(booking, payments))
   } else {
-    bookings is [booking] and is_left_open(booking, payments)
+    bookings is [booking] and owes_after_decisions(booking, payments)
   }
 
-  are_open and payments.all(payment => {
+  are_owing and payments.all(payment => {
     payment.destination is :loose or bookings.any(booking => payment.sole_id() == booking.id)
   })
 }
@@ -240,11 +240,11 @@ fn judge(payments: [Payment], bookings: [Booking], doubt: Doubt?) -> Verdict {
 }
 
 pub fn Case.new(take payments: List<Payment>, take bookings: List<Booking>, doubt: Doubt?) -> Case {
-  require keeps_decisions(payments, bookings)
+  require keeps_destinations(payments, bookings)
   claim result.payments == old payments and result.bookings == old bookings
   claim result.heeds(doubt)
 
-  // What the staff gave is applied, whatever the names and the dates are.
+  // What the staff assigned is applied, whatever the names and the dates are.
   claim if doubt is none
       and result.payments.size > 0
       and result.bookings.size > 0

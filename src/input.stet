@@ -183,7 +183,7 @@ pub fn read_bookings(text: Str) -> List<Booking> {
 
     if booking.id.is_empty() { fail row.refusal("id is empty") }
     if ids.has(booking.id) { fail row.refusal("an earlier row has the same id") }
-    if not booking.is_open_on(booking.due_on) {
+    if not booking.is_payable_on(booking.due_on) {
       fail row.refusal("due_on has to be from booked_on to check_in")
     }
 
@@ -195,31 +195,31 @@ pub fn read_bookings(text: Str) -> List<Booking> {
 }
 
 // Row numbers change between statements, so this is how the staff name a payment.
-type Slip { date: Date, payer: Text, amount: Yen }
+type PaymentKey { date: Date, payer: Text, amount: Yen }
 
 // A bank may pad a name with wide spaces, which the staff can't see.
-fn Slip.new(date: Date, payer: Str, amount: Yen) -> Slip {
-  Slip { date, payer: unicode.trim(payer), amount }
+fn PaymentKey.new(date: Date, payer: Str, amount: Yen) -> PaymentKey {
+  PaymentKey { date, payer: unicode.trim(payer), amount }
 }
 
-spec fn is_index(places: Map<Slip, List<Int>>, payments: [Payment]) -> Bool {
-  every slip, listed in places, at in listed {
+spec fn is_index(places: Map<PaymentKey, List<Int>>, payments: [Payment]) -> Bool {
+  every key, listed in places, at in listed {
     payments.get(at) is some(payment)
-      and slip.date == payment.date
-      and slip.amount == payment.amount
-      and slip.payer == unicode.trim(payment.payer)
+      and key.date == payment.date
+      and key.amount == payment.amount
+      and key.payer == unicode.trim(payment.payer)
   }
 }
 
-// Returns where each slip's payments are, with the earliest row last.
-fn index_slips(payments: [Payment]) -> Map<Slip, List<Int>> {
+// Returns where each key's payments are, with the earliest row last.
+fn index_payments(payments: [Payment]) -> Map<PaymentKey, List<Int>> {
   claim is_index(result, payments)
 
-  var places = Map<Slip, List<Int>>()
+  var places = Map<PaymentKey, List<Int>>()
   for at, payment in reverse payments {
     invariant is_index(places, payments)
 
-    places.get_or_insert(Slip(payment.date, payment.payer, payment.amount), []).push(at)
+    places.get_or_insert(PaymentKey(payment.date, payment.payer, payment.amount), []).push(at)
   }
 
   places
@@ -278,12 +278,12 @@ pub fn read_decisions(text: Str, payments: [Payment], bookings: [Booking]) -> Li
 
   rows = read_rows(text, ["date", "payer", "amount", "action", "bookings"])
   known = Set.of(bookings.map(booking => booking.id))
-  var decided = payments.list(), unnamed = index_slips(payments), total = 0
+  var decided = payments.list(), unnamed = index_payments(payments), total = 0
   var named_ids = Set<Text>(), named_together = Set<List<Text>>()
   for row in rows {
     invariant is_index(unnamed, payments) and follows_rows(decided, payments, rows)
 
-    slip = Slip(row.date("date"), row.text("payer"), row.yen("amount", edit total))
+    key = PaymentKey(row.date("date"), row.text("payer"), row.yen("amount", edit total))
     destination = row.destination(known)
     if destination is :assigned(ids) and not named_together.has(ids) {
       if ids.first_where(id => named_ids.has(id)) is some(id) {
@@ -294,7 +294,7 @@ pub fn read_decisions(text: Str, payments: [Payment], bookings: [Booking]) -> Li
       named_together.add(ids)
     }
 
-    at = unnamed.get_or_insert(slip, []).pop()
+    at = unnamed.get_or_insert(key, []).pop()
       else fail row.refusal("no payment with this date, payer and amount is left to decide")
     decided[at].destination = destination
   }

@@ -45,7 +45,7 @@ fn is_part(part: Name, whole: Name) -> Bool {
 
 fn clue(payment: Payment, booking: Booking, case: Case) -> Clue? {
   is_settled = case.verdict is :settled
-  if not booking.is_open_on(payment.date) {
+  if not booking.is_payable_on(payment.date) {
     return if not is_settled and payment.name.matches(booking.name) { :outside_dates } else { none }
   }
 

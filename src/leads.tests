@@ -1,5 +1,5 @@
 import ./ledger
-import ./samples { booking, given, numbered, payment }
+import ./samples { assigned, booking, numbered, payment }
 
 // Returns the leads of the last payment.
 fn leads_of(payments: [Payment], bookings: [Booking]) -> Text {
@@ -26,7 +26,7 @@ test "a given name that starts with another vowel is a lead" {
   expect leads_of([payment(1, "ｱﾍﾞ ｲﾂｺ", 70)], [booking("A", "あべ えつこ", 100)]) == "A vowel"
 }
 
-test "a name that's parted in another place is a lead, while its booking is open and unsettled" {
+test "a name that's parted in another place is a lead, while its booking is payable and unsettled" {
   room = [booking("A", "もりた まき", 100)]
   expect leads_of([payment(1, "ﾓﾘ ﾀﾏｷ", each(70, 100))], room) == "A parting"
   expect leads_of([payment(1, "ﾓﾘﾀ ﾏｷ", 30), payment(2, "ﾓﾘ ﾀﾏｷ", 70)], room) == "A parting"
@@ -86,14 +86,14 @@ test "a booking in the staff's shortfall comes just after one that's paid in ful
     booking("D", "もり", 100),
     booking("E", "もり", 100, booked: 11),
   ]
-  paid = [given(1, "B+C+E", 50), given(2, "D", each(100, 150)), payment(3, "ｶ)ﾓﾘ", 100)]
+  paid = [assigned(1, "B+C+E", 50), assigned(2, "D", each(100, 150)), payment(3, "ｶ)ﾓﾘ", 100)]
   expect leads_of(paid, rooms) == "E outside_dates, D paid_already, B decided, A other_form"
 }
 
 test "for several bookings that are short, the same amount is what they owe together" {
   rooms = [booking("A", "もり", 100), booking("B", "はら", 200)]
   (amount, expected) = each((270, "A amount_only, B amount_only"), (70, ""), (100, ""), (170, ""))
-  expect leads_of([given(1, "A+B", 30), payment(2, "ｵﾉ", amount)], rooms) == expected
+  expect leads_of([assigned(1, "A+B", 30), payment(2, "ｵﾉ", amount)], rooms) == expected
 }
 
 test "a booking that numbered slips overpaid is paid in full for its guest, and unsettled for others" {

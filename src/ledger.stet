@@ -2,8 +2,8 @@
 part proofs/ledger
 
 import ./cases { Case, Doubt }
-import ./decisions { pays_the_rest }
-import ./records { Booking, Payment, given_to }
+import ./earmarks { pays_the_rest }
+import ./records { Booking, Payment, earmarked_for }
 import ./search
 
 type Folder { payments: List<Payment> = [], bookings: List<Booking> = [] }
@@ -30,7 +30,7 @@ fn make_cases(payments: [Payment], bookings: [Booking], grouping: search.Groupin
   claim every at, booking in bookings { result[grouping.of_bookings[at]].bookings.has(booking) }
   claim every group, case in result, id: Text {
     if are_all_in(group, id, payments, grouping.of_payments) {
-      given_to(id, case.payments) == given_to(id, payments)
+      earmarked_for(id, case.payments) == earmarked_for(id, payments)
     }
   }
 
@@ -43,7 +43,7 @@ fn make_cases(payments: [Payment], bookings: [Booking], grouping: search.Groupin
 
     invariant every group, folder in folders, id: Text {
       if are_all_in(group, id, payments, grouping.of_payments) {
-        given_to(id, folder.payments) == given_to(id, payments[..at])
+        earmarked_for(id, folder.payments) == earmarked_for(id, payments[..at])
       }
     }
 
@@ -66,7 +66,7 @@ fn make_cases(payments: [Payment], bookings: [Booking], grouping: search.Groupin
 
     invariant every group, folder in folders, id: Text {
       if are_all_in(group, id, payments, grouping.of_payments) {
-        given_to(id, folder.payments) == given_to(id, payments)
+        earmarked_for(id, folder.payments) == earmarked_for(id, payments)
       }
     }
 
@@ -121,7 +121,7 @@ pub fn reconcile(payments: [Payment], bookings: [Booking]) -> List<Case> {
   }
 
   // The search's doubts are heeded.
-  claim heeds(result, decisions.group(payments, bookings).doubts)
+  claim heeds(result, earmarks.group(payments, bookings).doubts)
 
   // However many namesakes there are, a payment that's right for two bookings settles neither.
   claim every payment in payments, one in bookings, other in bookings {
@@ -141,7 +141,7 @@ pub fn reconcile(payments: [Payment], bookings: [Booking]) -> List<Case> {
     }
   }
 
-  grouping = decisions.group(payments, bookings)
+  grouping = earmarks.group(payments, bookings)
   all = make_cases(payments, bookings, grouping)
 
   // A crowd can settle by its one payment or booking, but then no single rival is as large as that.
@@ -152,14 +152,14 @@ pub fn reconcile(payments: [Payment], bookings: [Booking]) -> List<Case> {
   }
 
   prove every booked, booking in bookings, group, case in all {
-    if decisions.is_open(booking, payments) and grouping.of_bookings.get(booked) == group {
+    if earmarks.can_take_more(booking, payments) and grouping.of_bookings.get(booked) == group {
       are_all_in(group, booking.id, payments, grouping.of_payments)
-        and given_to(booking.id, case.payments) == given_to(booking.id, payments)
+        and earmarked_for(booking.id, case.payments) == earmarked_for(booking.id, payments)
     }
   }
 
   prove every payment in payments, booked, booking in bookings {
-    if decisions.is_contested(payment, booking, payments, bookings) {
+    if earmarks.is_contested(payment, booking, payments, bookings) {
       all.get(grouping.of_bookings[booked]) is some(case)
         and case.payments.has(payment)
         and case.bookings.has(booking)

@@ -1,4 +1,4 @@
-import ./samples { booking, given, numbered, payment }
+import ./samples { assigned, booking, numbered, payment }
 
 // Gives each case as its verdict, its payments' rows and its bookings' ids.
 fn outcome(payments: [Payment], bookings: [Booking]) -> Text {
@@ -195,23 +195,23 @@ test "with no space on either side, Abe Itsuko can't be told from Abe Etsuko" {
 
 test "a booking that was given too little is matched by what it still owes" {
   rooms = mori_bookings([300, 300])
-  expect outcome([given(1, "A", 100)], rooms) == "short 1 A, unpaid B"
-  expect outcome([given(1, "A", 100), payment(2, "ﾓﾘ", 200)], rooms) == "settled 1 2 A, unpaid B"
-  expect outcome([given(1, "A", 100), payment(2, "ﾓﾘ", 300)], rooms) == "settled 2 B, short 1 A"
-  expect outcome([given(1, "A", 100), payment(2, "ﾓﾘ", 50)], rooms) == "unclear 1 2 A B"
-  expect outcome([given(1, "A", 100), payment(2, "ﾓﾘ", 50)], rooms[..1]) == "short 1 2 A"
-  expect outcome([given(1, "A", 100), payment(2, "ﾓﾘ", 200, day: 26)], rooms[..1])
+  expect outcome([assigned(1, "A", 100)], rooms) == "short 1 A, unpaid B"
+  expect outcome([assigned(1, "A", 100), payment(2, "ﾓﾘ", 200)], rooms) == "settled 1 2 A, unpaid B"
+  expect outcome([assigned(1, "A", 100), payment(2, "ﾓﾘ", 300)], rooms) == "settled 2 B, short 1 A"
+  expect outcome([assigned(1, "A", 100), payment(2, "ﾓﾘ", 50)], rooms) == "unclear 1 2 A B"
+  expect outcome([assigned(1, "A", 100), payment(2, "ﾓﾘ", 50)], rooms[..1]) == "short 1 2 A"
+  expect outcome([assigned(1, "A", 100), payment(2, "ﾓﾘ", 200, day: 26)], rooms[..1])
     == "no_booking 2, short 1 A"
 }
 
 test "decided payments don't count as pieces, as a crowd or as another company" {
-  parts = List.filled_by(30, at => given(100 + at, "A", 10))
+  parts = List.filled_by(30, at => assigned(100 + at, "A", 10))
   paid = parts + [payment(1, "ﾕ)ﾓﾘ", 60), payment(2, "ﾕ)ﾓﾘ", 40)]
   expect reconcile(paid, mori_bookings([400, 900])).map(case => case.verdict) == [:settled, :unpaid]
 }
 
 test "one payment settles a party of any size, after the staff gave a part to one room" {
-  paid = [given(1, "A", 30), payment(2, "ﾓﾘ", 3970)]
+  paid = [assigned(1, "A", 30), payment(2, "ﾓﾘ", 3970)]
   expect reconcile(paid, mori_bookings(List.filled(40, 100))).map(case => case.verdict)
     == [:settled]
 }
@@ -224,7 +224,7 @@ test "a booking's numbered slips are added up, whatever another booking would ta
     (400, "overpaid 1 2 A, unpaid B"),
   )
   expect outcome([numbered(1, "A", "ﾓﾘ", 100), numbered(2, "A", "ﾓﾘ", amount)], rooms) == expected
-  expect outcome([given(1, "A", 100), numbered(2, "A", "ﾓﾘ", amount)], rooms) == expected
+  expect outcome([assigned(1, "A", 100), numbered(2, "A", "ﾓﾘ", amount)], rooms) == expected
 }
 
 test "a booking takes another slip only if its numbered ones are too little" {

@@ -1,6 +1,6 @@
 // Reads the booking's number that a guest puts before their name, as in 1023 ｻﾄｳ ﾀﾛｳ.
 import unicode
-import ./decisions
+import ./earmarks
 import ./names
 import ./records { Booking, Payment }
 
@@ -14,8 +14,8 @@ fn split(payer: Str) -> (Text, Str)? {
   (unicode.nfkd(digits), rest)
 }
 
-// A payment, by its place, that begins with the id of an open booking.
-type Slip { at: Int, booking: read Booking, name: Str }
+// A payment, by its place, that begins with the id of a booking that can take more.
+type Candidate { at: Int, booking: read Booking, name: Str }
 
 spec fn begins_with_id(payment: Payment, booking: Booking) -> Bool {
   split(payment.payer) is some((number, _)) and number == booking.id
@@ -28,7 +28,7 @@ spec fn is_numbered(now: Payment, was: Payment, payments: [Payment], bookings: [
     and any booking in bookings {
       now.destination == :numbered(booking.id)
         and begins_with_id(was, booking)
-        and decisions.is_open(booking, payments)
+        and earmarks.can_take_more(booking, payments)
         and now.fits(booking)
     }
 }
@@ -56,15 +56,15 @@ pub fn follow(payments: [Payment], bookings: [Booking]) -> List<Payment> {
     if payment.fits(booking) { result[at] == payment }
   }
 
-  open = Map.of(decisions.open_bookings(payments, bookings), booking => (booking.id, booking))
+  open = Map.of(earmarks.open_bookings(payments, bookings), booking => (booking.id, booking))
   by_name = bookings.group_by(booking => booking.name.sounds)
-  var slips = List<Slip>()
+  var candidates = List<Candidate>()
   for at, payment in payments {
-    invariant every slip in slips {
-      payments.get(slip.at) is some(paid)
+    invariant every candidate in candidates {
+      payments.get(candidate.at) is some(paid)
         and paid.destination is :loose
-        and begins_with_id(paid, slip.booking)
-        and decisions.shows_open(slip.booking, payments, bookings)
+        and begins_with_id(paid, candidate.booking)
+        and earmarks.shows_open(candidate.booking, payments, bookings)
         and every booking in bookings { not paid.fits(booking) }
     }
 
@@ -74,21 +74,21 @@ pub fn follow(payments: [Payment], bookings: [Booking]) -> List<Payment> {
       // The digits may begin a guest's own name, as in 7ｲﾚﾌﾞﾝ.
       is_a_name = by_name.get(payment.name.sounds) is some(namesakes)
         and namesakes.any(namesake => payment.fits(namesake))
-      if not is_a_name { slips.push(Slip { at, booking, name }) }
+      if not is_a_name { candidates.push(Candidate { at, booking, name }) }
     }
   }
 
-  guests = names.read_all(slips.map(slip => copy slip.name))
+  guests = names.read_all(candidates.map(candidate => copy candidate.name))
   var followed = payments.list()
-  for place, slip in slips {
+  for place, candidate in candidates {
     numbered = Payment {
-      ..payments[slip.at],
+      ..payments[candidate.at],
       name: guests[place],
-      destination: :numbered(slip.booking.id),
+      destination: :numbered(candidate.booking.id),
     }
 
     // A number that's mistyped may well be another guest's.
-    if numbered.fits(slip.booking) { followed[slip.at] = numbered }
+    if numbered.fits(candidate.booking) { followed[candidate.at] = numbered }
   }
 
   followed

@@ -1,4 +1,4 @@
-import ./samples { booking, given, payment }
+import ./samples { assigned, booking, payment }
 
 // Returns the last payment's number. If it has none, nothing else of it has changed either.
 fn number_of(payments: [Payment], bookings: [Booking]) -> Text? {
@@ -70,7 +70,7 @@ test "a number isn't used for a booking that the staff have closed" {
   (ids, amount, is_used) =
     each(("7", 99, true), ("7", 100, false), ("7", 101, false), ("7+8", 1, false))
   rooms = [booking("7", "もり", 100), booking("8", "はら", 100)]
-  expect (number_of([given(2, ids, amount), payment(3, "7 ﾓﾘ", 1)], rooms) == "7") == is_used
+  expect (number_of([assigned(2, ids, amount), payment(3, "7 ﾓﾘ", 1)], rooms) == "7") == is_used
 }
 
 test "a payment that the staff decided has no number" {
@@ -81,8 +81,12 @@ test "a payment that the staff decided has no number" {
 
 test "digits aren't a number if the whole payer fits a booking, whatever is paid or owed" {
   rooms = [booking("7", "いれぶん", 300), booking("8", "7いれぶん", 200), booking("9", "はら", 100)]
-  earlier =
-    each(payment(2, "ﾊﾗ", 100), payment(2, "7ｲﾚﾌﾞﾝ", 200), given(2, "8", 200), given(2, "8+9", 1))
+  earlier = each(
+    payment(2, "ﾊﾗ", 100),
+    payment(2, "7ｲﾚﾌﾞﾝ", 200),
+    assigned(2, "8", 200),
+    assigned(2, "8+9", 1),
+  )
   slip = payment(3, each("7ｲﾚﾌﾞﾝ", "7 ｲﾚﾌﾞﾝ", "７イレブン", "7ｲﾚﾌﾞﾝ(ｶ"), each(200, 300))
   expect number_of([earlier, slip], rooms) is none
 }

@@ -32,17 +32,17 @@ pub data Booking {
   due_on: Date,
   check_in: Date,
 
-  // The company forms on its numbered slips. `decisions.open_bookings` adds them for the search.
+  // The company forms on its numbered slips. `earmarks.open_bookings` adds them for the search.
   slip_forms: List<company.Form> = [],
 }
 
-pub fn Booking.is_open_on(self, date: Date) -> Bool { @booked_on <= date <= @check_in }
+pub fn Booking.is_payable_on(self, date: Date) -> Bool { @booked_on <= date <= @check_in }
 
 pub fn Payment.is_late_for(self, booking: Booking) -> Bool { @date > booking.due_on }
 
 // Whether the name and the date allow this payment to go to a booking, whatever the amounts are.
 pub fn Payment.fits(self, booking: Booking) -> Bool {
-  booking.is_open_on(@date) and @name.matches(booking.name)
+  booking.is_payable_on(@date) and @name.matches(booking.name)
 }
 
 pub fn Payment.is_decided(self) -> Bool { @destination is :assigned(_) | :aside }
@@ -65,12 +65,12 @@ pub fn loose(payments: [Payment]) -> List<Payment> {
 }
 
 // The yen that the staff and the numbers earmarked for one booking by itself.
-pub spec fn given_to(id: Str, payments: [Payment]) -> Int {
+pub spec fn earmarked_for(id: Str, payments: [Payment]) -> Int {
   payments.sum(payment => if payment.sole_id() == id { payment.amount } else { 0 })
 }
 
 // The part of that which the staff assigned.
-pub spec fn given_by_staff(id: Str, payments: [Payment]) -> Int {
+pub spec fn assigned_to(id: Str, payments: [Payment]) -> Int {
   payments.sum(payment => if payment.destination is :assigned([only]) and only == id {
     payment.amount
   } else {

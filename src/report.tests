@@ -1,6 +1,6 @@
 import ./input
 import ./ledger
-import ./samples { booking, given, numbered, payment }
+import ./samples { assigned, booking, numbered, payment }
 
 test "money that may be for either of two bookings goes to the front desk" {
   rooms = [booking("A", "もり", 1000), booking("B", "もり", 5000)]
@@ -49,7 +49,7 @@ test "a payment is marked late from the day after any of its bookings was due" {
 test "a decided payment is late only for a booking that it names, and only once it's applied" {
   (id, rest, mark) = each(("A", 250, "paid"), ("B", 250, "late"), ("B", 251, "paid"))
   rooms = [booking("A", "もり", 100), booking("B", "もり", 200, due: 12)]
-  report = write(ledger.reconcile([given(2, id, 50, day: 13), payment(3, "ﾓﾘ", rest)], rooms))
+  report = write(ledger.reconcile([assigned(2, id, 50, day: 13), payment(3, "ﾓﾘ", rest)], rooms))
   expect report.contains("payment row 2  {mark} 2027-01-13")
 }
 

@@ -9,8 +9,8 @@ pub fn payment(row: Int, payer: Str, amount: Yen, day: Int = 10) -> Payment {
   Payment { row, date: january(day), payer, name: names.read_all([payer])[0], amount }
 }
 
-// A payment that the staff gave to some bookings, whose ids are in order, as in "A+B".
-pub fn given(row: Int, ids: Str, amount: Yen, day: Int = 10) -> Payment {
+// A payment that the staff assigned to some bookings, whose ids are in order, as in "A+B".
+pub fn assigned(row: Int, ids: Str, amount: Yen, day: Int = 10) -> Payment {
   Payment {
     ..payment(row, "ｶ)ｻｸﾗ", amount, day),
     destination: :assigned(ids.split('+').map(id => copy id)),

@@ -32,7 +32,7 @@ const lowest_standard = Standard { allows_missing_form: true, allows_late: true 
 type Search {
   payments: [Payment],
   bookings: [Booking],
-  groups: List<Int?>,    // By entry. It's none while the entry is open.
+  groups: List<Int?>,    // By entry. An entry is *open* until it has one.
   doubts: List<Doubt?>,  // By entry. One that's in doubt stays open, but is never matched.
   group_doubts: List<Doubt?> = [],
 }

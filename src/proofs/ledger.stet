@@ -1,7 +1,7 @@
 // Why a crowd that settles holds no tie.
 part of ledger
 
-// Whether one group has every payment that was given to a booking by itself.
+// Whether one group has every payment that's earmarked for a booking by itself.
 spec fn are_all_in(group: Int, id: Str, payments: [Payment], of_payments: [Int]) -> Bool {
   every at, payment in payments {
     if payment.sole_id() == id { of_payments.get(at) == group }
@@ -9,7 +9,7 @@ spec fn are_all_in(group: Int, id: Str, payments: [Payment], of_payments: [Int])
 }
 
 spec fn owed(booking: Booking, payments: [Payment]) -> Int {
-  booking.deposit - given_to(booking.id, payments)
+  booking.deposit - earmarked_for(booking.id, payments)
 }
 
 spec fn is_the_rest(payment: Payment, booking: Booking, case: Case) -> Bool {
@@ -38,19 +38,19 @@ proof fn parts_cover_whole(bookings: [Booking], payments: [Payment]) {
   }
 
   claim payments.sum(payment => payment.amount)
-    <= loose_yen(payments) + bookings.sum(booking => given_to(booking.id, payments))
+    <= loose_yen(payments) + bookings.sum(booking => earmarked_for(booking.id, payments))
 
   if payments.size > 0 {
     before = payments[..payments.size - 1]
     last = payments[payments.size - 1]
     parts_cover_whole(bookings, before)
 
-    prove bookings.sum(booking => given_to(booking.id, payments))
-      == bookings.sum(booking => given_to(booking.id, before))
-        + bookings.sum(booking => given_to(booking.id, [last]))
-    prove every booking in bookings { given_to(booking.id, [last]) >= 0 }
+    prove bookings.sum(booking => earmarked_for(booking.id, payments))
+      == bookings.sum(booking => earmarked_for(booking.id, before))
+        + bookings.sum(booking => earmarked_for(booking.id, [last]))
+    prove every booking in bookings { earmarked_for(booking.id, [last]) >= 0 }
     prove last.destination is :loose
-      or bookings.sum(booking => given_to(booking.id, [last])) >= last.amount
+      or bookings.sum(booking => earmarked_for(booking.id, [last])) >= last.amount
   }
 }
 

@@ -1,11 +1,11 @@
-// Why a tie among what the staff and the numbers left open is one that the search sees.
-part of decisions
+// Why a tie for what the earmarks leave owing is one that the search sees.
+part of earmarks
 
 // Whether the search is shown a booking as it is, but for its deposit, which is what's still owed,
 // and the forms of its numbered slips.
 spec fn stands_for(shown: Booking, booking: Booking, payments: [Payment]) -> Bool {
   shown == Booking { ..booking, deposit: shown.deposit, slip_forms: shown.slip_forms }
-    and shown.deposit == booking.deposit - given_to(booking.id, payments)
+    and shown.deposit == booking.deposit - earmarked_for(booking.id, payments)
     and every form: company.Form {
       shown.slip_forms.has(form) == has_slip_from(form, booking.id, payments)
     }
@@ -20,11 +20,11 @@ spec fn lists_forms(forms: Map<Text, List<company.Form>>, payments: [Payment]) -
 spec fn lists_open(open: [Booking], payments: [Payment], bookings: [Booking]) -> Bool {
   has_distinct_ids(open)
     and (every shown in open {
-      not is_named_with_others(shown.id, payments)
+      not is_assigned_with_others(shown.id, payments)
         and any booking in bookings { booking.id == shown.id }
     })
     and every booking in bookings {
-      if is_open(booking, payments) {
+      if can_take_more(booking, payments) {
         any shown in open { stands_for(shown, booking, payments) }
       }
     }

@@ -1,20 +1,20 @@
-// Groups what the staff have decided and the numbered slips, and leaves the rest to the search.
-part proofs/decisions
+// Groups the payments that the staff or a number earmarked, and leaves the rest to the search.
+part proofs/earmarks
 
 import ./company
-import ./records { Booking, Payment, given_to, has_distinct_ids }
+import ./records { Booking, Payment, earmarked_for, has_distinct_ids }
 import ./search { Grouping }
 
-pub spec fn is_named_with_others(id: Str, payments: [Payment]) -> Bool {
+pub spec fn is_assigned_with_others(id: Str, payments: [Payment]) -> Bool {
   any payment in payments {
     payment.destination is :assigned(ids) and ids.size != 1 and ids.has(id)
   }
 }
 
 // Whether a booking can still take a loose payment.
-pub spec fn is_open(booking: Booking, payments: [Payment]) -> Bool {
-  not is_named_with_others(booking.id, payments)
-    and given_to(booking.id, payments) < booking.deposit
+pub spec fn can_take_more(booking: Booking, payments: [Payment]) -> Bool {
+  not is_assigned_with_others(booking.id, payments)
+    and earmarked_for(booking.id, payments) < booking.deposit
 }
 
 spec fn has_slip_from(form: company.Form, id: Str, payments: [Payment]) -> Bool {
@@ -27,8 +27,8 @@ spec fn has_slip_from(form: company.Form, id: Str, payments: [Payment]) -> Bool 
 // with at most one company among it and the booking's numbered slips.
 pub spec fn pays_the_rest(payment: Payment, booking: Booking, payments: [Payment]) -> Bool {
   payment.destination is :loose
-    and not is_named_with_others(booking.id, payments)
-    and payment.amount == booking.deposit - given_to(booking.id, payments)
+    and not is_assigned_with_others(booking.id, payments)
+    and payment.amount == booking.deposit - earmarked_for(booking.id, payments)
     and search.fits_best(payment, booking)
     and every one: company.Form, other: company.Form {
       if has_slip_from(one, booking.id, payments)
@@ -52,7 +52,7 @@ pub spec fn is_contested(
 
 pub spec fn shows_open(shown: Booking, payments: [Payment], bookings: [Booking]) -> Bool {
   any booking in bookings {
-    is_open(booking, payments) and stands_for(shown, booking, payments)
+    can_take_more(booking, payments) and stands_for(shown, booking, payments)
   }
 }
 
@@ -78,17 +78,20 @@ pub fn open_bookings(payments: [Payment], bookings: [Booking]) -> List<Booking> 
   claim lists_open(result, payments, bookings)
   claim every shown in result { shows_open(shown, payments, bookings) }
 
-  var given = Map<Text, Int>(), named_with_others = Set<Text>()
+  var earmarked = Map<Text, Int>(), assigned_with_others = Set<Text>()
   for at, payment in payments {
-    invariant every id: Text { (given.get(id) else 0) == given_to(id, payments[..at]) }
     invariant every id: Text {
-      named_with_others.has(id) == is_named_with_others(id, payments[..at])
+      (earmarked.get(id) else 0) == earmarked_for(id, payments[..at])
+    }
+
+    invariant every id: Text {
+      assigned_with_others.has(id) == is_assigned_with_others(id, payments[..at])
     }
 
     if payment.sole_id() is some(id) {
-      given.get_or_insert(id, 0) += payment.amount
+      earmarked.get_or_insert(id, 0) += payment.amount
     } else if payment.destination is :assigned(ids) {
-      named_with_others.extend(ids)
+      assigned_with_others.extend(ids)
     }
   }
 
@@ -98,8 +101,8 @@ pub fn open_bookings(payments: [Payment], bookings: [Booking]) -> List<Booking> 
     invariant lists_open(open, payments, bookings[..at])
     invariant every shown in open { shows_open(shown, payments, bookings) }
 
-    owed = booking.deposit - (given.get(booking.id) else 0)
-    if owed > 0 and not named_with_others.has(booking.id) {
+    owed = booking.deposit - (earmarked.get(booking.id) else 0)
+    if owed > 0 and not assigned_with_others.has(booking.id) {
       open.push(Booking { ..booking, deposit: owed, slip_forms: forms.get(booking.id) else [] })
     }
   }
@@ -133,7 +136,7 @@ pub fn group(payments: [Payment], bookings: [Booking]) -> Grouping {
   }
 
   claim every paid, payment in payments, booked, booking in bookings {
-    if is_open(booking, payments) and payment.sole_id() == booking.id {
+    if can_take_more(booking, payments) and payment.sole_id() == booking.id {
       result.of_payments[paid] == result.of_bookings[booked]
     }
   }
@@ -188,10 +191,11 @@ pub fn group(payments: [Payment], bookings: [Booking]) -> Grouping {
         and found.doubts.get(of_payments[paid]) is some(some(_))
     }
   } by {
-    prove is_open(booking, payments)
+    prove can_take_more(booking, payments)
     prove any shown in open { stands_for(shown, booking, payments) }
   }
 
-  of_bookings = bookings.map(booking => of_ids.get(booking.id) else panic("it's open or named"))
+  of_bookings =
+    bookings.map(booking => of_ids.get(booking.id) else panic("it's searched or earmarked"))
   Grouping { doubts, of_payments, of_bookings }
 }
