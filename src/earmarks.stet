@@ -3,7 +3,7 @@ part proofs/earmarks
 
 import ./company
 import ./records { Booking, Payment, earmarked_for, has_distinct_ids }
-import ./search { Grouping }
+import ./search { Bill, Grouping }
 
 pub spec fn is_assigned_with_others(id: Str, payments: [Payment]) -> Bool {
   any payment in payments {
@@ -50,12 +50,6 @@ pub spec fn is_contested(
       or (any other in payments { other != payment and pays_the_rest(other, booking, payments) }))
 }
 
-pub spec fn shows_open(shown: Booking, payments: [Payment], bookings: [Booking]) -> Bool {
-  any booking in bookings {
-    can_take_more(booking, payments) and stands_for(shown, booking, payments)
-  }
-}
-
 fn forms_by_number(payments: [Payment]) -> Map<Text, List<company.Form>> {
   claim lists_forms(result, payments)
 
@@ -71,12 +65,11 @@ fn forms_by_number(payments: [Payment]) -> Map<Text, List<company.Form>> {
   forms
 }
 
-// Returns the bookings that can take a loose payment, each with what it still owes as its deposit,
-// and with the forms of its numbered slips.
-pub fn open_bookings(payments: [Payment], bookings: [Booking]) -> List<Booking> {
+// Returns a bill for each booking that can take a loose payment.
+pub fn list_bills(payments: [Payment], bookings: [Booking]) -> List<Bill> {
   proved require has_distinct_ids(bookings)
-  claim lists_open(result, payments, bookings)
-  claim every shown in result { shows_open(shown, payments, bookings) }
+  claim are_all_billed(result, payments, bookings)
+  claim every bill in result { is_rightly_billed(bill, payments, bookings) }
 
   var earmarked = Map<Text, Int>(), assigned_with_others = Set<Text>()
   for at, payment in payments {
@@ -96,18 +89,18 @@ pub fn open_bookings(payments: [Payment], bookings: [Booking]) -> List<Booking> 
   }
 
   forms = forms_by_number(payments)
-  var open = List<Booking>()
+  var bills = List<Bill>()
   for at, booking in bookings {
-    invariant lists_open(open, payments, bookings[..at])
-    invariant every shown in open { shows_open(shown, payments, bookings) }
+    invariant are_all_billed(bills, payments, bookings[..at])
+    invariant every bill in bills { is_rightly_billed(bill, payments, bookings) }
 
     owed = booking.deposit - (earmarked.get(booking.id) else 0)
     if owed > 0 and not assigned_with_others.has(booking.id) {
-      open.push(Booking { ..booking, deposit: owed, slip_forms: forms.get(booking.id) else [] })
+      bills.push(Bill { booking, owed, slip_forms: forms.get(booking.id) else [] })
     }
   }
 
-  open
+  bills
 }
 
 fn earmarked_ids(payment: Payment) -> List<Text> {
@@ -124,7 +117,7 @@ pub fn group(payments: [Payment], bookings: [Booking]) -> Grouping {
   claim result.of_payments.size == payments.size and result.of_bookings.size == bookings.size
 
   // The search's doubts are passed on.
-  claim search.group(records.loose(payments), open_bookings(payments, bookings)).doubts
+  claim search.group(records.loose(payments), list_bills(payments, bookings)).doubts
     .is_prefix_of(result.doubts)
 
   // The decisions hide no tie among the rest, and a part payment goes wherever its booking does.
@@ -141,22 +134,24 @@ pub fn group(payments: [Payment], bookings: [Booking]) -> Grouping {
     }
   }
 
-  open = open_bookings(payments, bookings)
+  bills = list_bills(payments, bookings)
   loose = records.loose(payments)
-  found = search.group(loose, open)
+  found = search.group(loose, bills)
 
   var doubts = copy found.doubts, of_ids = Map<Text, Int>()
-  for at, booking in open {
-    invariant every done in 0..at { of_ids.get(open[done].id) == found.of_bookings[done] }
+  for at, bill in bills {
+    invariant every done in 0..at {
+      of_ids.get(bills[done].booking.id) == found.of_bookings[done]
+    }
 
-    of_ids[booking.id] = found.of_bookings[at]
+    of_ids[bill.booking.id] = found.of_bookings[at]
   }
 
   var of_payments = List<Int>(), searched = 0
   for at, payment in payments {
     invariant of_payments.size == at and found.doubts.is_prefix_of(doubts)
     invariant searched == payments[..at].filter(each => each.destination is :loose).size
-    invariant every place, booking in open { of_ids.get(booking.id) == found.of_bookings[place] }
+    invariant every place, bill in bills { of_ids.get(bill.booking.id) == found.of_bookings[place] }
     invariant every done in 0..at {
       if payments[done].destination is :loose {
         any place, each in loose {
@@ -165,8 +160,10 @@ pub fn group(payments: [Payment], bookings: [Booking]) -> Grouping {
       }
     }
 
-    invariant every done in 0..at, place, booking in open {
-      if payments[done].sole_id() == booking.id { of_payments[done] == found.of_bookings[place] }
+    invariant every done in 0..at, place, bill in bills {
+      if payments[done].sole_id() == bill.booking.id {
+        of_payments[done] == found.of_bookings[place]
+      }
     }
 
     ids = earmarked_ids(payment)
@@ -184,7 +181,7 @@ pub fn group(payments: [Payment], bookings: [Booking]) -> Grouping {
     }
   }
 
-  proof ties_are_searched(payments, bookings, loose, open)
+  proof ties_are_searched(payments, bookings, loose, bills)
   prove every paid, payment in payments, booking in bookings {
     if is_contested(payment, booking, payments, bookings) {
       of_ids.get(booking.id) == of_payments[paid]
@@ -192,10 +189,10 @@ pub fn group(payments: [Payment], bookings: [Booking]) -> Grouping {
     }
   } by {
     prove can_take_more(booking, payments)
-    prove any shown in open { stands_for(shown, booking, payments) }
+    prove any bill in bills { is_bill_for(bill, booking, payments) }
   }
 
   of_bookings =
-    bookings.map(booking => of_ids.get(booking.id) else panic("it's searched or earmarked"))
+    bookings.map(booking => of_ids.get(booking.id) else panic("it's billed or earmarked"))
   Grouping { doubts, of_payments, of_bookings }
 }

@@ -56,7 +56,7 @@ pub fn follow(payments: [Payment], bookings: [Booking]) -> List<Payment> {
     if payment.fits(booking) { result[at] == payment }
   }
 
-  open = Map.of(earmarks.open_bookings(payments, bookings), booking => (booking.id, booking))
+  bills = Map.of(earmarks.list_bills(payments, bookings), bill => (bill.booking.id, bill))
   by_name = bookings.group_by(booking => booking.name.sounds)
   var candidates = List<Candidate>()
   for at, payment in payments {
@@ -64,17 +64,20 @@ pub fn follow(payments: [Payment], bookings: [Booking]) -> List<Payment> {
       payments.get(candidate.at) is some(paid)
         and paid.destination is :loose
         and begins_with_id(paid, candidate.booking)
-        and earmarks.shows_open(candidate.booking, payments, bookings)
+        and bookings.has(candidate.booking)
+        and earmarks.can_take_more(candidate.booking, payments)
         and every booking in bookings { not paid.fits(booking) }
     }
 
     if payment.destination is :loose
         and split(payment.payer) is some((number, name))
-        and open.get(number) is some(booking) {
+        and bills.get(number) is some(bill) {
       // The digits may begin a guest's own name, as in 7ｲﾚﾌﾞﾝ.
       is_a_name = by_name.get(payment.name.sounds) is some(namesakes)
         and namesakes.any(namesake => payment.fits(namesake))
-      if not is_a_name { candidates.push(Candidate { at, booking, name }) }
+      if not is_a_name {
+        candidates.push(Candidate { at, booking: bill.booking, name })
+      }
     }
   }
 

@@ -1,6 +1,5 @@
 // Payments and bookings, and the rule for which may go together.
 import time { Date }
-import ./company
 import ./names { Name }
 
 pub type Yen = Int where it > 0
@@ -31,9 +30,6 @@ pub data Booking {
   booked_on: Date,
   due_on: Date,
   check_in: Date,
-
-  // The company forms on its numbered slips. `earmarks.open_bookings` adds them for the search.
-  slip_forms: List<company.Form> = [],
 }
 
 pub fn Booking.is_payable_on(self, date: Date) -> Bool { @booked_on <= date <= @check_in }

@@ -8,7 +8,7 @@ part proofs/search
 import ./cases { Doubt }
 import ./company
 import ./names
-import ./records { Booking, Payment }
+import ./records { Booking, Payment, Yen }
 
 // A match has at most this many payments and bookings together.
 const max_pieces = 6
@@ -17,10 +17,18 @@ const max_pieces = 6
 // the sixth power of a pool's size, and so does the chance that amounts agree by accident.
 const max_pool = 24
 
+// A booking as the search sees it, after the payments that are earmarked for it.
+pub data Bill {
+  booking: read Booking,
+  owed: Yen,                       // The rest of its deposit, which is what a match has to pay.
+  slip_forms: List<company.Form>,  // The company forms on its numbered slips.
+}
+
 // Says which group each payment and each booking is in, as an index of `doubts`.
 pub data Grouping { doubts: List<Doubt?>, of_payments: List<Int>, of_bookings: List<Int> }
 
-// A payment or a booking. The payments are numbered first, and the bookings after them.
+// A payment, or a booking by its bill. The payments are numbered first, and the bookings after
+// them.
 type Entry = Int
 
 // What a round accepts, beyond what any match needs.
@@ -31,24 +39,24 @@ const lowest_standard = Standard { allows_missing_form: true, allows_late: true 
 
 type Search {
   payments: [Payment],
-  bookings: [Booking],
+  bills: [Bill],
   groups: List<Int?>,    // By entry. An entry is *open* until it has one.
   doubts: List<Doubt?>,  // By entry. One that's in doubt stays open, but is never matched.
   group_doubts: List<Doubt?> = [],
 }
-  claim @groups.size == @payments.size + @bookings.size and @doubts.size == @groups.size
+  claim @groups.size == @payments.size + @bills.size and @doubts.size == @groups.size
 
 fn Search.is_payment(self, entry: Entry) -> Bool { entry < @payments.size }
 
-fn Search.booking(self, entry: Entry) -> read Booking { @bookings[entry - @payments.size] }
+fn Search.bill(self, entry: Entry) -> read Bill { @bills[entry - @payments.size] }
 
 // The entries of a match add up to 0.
 fn Search.signed_amount(self, entry: Entry) -> Int {
-  if @is_payment(entry) { @payments[entry].amount } else { -@booking(entry).deposit }
+  if @is_payment(entry) { @payments[entry].amount } else { -@bill(entry).owed }
 }
 
 fn Search.form(self, entry: Entry) -> company.Form? {
-  if @is_payment(entry) { @payments[entry].name.form } else { @booking(entry).name.form }
+  if @is_payment(entry) { @payments[entry].name.form } else { @bill(entry).booking.name.form }
 }
 
 // A booking's numbered slips are a part of any match that it's in, so their forms count too.
@@ -64,7 +72,7 @@ fn Search.has_two_companies(self, entries: [Entry]) -> Bool {
 
     forms.push(@form(entry))
     if @is_payment(entry) { continue }
-    for form in @booking(entry).slip_forms { forms.push(form) }
+    for form in @bill(entry).slip_forms { forms.push(form) }
   }
 
   names.forms_differ(forms)
@@ -72,7 +80,7 @@ fn Search.has_two_companies(self, entries: [Entry]) -> Bool {
 
 fn Search.links(self, payment_entry: Entry, booking_entry: Entry, standard: Standard) -> Bool {
   payment = @payments[payment_entry]
-  booking = @booking(booking_entry)
+  booking = @bill(booking_entry).booking
   (standard.allows_late or not payment.is_late_for(booking))
     and (standard.allows_missing_form or payment.name.form == booking.name.form)
     and payment.fits(booking)
@@ -436,20 +444,20 @@ fn Search.group_namesakes(edit self, namesakes: [Entry]) {
   }
 }
 
-fn sort_by_name(payments: [Payment], bookings: [Booking]) -> Map<List<Char>, List<Entry>> {
-  claim is_index(result, payments, bookings, payments.size + bookings.size)
+fn sort_by_name(payments: [Payment], bills: [Bill]) -> Map<List<Char>, List<Entry>> {
+  claim is_index(result, payments, bills, payments.size + bills.size)
 
   var by_name = Map<List<Char>, List<Entry>>()
   for at, payment in payments {
-    invariant is_index(by_name, payments, bookings, at)
+    invariant is_index(by_name, payments, bills, at)
 
     by_name.get_or_insert(payment.name.sounds, []).push(at)
   }
 
-  for at, booking in bookings {
-    invariant is_index(by_name, payments, bookings, payments.size + at)
+  for at, bill in bills {
+    invariant is_index(by_name, payments, bills, payments.size + at)
 
-    by_name.get_or_insert(booking.name.sounds, []).push(payments.size + at)
+    by_name.get_or_insert(bill.booking.name.sounds, []).push(payments.size + at)
   }
 
   by_name
@@ -460,50 +468,44 @@ pub spec fn fits_best(payment: Payment, booking: Booking) -> Bool {
   highest_standard.accepts(payment, booking)
 }
 
-// Whether this is the best kind of match, which also has the whole deposit and only one company.
-pub spec fn pays_exactly(payment: Payment, booking: Booking) -> Bool {
-  payment.amount == booking.deposit
-    and fits_best(payment, booking)
+// Whether this is the best kind of match, which also has all that's owed and only one company.
+pub spec fn pays_exactly(payment: Payment, bill: Bill) -> Bool {
+  payment.amount == bill.owed
+    and fits_best(payment, bill.booking)
     and every one: company.Form, other: company.Form {
-      if booking.slip_forms.has(one)
-          and (booking.slip_forms.has(other) or payment.name.form == other) {
+      if bill.slip_forms.has(one) and (bill.slip_forms.has(other) or payment.name.form == other) {
         one == other
       }
     }
 }
 
 // Whether a payment and a booking match exactly, and one of them has another exact match too.
-pub spec fn is_contested(
-  payment: Int,
-  booking: Int,
-  payments: [Payment],
-  bookings: [Booking],
-) -> Bool {
+pub spec fn is_contested(payment: Int, booking: Int, payments: [Payment], bills: [Bill]) -> Bool {
   0 <= payment < payments.size
-    and 0 <= booking < bookings.size
-    and pays_exactly(payments[payment], bookings[booking])
-    and ((any at, other in bookings { at != booking and pays_exactly(payments[payment], other) })
-      or (any at, other in payments { at != payment and pays_exactly(other, bookings[booking]) }))
+    and 0 <= booking < bills.size
+    and pays_exactly(payments[payment], bills[booking])
+    and ((any at, other in bills { at != booking and pays_exactly(payments[payment], other) })
+      or (any at, other in payments { at != payment and pays_exactly(other, bills[booking]) }))
 }
 
-pub fn group(payments: [Payment], bookings: [Booking]) -> Grouping {
+pub fn group(payments: [Payment], bills: [Bill]) -> Grouping {
   // If either side of an exact match has another, both are in one group, which is in doubt.
-  claim every payment in 0..payments.size, booking in 0..bookings.size {
-    if is_contested(payment, booking, payments, bookings) {
+  claim every payment in 0..payments.size, booking in 0..bills.size {
+    if is_contested(payment, booking, payments, bills) {
       result.of_payments[payment] == result.of_bookings[booking]
         and result.doubts.get(result.of_payments[payment]) is some(some(_))
     }
   }
 
-  count = payments.size + bookings.size
+  count = payments.size + bills.size
   var search = Search {
     payments,
-    bookings,
+    bills,
     groups: List.filled(count, none),
     doubts: List.filled(count, none),
   }
 
-  by_name = sort_by_name(payments, bookings)
+  by_name = sort_by_name(payments, bills)
   spec best = search.rules(highest_standard)
   for _, namesakes in by_name {
     invariant identical(search.rules(highest_standard), best)
@@ -519,8 +521,8 @@ pub fn group(payments: [Payment], bookings: [Booking]) -> Grouping {
   }
 
   proof exact_rivals_are_tied(best, by_name)
-  prove every payment in 0..payments.size, booking in 0..bookings.size {
-    if is_contested(payment, booking, payments, bookings) {
+  prove every payment in 0..payments.size, booking in 0..bills.size {
+    if is_contested(payment, booking, payments, bills) {
       search.ends_in_doubt(payment)
         and search.groups[payment] == search.groups[payments.size + booking]
     }

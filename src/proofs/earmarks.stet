@@ -1,14 +1,18 @@
 // Why a tie for what the earmarks leave owing is one that the search sees.
 part of earmarks
 
-// Whether the search is shown a booking as it is, but for its deposit, which is what's still owed,
-// and the forms of its numbered slips.
-spec fn stands_for(shown: Booking, booking: Booking, payments: [Payment]) -> Bool {
-  shown == Booking { ..booking, deposit: shown.deposit, slip_forms: shown.slip_forms }
-    and shown.deposit == booking.deposit - earmarked_for(booking.id, payments)
+spec fn is_bill_for(bill: Bill, booking: Booking, payments: [Payment]) -> Bool {
+  bill.booking == booking
+    and bill.owed == booking.deposit - earmarked_for(booking.id, payments)
     and every form: company.Form {
-      shown.slip_forms.has(form) == has_slip_from(form, booking.id, payments)
+      bill.slip_forms.has(form) == has_slip_from(form, booking.id, payments)
     }
+}
+
+spec fn is_rightly_billed(bill: Bill, payments: [Payment], bookings: [Booking]) -> Bool {
+  any booking in bookings {
+    can_take_more(booking, payments) and is_bill_for(bill, booking, payments)
+  }
 }
 
 spec fn lists_forms(forms: Map<Text, List<company.Form>>, payments: [Payment]) -> Bool {
@@ -17,15 +21,18 @@ spec fn lists_forms(forms: Map<Text, List<company.Form>>, payments: [Payment]) -
   }
 }
 
-spec fn lists_open(open: [Booking], payments: [Payment], bookings: [Booking]) -> Bool {
-  has_distinct_ids(open)
-    and (every shown in open {
-      not is_assigned_with_others(shown.id, payments)
-        and any booking in bookings { booking.id == shown.id }
+// Whether each booking that can take more has one bill.
+spec fn are_all_billed(bills: [Bill], payments: [Payment], bookings: [Booking]) -> Bool {
+  (every later in 0..bills.size, earlier in 0..later {
+    bills[earlier].booking.id != bills[later].booking.id
+  })
+    and (every bill in bills {
+      not is_assigned_with_others(bill.booking.id, payments)
+        and any booking in bookings { booking.id == bill.booking.id }
     })
     and every booking in bookings {
       if can_take_more(booking, payments) {
-        any shown in open { stands_for(shown, booking, payments) }
+        any bill in bills { is_bill_for(bill, booking, payments) }
       }
     }
 }
@@ -34,16 +41,16 @@ proof fn ties_are_searched(
   payments: [Payment],
   bookings: [Booking],
   loose: [Payment],
-  open: [Booking],
+  bills: [Bill],
 ) {
-  require has_distinct_ids(bookings), lists_open(open, payments, bookings)
+  require has_distinct_ids(bookings), are_all_billed(bills, payments, bookings)
   require every payment in payments {
     if payment.destination is :loose { loose.has(payment) }
   }
 
-  claim every paid, payment in loose, place, shown in open, booking in bookings {
-    if stands_for(shown, booking, payments) and is_contested(payment, booking, payments, bookings) {
-      search.is_contested(paid, place, loose, open)
+  claim every paid, payment in loose, place, bill in bills, booking in bookings {
+    if is_bill_for(bill, booking, payments) and is_contested(payment, booking, payments, bookings) {
+      search.is_contested(paid, place, loose, bills)
     }
   }
 }

@@ -2,20 +2,20 @@
 part of search
 
 // What decides whether entries go together in one round. Nothing that the search does changes it.
-spec data Rules { payments: [Payment], bookings: [Booking], standard: Standard }
+spec data Rules { payments: [Payment], bills: [Bill], standard: Standard }
 
 spec fn Search.rules(self, standard: Standard) -> Rules {
-  Rules { payments: @payments, bookings: @bookings, standard }
+  Rules { payments: @payments, bills: @bills, standard }
 }
 
-spec fn Rules.has(self, entry: Entry) -> Bool { 0 <= entry < @payments.size + @bookings.size }
+spec fn Rules.has(self, entry: Entry) -> Bool { 0 <= entry < @payments.size + @bills.size }
 
 spec fn Rules.worth(self, entry: Entry) -> Int {
   if not @has(entry) { return 0 }
   if entry < @payments.size {
     @payments[entry].amount
   } else {
-    -@bookings[entry - @payments.size].deposit
+    -@bills[entry - @payments.size].owed
   }
 }
 
@@ -31,14 +31,14 @@ spec fn Standard.accepts(self, payment: Payment, booking: Booking) -> Bool {
 
 spec fn Rules.joins(self, payment: Entry, booking: Entry) -> Bool {
   @is_pair(payment, booking)
-    and @standard.accepts(@payments[payment], @bookings[booking - @payments.size])
+    and @standard.accepts(@payments[payment], @bills[booking - @payments.size].booking)
 }
 
 spec fn Rules.has_form(self, entry: Entry, form: company.Form) -> Bool {
   if not @has(entry) { return false }
   if entry < @payments.size { return @payments[entry].name.form == form }
-  booking = @bookings[entry - @payments.size]
-  booking.name.form == form or booking.slip_forms.has(form)
+  bill = @bills[entry - @payments.size]
+  bill.booking.name.form == form or bill.slip_forms.has(form)
 }
 
 spec fn Rules.any_has_form(self, entries: [Entry], form: company.Form) -> Bool {
@@ -186,7 +186,7 @@ spec fn Rules.is_tied_pair(self, payment: Entry, booking: Entry, entries: [Entry
 
 spec fn Search.leaves_others(self, before: Search, entries: [Entry]) -> Bool {
   identical(@payments, before.payments)
-    and identical(@bookings, before.bookings)
+    and identical(@bills, before.bills)
     and @groups.size == before.groups.size == before.doubts.size == @doubts.size
     and before.group_doubts.is_prefix_of(@group_doubts)
     and every entry in 0..@groups.size {
@@ -206,25 +206,25 @@ spec fn Search.follows(self, before: Search, entries: [Entry]) -> Bool {
   }
 }
 
-spec fn sounds_of(entry: Entry, payments: [Payment], bookings: [Booking]) -> [Char] {
+spec fn sounds_of(entry: Entry, payments: [Payment], bills: [Bill]) -> [Char] {
   if payments.get(entry) is some(payment) { return payment.name.sounds }
-  if bookings.get(entry - payments.size) is some(booking) { booking.name.sounds } else { [] }
+  if bills.get(entry - payments.size) is some(bill) { bill.booking.name.sounds } else { [] }
 }
 
 // Whether the first `count` entries are listed in order, each under its own name.
 spec fn is_index(
   by_name: Map<List<Char>, List<Entry>>,
   payments: [Payment],
-  bookings: [Booking],
+  bills: [Bill],
   count: Int,
 ) -> Bool {
   (every sounds, entries in by_name {
     entries.is_sorted() and every entry in entries {
-      0 <= entry < count and sounds_of(entry, payments, bookings) == sounds
+      0 <= entry < count and sounds_of(entry, payments, bills) == sounds
     }
   })
     and every entry in 0..count {
-      by_name.get(sounds_of(entry, payments, bookings)) is some(entries) and entries.has(entry)
+      by_name.get(sounds_of(entry, payments, bills)) is some(entries) and entries.has(entry)
     }
 }
 
@@ -320,7 +320,7 @@ proof fn tie_is_in_one_pool(rules: Rules, pool: [Entry], open: [Entry], pieces: 
 
 // A link that any round accepts is also one by the lowest standard.
 proof fn link_is_kept(search: Search, rules: Rules, open: [Entry], payment: Entry, booking: Entry) {
-  require identical(search.payments, rules.payments), identical(search.bookings, rules.bookings)
+  require identical(search.payments, rules.payments), identical(search.bills, rules.bills)
   require search.keeps_links(open), open.has(payment), open.has(booking)
   require rules.joins(payment, booking)
   claim search.groups.get(payment) == search.groups.get(booking)
@@ -332,7 +332,7 @@ spec fn is_listed_match(
   payment: Int,
   booking: Int,
 ) -> Bool {
-  by_name.get(sounds_of(payment, rules.payments, rules.bookings)) is some(entries)
+  by_name.get(sounds_of(payment, rules.payments, rules.bills)) is some(entries)
     and rules.is_match([payment, rules.payments.size + booking], entries, 2)
 }
 
@@ -343,27 +343,17 @@ proof fn exact_pair(
   booking: Int,
 ) {
   require rules.standard == highest_standard
-  require is_index(
-    by_name,
-    rules.payments,
-    rules.bookings,
-    rules.payments.size + rules.bookings.size,
-  )
-  require 0 <= payment < rules.payments.size, 0 <= booking < rules.bookings.size
-  require pays_exactly(rules.payments[payment], rules.bookings[booking])
+  require is_index(by_name, rules.payments, rules.bills, rules.payments.size + rules.bills.size)
+  require 0 <= payment < rules.payments.size, 0 <= booking < rules.bills.size
+  require pays_exactly(rules.payments[payment], rules.bills[booking])
   claim is_listed_match(rules, by_name, payment, booking)
 }
 
 proof fn exact_rivals_are_tied(rules: Rules, by_name: Map<List<Char>, List<Entry>>) {
   require rules.standard == highest_standard
-  require is_index(
-    by_name,
-    rules.payments,
-    rules.bookings,
-    rules.payments.size + rules.bookings.size,
-  )
-  claim every payment in 0..rules.payments.size, booking in 0..rules.bookings.size {
-    if is_contested(payment, booking, rules.payments, rules.bookings) {
+  require is_index(by_name, rules.payments, rules.bills, rules.payments.size + rules.bills.size)
+  claim every payment in 0..rules.payments.size, booking in 0..rules.bills.size {
+    if is_contested(payment, booking, rules.payments, rules.bills) {
       by_name.get(rules.payments[payment].name.sounds) is some(entries)
         and entries.has(payment)
         and entries.has(rules.payments.size + booking)
@@ -371,7 +361,7 @@ proof fn exact_rivals_are_tied(rules: Rules, by_name: Map<List<Char>, List<Entry
     }
   } by {
     exact_pair(rules, by_name, payment, booking)
-    prove every at, other in rules.bookings {
+    prove every at, other in rules.bills {
       if pays_exactly(rules.payments[payment], other) {
         is_listed_match(rules, by_name, payment, at)
       }
@@ -380,9 +370,7 @@ proof fn exact_rivals_are_tied(rules: Rules, by_name: Map<List<Char>, List<Entry
     }
 
     prove every at, other in rules.payments {
-      if pays_exactly(other, rules.bookings[booking]) {
-        is_listed_match(rules, by_name, at, booking)
-      }
+      if pays_exactly(other, rules.bills[booking]) { is_listed_match(rules, by_name, at, booking) }
     } by {
       exact_pair(rules, by_name, at, booking)
     }
