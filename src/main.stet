@@ -3,10 +3,12 @@ import cli
 import csv
 import io
 import system
+import ./encoding
 import ./input
 import ./ledger
 import ./numbers
 import ./report
+import ./sheet
 
 // Matches bank transfers to an inn's bookings.
 data Options {
@@ -21,12 +23,12 @@ Options is cli.Cli {
 
 type Failure = bad_input(Text) | read_failed(Text) | write_failed(Text)
 
-fn load<T: Owned>(file: cli.File, parse: fn(Str) -> T fails input.BadRow | csv.ParseError) -> T {
+fn load<T: Owned>(file: cli.File, parse: fn(Str) -> T fails sheet.BadRow | csv.ParseError) -> T {
   bytes = io.read(file.path()) catch e { fail Failure.read_failed("{e}") }
-  text = input.decode(bytes) else fail Failure.bad_input("{file}: it isn't UTF-8 or Shift_JIS")
+  text = encoding.decode(bytes) else fail Failure.bad_input("{file}: it isn't UTF-8 or Shift_JIS")
   parse(text) catch e {
     fail match e {
-      input.BadRow(bad) => Failure.bad_input("{file}: row {bad.row}: {bad.problem}")
+      sheet.BadRow(bad) => Failure.bad_input("{file}: row {bad.row}: {bad.problem}")
       csv.ParseError(bad) => Failure.bad_input("{file}: {bad}")
     }
   }

@@ -33,3 +33,6 @@ pub fn booking(id: Str, reading: Str, deposit: Yen, booked: Int = 5, due: Int = 
     check_in: january(25),
   }
 }
+
+// A cell as a CSV file has it, if it may hold commas, quotes or several lines.
+pub fn quoted(cell: Str) -> Text { "\"{cell.replace("\"", "\"\"")}\"" }
