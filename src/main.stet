@@ -3,6 +3,7 @@ import cli
 import csv
 import io
 import system
+import ./decisions
 import ./encoding
 import ./input
 import ./ledger
@@ -45,7 +46,7 @@ fn run(options: Options) {
             and if options.decisions is none {
               unnumbered == all_payments
             } else {
-              any input.read_decisions(_, paid, booked) returned decided {
+              any decisions.follow(_, paid, booked) returned decided {
                 paid == all_payments and booked == all_bookings and unnumbered == decided
               }
             }
@@ -57,7 +58,7 @@ fn run(options: Options) {
   bookings = load(options.bookings, text => input.read_bookings(text))
   var payments = load(options.payments, text => input.read_payments(text))
   if options.decisions is some(file) {
-    payments = load(file, text => input.read_decisions(text, payments, bookings))
+    payments = load(file, text => decisions.follow(text, payments, bookings))
   }
 
   payments = numbers.follow(payments, bookings)

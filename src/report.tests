@@ -1,4 +1,4 @@
-import ./input
+import ./decisions
 import ./ledger
 import ./samples { assigned, booking, numbered, payment }
 
@@ -193,7 +193,7 @@ test "the printed report keeps to the decisions, and accounts for every yen" (
     payments.push(next)
   }
 
-  report = write(ledger.reconcile(input.read_decisions(file, payments, bookings), bookings))
+  report = write(ledger.reconcile(decisions.follow(file, payments, bookings), bookings))
   rows = read_back(report)
   listed: List<(Text, Int)> = payments.map(each => ("payment row {each.row}", Int(each.amount)))
     + bookings.map(each => ("booking {each.id}", Int(each.deposit)))
