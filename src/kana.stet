@@ -109,42 +109,44 @@ fn sound_after(previous: Char?, letter: Char, is_voiced: Bool) -> Char? {
   }
 }
 
-// Spells each long vowel one way, so サトウ, サトー and サトオ all give サトオ. The vowel stays
-// long, because オノ and オオノ are different names. This runs across words, as a reading may have
-// no spaces, so アベ イツコ and アベ エツコ give the same sounds, and it takes `spelling` to tell
-// them apart.
-pub fn sounds(letters: [Char]) -> List<Char> {
-  claim voicing_marks(result) == voicing_marks(letters)
+pub data Letter {
+  // Each long vowel has one sound, so サトウ, サトー and サトオ all give サトオ. The vowel stays
+  // long, because オノ and オオノ are different names. This runs across words, as a reading may
+  // have no spaces, so アベ イツコ and アベ エツコ sound alike, and only `written` tells them
+  // apart.
+  sound: Char,
 
-  var spelled = List<Char>(), previous: Char? = none
-  for at, letter in letters {
-    invariant if previous is some(before) { not is_voicing_mark(before) }
-
-    if is_voicing_mark(letter) {
-      spelled.push(letter)
-    } else if sound_after(previous, letter, is_voiced_at(letters, at)) is some(sound) {
-      spelled.push(sound)
-      previous = sound
-    }
-  }
-
-  spelled
+  written: Char,  // A long mark or a repeat mark is replaced by the letter that it stands for.
+  is_long: Bool,  // Whether it only lengthens the vowel before it, in its own word.
+  starts_word: Bool,
 }
 
-// A letter is long if it only lengthens the vowel before it, in its own word.
-pub data Letter { written: Char, is_long: Bool, starts_word: Bool }
+pub fn sounds(spelled: [Letter]) -> List<Char> { spelled.map(letter => letter.sound) }
 
-// Returns how each of the `sounds` is written.
+// Returns the letters that aren't silent, with each voicing mark as one of them.
 pub fn spelling(letters: [Char]) -> List<Letter> {
-  var spelled = List<Letter>(), previous: Char? = none, starts_word = true
+  claim voicing_marks(sounds(result)) == voicing_marks(letters)
+
+  // A sound follows the last sound, so one vowel runs all through ケイエイ and ケーエー alike. The
+  // rest follows the last letter as it's written, so the ー of アベ イーダ is a long イ, though
+  // that イ sounds like エ after ベ.
+  var last_sound: Char? = none, last_written: Char? = none
+  var spelled = List<Letter>(), starts_word = true
   for at, letter in letters {
+    invariant voicing_marks(spelled.map(each => each.sound)) == voicing_marks(letters[..at])
+    invariant if last_sound is some(before) { not is_voicing_mark(before) }
+
+    is_voiced = is_voiced_at(letters, at)
     if is_voicing_mark(letter) {
-      spelled.push(Letter { written: letter, is_long: false, starts_word: false })
-    } else if sound_after(previous, letter, is_voiced_at(letters, at)) is some(sound) {
-      written = if letter == long_mark or letter == repeat_mark { sound } else { letter }
-      is_long = not starts_word and previous is some(before) and vowel_of(before) == sound
-      spelled.push(Letter { written, is_long, starts_word })
-      previous = written
+      spelled.push(Letter { sound: letter, written: letter, is_long: false, starts_word: false })
+    } else if sound_after(last_sound, letter, is_voiced) is some(sound) {
+      by_writing = sound_after(last_written, letter, is_voiced)
+        else panic("a sound differs from its letter only in which vowel it is")
+      written = if letter == long_mark or letter == repeat_mark { by_writing } else { letter }
+      is_long = not starts_word and last_written is some(before) and vowel_of(before) == by_writing
+      spelled.push(Letter { sound, written, is_long, starts_word })
+      last_sound = sound
+      last_written = written
       starts_word = false
     } else if is_gap(letter) {
       starts_word = true
@@ -157,7 +159,8 @@ pub fn spelling(letters: [Char]) -> List<Letter> {
 // Whether a spelling has these sounds first, if it's read without whatever came before it.
 pub fn starts_with_sounds(letters: [Letter], first: [Char]) -> Bool {
   // The next letter is read too, since it may be the voicing mark of ヴ.
-  sounds(letters.first_items(first.size + 1).map(letter => letter.written)).starts_with(first)
+  afresh = spelling(letters.first_items(first.size + 1).map(letter => letter.written))
+  afresh.size >= first.size and every at, sound in first { afresh[at].sound == sound }
 }
 
 // Whether two spellings differ only in how they write long vowels.

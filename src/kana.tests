@@ -1,12 +1,10 @@
 import ./python_text { PythonText }
 
-fn heard(text: Str) -> List<Char> {
-  sounds(plain_letters(PythonText.normalize([text])[0].char_list()))
-}
-
 fn spelled(text: Str) -> List<Letter> {
   spelling(plain_letters(PythonText.normalize([text])[0].char_list()))
 }
+
+fn heard(text: Str) -> List<Char> { sounds(spelled(text)) }
 
 test "the two scripts and the two widths sound alike" {
   slip = "ｱｲｳｴｵｶｷｸｹｺｻｼｽｾｿﾀﾁﾂﾃﾄﾅﾆﾇﾈﾉﾊﾋﾌﾍﾎﾏﾐﾑﾒﾓﾔﾕﾖﾗﾘﾙﾚﾛﾜﾝ"
@@ -71,4 +69,17 @@ test "a long mark takes the vowel of its row" {
     ("オコソトノホモヨロ", "オ"),
   )
   for letter in row.chars { expect heard("{letter}ー") == "{letter}{vowel}".char_list() }
+}
+
+test "a long mark sounds like the last sound, and is written like the last letter" {
+  mark = spelled("ｱﾍﾞ ｲ-").last() else panic("it has letters")
+  expect mark == Letter { sound: 'エ', written: 'イ', is_long: true, starts_word: false }
+}
+
+test "no run of vowels and marks leaves a letter with a sound but no writing" {
+  letters = "イウケコンーヽ\u{3099} ".char_list()
+  for n in 0..letters.size.pow(4) {
+    word = List.filled_by(4, at => letters[n / letters.size.pow(at) % letters.size])
+    expect spelling(word).all(letter => letter.written is not 'ー' | 'ヽ')
+  }
 }

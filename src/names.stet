@@ -4,7 +4,13 @@ import ./company
 import ./kana
 import ./python_text { PythonText }
 
-pub data Name { sounds: List<Char>, spelling: List<kana.Letter>, form: company.Form? }
+pub type Name {
+  // The sound of each letter of the spelling. It's kept, since names are looked up by it.
+  pub readonly sounds: List<Char>,
+  pub readonly spelling: List<kana.Letter>,
+  pub readonly form: company.Form?,
+}
+  claim @sounds.size == @spelling.size
 
 pub fn Name.from_normalized(text: [Char]) -> Name {
   claim if result.form is none {
@@ -21,7 +27,8 @@ pub fn Name.from_normalized(text: [Char]) -> Name {
 
   // The form goes first, or its letters could run into a long vowel with the name's.
   (form, letters) = company.split_form(kana.plain_letters(text))
-  Name { sounds: kana.sounds(letters), spelling: kana.spelling(letters), form }
+  spelling = kana.spelling(letters)
+  Name { sounds: kana.sounds(spelling), spelling, form }
 }
 
 pub fn read_all(texts: [Text]) -> List<Name> {
