@@ -1,5 +1,5 @@
 // Suggests bookings for a payment that matched none. A lead is advice, and never moves money.
-import ./cases { Case }
+import ./cases { Case, Verdict }
 import ./kana
 import ./names { Name }
 import ./records { Booking, Payment }
@@ -24,13 +24,16 @@ const min_shared_letters = 3
 
 fn unvoiced(sounds: [Char]) -> List<Char> { sounds.filter(c => not kana.is_voicing_mark(c)) }
 
+// `at` is a place in both the sounds and the spelling, which have one item for each letter.
 fn stands_at(part: Name, whole: Name, at: Int) -> Bool {
   if whole.sounds[at..].starts_with(part.sounds) { return true }
 
-  // A name's sounds run across its breaks, so those of コウギョウ ウエダ end in オエダ.
+  // A name's sounds run across its breaks, so those of コウギョウ ウエダ end in オエダ, and it's
+  // read afresh from the ウ. That's slow, and only needed where the word before changed the first
+  // letter.
   letter = whole.spelling[at]
   letter.starts_word
-    and letter.written != whole.sounds[at]
+    and letter.sound != letter.written
     and kana.starts_with_sounds(whole.spelling[at..], part.sounds)
 }
 
@@ -43,37 +46,48 @@ fn is_part(part: Name, whole: Name) -> Bool {
   false
 }
 
-fn clue(payment: Payment, booking: Booking, case: Case) -> Clue? {
-  is_settled = case.verdict is :settled
-  if not booking.is_payable_on(payment.date) {
-    return if not is_settled and payment.name.matches(booking.name) { :outside_dates } else { none }
+// Returns how two names that don't match are still alike.
+fn name_clue(payer: Name, guest: Name) -> Clue? {
+  if payer.is_blank() { return none }
+  if payer.sounds == guest.sounds {
+    if not kana.are_alike(payer.spelling, guest.spelling) { return :vowel }
+    if payer.is_parted_unlike(guest) { return :parting }
+    if payer.has_other_form_than(guest) { return :other_form }
   }
 
-  // A booking that fits would be in the payment's own case, unless all of its money came or the
-  // staff closed it. If numbered slips overpaid it, it's paid in full without being settled.
-  if payment.name.matches(booking.name) {
-    return if case.missing <= 0 { :paid_already } else { :decided }
-  }
+  if unvoiced(payer.sounds) == unvoiced(guest.sounds) { return :voicing }
+  if is_part(payer, guest) or is_part(guest, payer) { :part_of_name } else { none }
+}
 
-  if is_settled { return none }
-
-  payer = payment.name.sounds
-  guest = booking.name.sounds
-  if not payment.name.is_blank() {
-    if payer == guest {
-      if not kana.are_alike(payment.name.spelling, booking.name.spelling) { return :vowel }
-      return if payment.name.is_parted_unlike(booking.name) { :parting } else { :other_form }
-    }
-
-    if unvoiced(payer) == unvoiced(guest) { return :voicing }
-    if is_part(payment.name, booking.name) or is_part(booking.name, payment.name) {
-      return :part_of_name
-    }
-  }
-
+fn amount_clue(payment: Payment, booking: Booking, case: Case) -> Clue? {
   // An unsettled case that isn't short has applied nothing.
   owed = if case.verdict is :short { case.missing } else { booking.deposit }
   if payment.amount == owed { :amount_only } else { none }
+}
+
+// Returns why a booking didn't take a payment that fits its name and its dates.
+fn why_closed(verdict: Verdict) -> Clue {
+  match verdict {
+    :settled => :paid_already
+    :overpaid | :two_companies => :paid_already  // Its numbered slips reached its deposit.
+    :short => :decided                           // The staff assigned it together with others.
+    :tied | :crowded | :unclear | :unpaid | :no_booking | :set_aside =>
+      panic("a booking that can take more is in the case of each payment that fits it")
+  }
+}
+
+// A booking that's settled, or whose dates are wrong, is a lead only for its own guest. One that's
+// both is no lead at all.
+fn clue(payment: Payment, booking: Booking, case: Case) -> Clue? {
+  is_settled = case.verdict is :settled
+  is_outside_dates = not booking.is_payable_on(payment.date)
+  if is_settled and is_outside_dates { return none }
+  if payment.name.matches(booking.name) {
+    return if is_outside_dates { :outside_dates } else { why_closed(case.verdict) }
+  }
+
+  if is_settled or is_outside_dates { return none }
+  name_clue(payment.name, booking.name) else amount_clue(payment, booking, case)
 }
 
 // Returns the likeliest first. Among like clues, that's the name that starts most like the

@@ -107,6 +107,11 @@ test "a booking that numbered slips overpaid is paid in full for its guest, and 
   expect leads_of(paid, [booking("A", "はら", 100)]) == expected
 }
 
+test "a booking that two companies' numbered slips reached is paid in full for its guest" {
+  paid = [numbered(1, "A", "ｶ)ﾊﾗ", 60), numbered(2, "A", "ﾕ)ﾊﾗ", 40), payment(3, "ﾊﾗ", 100)]
+  expect leads_of(paid, [booking("A", "はら", 100)]) == "A paid_already"
+}
+
 const every_letter = "ｱｲｳｴｵｶｷｸｹｺｻｼｽｾｿﾀﾁﾂﾃﾄﾅﾆﾇﾈﾉﾊﾋﾌﾍﾎﾏﾐﾑﾒﾓﾔﾕﾖﾗﾘﾙﾚﾛﾜｦﾝA7"
 
 fn expect_part_of_name(part: Str, whole: Str) {

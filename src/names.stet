@@ -52,6 +52,10 @@ pub fn Name.is_parted_unlike(self, other: Name) -> Bool {
     and not kana.has_breaks_of(other.spelling, @spelling)
 }
 
+pub fn Name.has_other_form_than(self, other: Name) -> Bool {
+  @form is not none and other.form is not none and @form != other.form
+}
+
 // Whether money from one name may go to a booking under the other. Readings often leave out a
 // company's form, so that's allowed, but two different forms are two different companies.
 pub fn Name.matches(self, other: Name) -> Bool {
@@ -59,7 +63,7 @@ pub fn Name.matches(self, other: Name) -> Bool {
     and kana.are_alike(@spelling, other.spelling)
     and not @is_parted_unlike(other)
     and not @is_blank()
-    and (@form is none or other.form is none or @form == other.form)
+    and not @has_other_form_than(other)
 }
 
 // Whether these are the forms of more than one company.
