@@ -112,8 +112,7 @@ fn sound_after(previous: Char?, letter: Char, is_voiced: Bool) -> Char? {
 pub data Letter {
   // Each long vowel has one sound, so サトウ, サトー and サトオ all give サトオ. The vowel stays
   // long, because オノ and オオノ are different names. This runs across words, as a reading may
-  // have no spaces, so アベ イツコ and アベ エツコ sound alike, and only `written` tells them
-  // apart.
+  // have no spaces, so アベ イツコ and アベ エツコ sound alike, and differ only in `written`.
   sound: Char,
 
   written: Char,  // A long mark or a repeat mark is replaced by the letter that it stands for.
@@ -134,7 +133,11 @@ pub fn spelling(letters: [Char]) -> List<Letter> {
   var spelled = List<Letter>(), starts_word = true
   for at, letter in letters {
     invariant voicing_marks(spelled.map(each => each.sound)) == voicing_marks(letters[..at])
-    invariant if last_sound is some(before) { not is_voicing_mark(before) }
+    invariant if last_sound is some(before) {
+      not is_voicing_mark(before)
+        and last_written is some(shown)
+        and (vowel_of(before) is none) == (vowel_of(shown) is none)
+    }
 
     is_voiced = is_voiced_at(letters, at)
     if is_voicing_mark(letter) {

@@ -29,8 +29,7 @@ fn stands_at(part: Name, whole: Name, at: Int) -> Bool {
   if whole.sounds[at..].starts_with(part.sounds) { return true }
 
   // A name's sounds run across its breaks, so those of コウギョウ ウエダ end in オエダ, and it's
-  // read afresh from the ウ. That's slow, and only needed where the word before changed the first
-  // letter.
+  // read afresh from the ウ. That's slow, so it's only done if the word before changed this sound.
   letter = whole.spelling[at]
   letter.starts_word
     and letter.sound != letter.written

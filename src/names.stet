@@ -10,9 +10,10 @@ pub type Name {
   pub readonly spelling: List<kana.Letter>,
   pub readonly form: company.Form?,
 }
-  claim @sounds.size == @spelling.size
 
 pub fn Name.from_normalized(text: [Char]) -> Name {
+  claim result.sounds.size == result.spelling.size
+
   claim if result.form is none {
     kana.voicing_marks(result.sounds) == kana.voicing_marks(text)
   }
