@@ -161,9 +161,12 @@ pub fn spelling(letters: [Char]) -> List<Letter> {
 
 // Whether a spelling has these sounds first, if it's read without whatever came before it.
 pub fn starts_with_sounds(letters: [Letter], first: [Char]) -> Bool {
+  // A first letter sounds as it's written, which rules out most names at no cost.
+  if first.first() is some(sound) and letters.first()?.written != sound { return false }
+
   // The next letter is read too, since it may be the voicing mark of ヴ.
   afresh = spelling(letters.first_items(first.size + 1).map(letter => letter.written))
-  afresh.size >= first.size and every at, sound in first { afresh[at].sound == sound }
+  afresh.size >= first.size and every at, wanted in first { afresh[at].sound == wanted }
 }
 
 // Whether two spellings differ only in how they write long vowels.

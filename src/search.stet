@@ -81,8 +81,8 @@ fn Search.has_two_companies(self, entries: [Entry]) -> Bool {
 fn Search.links(self, payment_entry: Entry, booking_entry: Entry, standard: Standard) -> Bool {
   payment = @payments[payment_entry]
   booking = @bill(booking_entry).booking
-  (standard.allows_late or not payment.is_late_for(booking))
-    and (standard.allows_missing_form or payment.name.form == booking.name.form)
+  (standard.allows_missing_form or payment.name.form == booking.name.form)
+    and (standard.allows_late or not payment.is_late_for(booking))
     and payment.fits(booking)
 }
 
