@@ -1,11 +1,9 @@
 #!/usr/bin/env python3
 """Runs the built program on a large inn's year in which every guest typed a booking's number."""
-import collections
 import itertools
-import os
 import random
-import re
-import subprocess
+
+from inn import Inn
 
 GUESTS = 20_000
 ROOMS = 5_000
@@ -24,43 +22,21 @@ STORIES = [
 ]
 
 rng = random.Random(1)
-bookings, payments, headings = [], [], collections.Counter()
-received = applied = 0
+inn = Inn()
 names = map("".join, itertools.product("ｶｷｸｹｺｻｼｽｾｿ", repeat=5))
 guests = [(next(names), rng.choice(STORIES)) for _ in range(GUESTS)]
 
 # An agent's rooms are all alike, so only the numbers tell them apart.
 guests += [("ｶ)ﾀﾋﾞ", STORIES[0])] * ROOMS
 for name, (deposits, numbered, others, headed, taken) in guests:
-    number = f"{len(bookings)}{rng.choice(['', ' '])}"
+    ids = [inn.book(name, deposit, prefix="") for deposit in deposits]
+    number = ids[0] + rng.choice(["", " "])
     if rng.random() < 0.5:
         number = number.translate(WIDE)
-    for deposit in deposits:
-        bookings.append(f"{len(bookings)},{name},{deposit},2027-01-04,2027-01-11,2027-02-05\n")
-    payments += [f"2027-01-05,{number}{name},{amount}\n" for amount in numbered]
-    payments += [f"2027-01-06,{name},{amount}\n" for amount in others]
-    headings.update(headed)
-    received += sum(numbered + others)
-    applied += taken
+    for amount in numbered:
+        inn.pay("2027-01-05", number + name, amount)
+    for amount in others:
+        inn.pay("2027-01-06", name, amount)
+    inn.expect(headed, taken)
 
-rng.shuffle(payments)
-with open("bookings.csv", "w", encoding="utf-8") as file:
-    file.writelines(["id,reading,deposit,booked_on,due_on,check_in\n", *bookings])
-with open("payments.csv", "w", encoding="cp932") as file:
-    file.writelines(["date,payer,amount\n", *payments])
-
-command = [os.environ["PROGRAM"], "bookings.csv", "payments.csv"]
-report = subprocess.run(command, check=True, stdout=subprocess.PIPE).stdout.decode()
-
-
-def find_all(pattern):
-    return re.findall(pattern, report, re.MULTILINE)
-
-
-for heading, count in headings.items():
-    assert len(find_all(f"^{heading}")) == count, heading
-assert sorted(map(int, find_all(r"^  booking (\d+)"))) == list(range(len(bookings)))
-assert sorted(map(int, find_all(r"^  payment row (\d+)"))) == list(range(2, len(payments) + 2))
-assert find_all(r"^(?:Received|Applied|Unmatched) +¥(.*)") == [
-    f"{yen:,}" for yen in (received, applied, received - applied)
-]
+inn.check(rng, shift_jis="payments")
