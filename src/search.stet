@@ -526,6 +526,9 @@ pub fn group(payments: [Payment], bills: [Bill]) -> Grouping {
       search.ends_in_doubt(payment)
         and search.groups[payment] == search.groups[payments.size + booking]
     }
+  } by {
+    prove by_name.get(payments[payment].name.sounds) is some(entries)
+      and search.leaves_best_ties(best, entries)
   }
 
   groups = search.groups.map(group => group else panic("the last pools hold every open entry"))
