@@ -56,7 +56,8 @@ pub fn follow(payments: [Payment], bookings: [Booking]) -> List<Payment> {
     if payment.fits(booking) { result[at] == payment }
   }
 
-  bills = Map.of(earmarks.list_bills(payments, bookings), bill => (bill.booking.id, bill))
+  bills = earmarks.list_bills(payments, bookings)
+  by_id: Map<Text, read Booking> = Map.of(bills, bill => (bill.booking.id, bill.booking))
   by_name = bookings.group_by(booking => booking.name.sounds)
   var candidates = List<Candidate>()
   for at, payment in payments {
@@ -71,13 +72,11 @@ pub fn follow(payments: [Payment], bookings: [Booking]) -> List<Payment> {
 
     if payment.destination is :loose
         and split(payment.payer) is some((number, name))
-        and bills.get(number) is some(bill) {
+        and by_id.get(number) is some(booking) {
       // The digits may begin a guest's own name, as in 7ｲﾚﾌﾞﾝ.
       is_a_name = by_name.get(payment.name.sounds) is some(namesakes)
         and namesakes.any(namesake => payment.fits(namesake))
-      if not is_a_name {
-        candidates.push(Candidate { at, booking: bill.booking, name })
-      }
+      if not is_a_name { candidates.push(Candidate { at, booking, name }) }
     }
   }
 

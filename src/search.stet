@@ -19,7 +19,7 @@ const max_pool = 24
 
 // A booking as the search sees it, after the payments that are earmarked for it.
 pub data Bill {
-  booking: read Booking,
+  booking: Booking,                // A copy, since the search is slower through a borrow.
   owed: Yen,                       // The rest of its deposit, which is what a match has to pay.
   slip_forms: List<company.Form>,  // The company forms on its numbered slips.
 }
@@ -81,8 +81,8 @@ fn Search.has_two_companies(self, entries: [Entry]) -> Bool {
 fn Search.links(self, payment_entry: Entry, booking_entry: Entry, standard: Standard) -> Bool {
   payment = @payments[payment_entry]
   booking = @bill(booking_entry).booking
-  (standard.allows_missing_form or payment.name.form == booking.name.form)
-    and (standard.allows_late or not payment.is_late_for(booking))
+  (standard.allows_late or not payment.is_late_for(booking))
+    and (standard.allows_missing_form or payment.name.form == booking.name.form)
     and payment.fits(booking)
 }
 
